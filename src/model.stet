@@ -1,0 +1,68 @@
+// The firmware as it's declared today: its records, their layout and their initial values.
+import ./encoding { Value, Width }
+import ./syntax { Usage }
+
+// What a rule adds for each word of a value: cycles to an access, and bytes of code to a site.
+pub data Cost { cycles: u16, bytes: u16 }
+
+// The default costs are rough figures for a Cortex-M.
+pub data Target {
+  pointer_size: Width = :four,
+  max_align: Width = :eight,
+  store_bytes: u16 = 8,  // The code for one word that's stored at startup.
+  loop_bytes: u16 = 8,   // The code for a loop around such a store.
+  number: Cost = Cost { cycles: 1, bytes: 4 },
+  choice: Cost = Cost { cycles: 1, bytes: 4 },
+  float: Cost = Cost { cycles: 3, bytes: 8 },
+  pointer: Cost = Cost { cycles: 2, bytes: 6 },
+}
+
+// Returns how many of the machine's words a value takes. A word is as wide as a pointer.
+pub fn Target.words_in(self, width: Width) -> Int { width.bytes.ceil_div(@pointer_size.bytes) }
+
+pub data Choice { name: Text, is_signed: Bool, width: Width, codes: Map<Text, u64> }
+
+pub type Kind = unsigned | signed | boolean | float | pointer | choice(Size)
+
+// An array's `width` and `default` are those of each item.
+pub data Field {
+  name: Text,
+  kind: Kind,
+  width: Width,
+  length: Size?,
+  offset: Size,
+  default: Value = Value { bits: 0 },
+  is_visible: Bool,
+  usage: Usage?,
+}
+
+pub fn Field.item_count(self) -> Size { @length else 1 }
+
+pub data Record { name: Text, fields: List<Field>, size: Size }
+
+// A field's initial value. An array may list its first items, and all the others are `rest`.
+pub data Initial { leading: List<Value> = [], rest: Value }
+
+pub fn Initial.item(self, index: Size) -> Value {
+  if index < @leading.size { @leading[index] } else { @rest }
+}
+
+// A variable, with a value for each of its record's fields. If it's an array of records, each
+// element starts with the same values.
+pub data Instance { name: Text, record: Size, length: Size?, values: List<Initial> }
+
+pub fn Instance.element_count(self) -> Size { @length else 1 }
+
+// The symbols are numbered from 0: first the instances, and then the externs.
+pub data Firmware {
+  target: Target = Target {},
+  budget: Size? = none,
+  choices: List<Choice> = [],
+  records: List<Record> = [],
+  instances: List<Instance> = [],
+  externs: List<Text> = [],
+}
+
+pub fn Firmware.size_of(self, instance: Instance) -> Size {
+  @records[instance.record].size * instance.element_count()
+}
