@@ -1,8 +1,10 @@
 // Turns a file of declarations into Firmware, and refuses one that doesn't make sense.
+part values
+
 import scan
-import ./encoding { Width }
-import ./model { Choice, Field, Firmware, Instance, Kind, Record, Target }
-import ./syntax { Indexed, Word }
+import ./encoding { Value, Width }
+import ./model { Choice, Field, Firmware, Initial, Instance, Kind, Record, Target }
+import ./syntax { Indexed, Literal, Word }
 
 type Mistake { at: Size, message: Text }
 
@@ -33,6 +35,9 @@ fn Reader.add_file(edit self, file: syntax.File) {
     @declare(name, :extern(@firmware.externs.size))
     @firmware.externs.push(name.text)
   }
+
+  for index, record in file.records { @add_defaults(index, record) }
+  for index, instance in file.instances { @add_values(index, instance) }
 }
 
 fn Reader.declare(edit self, name: Word, meaning: Meaning) {

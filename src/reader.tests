@@ -63,3 +63,75 @@ test "the instances have to fit in memory" {
   expect mistake_in("record R \{ a: u64[0x100_0000_0000_0000]; }")
     == "a doesn't fit in 4,294,967,296 bytes of memory"
 }
+
+fn default_of(field: Str) -> Value {
+  firmware = read("""
+    choice Mode: u8 \{ off, on = 7 }
+    record R \{ f: {field}; buffer: u16[4]; }
+    instance one: R; instance pool[3]: R; extern handler;
+    """)
+
+  firmware.records[0].fields[0].default
+}
+
+test "defaults of each kind" {
+  expect default_of("u32") == Value { bits: 0 }
+  expect default_of("i16 = -32768").bits == 0x8000
+  expect default_of("i64 = -1").bits == u64.max_value()
+  expect default_of("bool = true").bits == 1 and default_of("Mode = on").bits == 7
+  expect default_of("f32 = -0.0").bits == 0x8000_0000
+  expect default_of("f64 = 1.5e0").bits == 0x3ff8_0000_0000_0000
+  expect F32.from_bits(u32(default_of("f32 = nan").bits)).is_nan()
+  expect default_of("f64 = -inf").bits == (-F64.infinity()).bits()
+}
+
+test "pointers" {
+  expect default_of("ptr = null") == Value { bits: 0 }
+  expect default_of("ptr = 0x4000_0000") == Value { bits: 0x4000_0000 }
+  expect default_of("ptr = &self") == Value { base: :own, bits: 0 }
+  expect default_of("ptr = &self.buffer[4]") == Value { base: :own, bits: 12 }
+  expect default_of("ptr = &pool[2].buffer[1]") == Value { base: :symbol(1), bits: 30 }
+  expect default_of("ptr = &handler") == Value { base: :symbol(2), bits: 0 }
+}
+
+test "an instance overrides defaults, and items that it doesn't list keep theirs" {
+  firmware = read("""
+    record R \{ a: u8 = 1; b: u8[3] = 2; c: u8[3] = 3; }
+    instance x: R \{ c = 9; b = [8]; }
+    """)
+
+  items = firmware.instances[0].values.map(value => [0, 2].map(at => value.item(at).bits))
+  expect items == [[1, 1], [8, 2], [9, 9]]
+}
+
+test "an instance's own name is a self-pointer, unless it names an array of them" {
+  firmware = read("""
+    record R \{ next: ptr = &self; }
+    instance x: R \{ next = &x; }
+    instance pool[2]: R \{ next = &pool; }
+    """)
+
+  expect firmware.instances.map(instance => instance.values[0].rest.base) == [:own, :symbol(1)]
+}
+
+test "mistakes in values" {
+  expect mistake_in("record R \{ a: u8 = 256; }") == "256 isn't from 0 to 255"
+  expect mistake_in("record R \{ a: u8 = -1; }") == "-1 isn't from 0 to 255"
+  expect mistake_in("record R \{ a: i8 = 0x80; }") == "128 isn't from -128 to 127"
+  expect mistake_in("record R \{ a: bool = 1; }") == "expected true or false"
+  expect mistake_in("record R \{ a: f32 = 1e39; }") == "expected a float that fits"
+  expect mistake_in("record R \{ a: u32 = &self; }") == "a isn't a pointer"
+  expect mistake_in("record R \{ a: ptr = &x; }") == "there's no instance or extern named x"
+  expect mistake_in("record R \{ a: ptr = &x.b; } extern x;") == "the layout of x isn't known"
+  expect mistake_in("record R \{ a: ptr = &self[0]; }") == "self isn't an array"
+  expect mistake_in("record R \{ a: ptr[2] = &self.a[3]; }") == "a has no item 3"
+  expect mistake_in("record R \{ a: ptr = &x[2].a; } instance x[2]: R;") == "x has no item 2"
+  expect mistake_in("choice C: u8 \{ a } record R \{ f: C = b; }") == "C has no option b"
+  expect mistake_in("choice C: u8 \{ a = 1 } record R \{ f: C; }")
+    == "f needs a default, since none of its options is 0"
+  expect mistake_in("{mixed} instance x: R \{ z = 1; }") == "R has no field z"
+  expect mistake_in("{mixed} instance x: R \{ a = 1; a = 1; }") == "a is set twice"
+  expect mistake_in("{mixed} instance x: R \{ a = [1]; }") == "a isn't an array"
+  expect mistake_in("{mixed} instance x: R \{ c = [1, 2, 3, 4]; }")
+    == "c has more values than items"
+}
