@@ -1,0 +1,133 @@
+// Finds the writes that take an instance from zeroed memory to its initial state.
+import ./encoding { Rule, Stored }
+import ./model { Field, Firmware, Instance, Target }
+
+// Sets some items of one field, starting at `first`, in every element of an instance.
+pub data Write { field: Size, first: Size, contents: Contents }
+
+pub type Contents = repeat(count: Size, Stored) | table(List<u64>)
+
+pub fn Write.count(self) -> Size {
+  match @contents {
+    :repeat(count, _) => count
+    :table(items) => items.size
+  }
+}
+
+// Returns what's written to the item at `first + position`.
+pub fn Write.item(self, position: Size) -> Stored {
+  match @contents {
+    :repeat(_, stored) => stored
+    :table(items) => Stored { bits: items[position] }
+  }
+}
+
+// A linker can put an address in initial data, but can't be relied on to subtract one.
+pub fn Write.needs_code(self) -> Bool {
+  @contents is :repeat(_, stored) and stored.minus is not :nothing
+}
+
+// How an instance starts. If that takes less flash, it keeps an initial copy, which then makes all
+// of the writes that don't need code.
+pub data Startup { is_copied: Bool, writes: List<Write>, flash: Int }
+
+pub fn Startup.writes_in_code(self) -> List<Write> {
+  @writes.filter(write => not @is_copied or write.needs_code())
+}
+
+// The flash that some writes take in an instance that's zeroed, and in one that's copied.
+pub data Flash { if_zeroed: Int, if_copied: Int }
+
+// `rules` has a rule for each field of the instance's record.
+pub fn plan(firmware: Firmware, instance: Instance, rules: [Rule]) -> Startup {
+  var writes = List<Write>()
+  for field, rule in rules { writes.append(field_writes(firmware, instance, field, rule)) }
+  flash = flash_of(firmware, instance, writes)
+  with_copy = firmware.size_of(instance) + flash.if_copied
+  Startup {
+    is_copied: with_copy <= flash.if_zeroed,
+    writes,
+    flash: min(with_copy, flash.if_zeroed),
+  }
+}
+
+// Today, as in C, an instance has a whole initial copy unless it's all zero.
+pub fn flash_today(firmware: Firmware, instance: Instance) -> Size {
+  fields = firmware.records[instance.record].fields
+  for index, initial in instance.values {
+    has_rest = initial.leading.size < fields[index].item_count()
+    if initial.leading.any(value => not value.is_zero())
+        or (has_rest and not initial.rest.is_zero()) {
+      return firmware.size_of(instance)
+    }
+  }
+
+  0
+}
+
+pub fn flash_of(firmware: Firmware, instance: Instance, writes: [Write]) -> Flash {
+  var flash = Flash { if_zeroed: 0, if_copied: 0 }
+  for write in writes {
+    field = firmware.records[instance.record].fields[write.field]
+    bytes = code_bytes(firmware.target, field, write, instance.element_count())
+    flash.if_zeroed += bytes
+    if write.needs_code() { flash.if_copied += bytes }
+  }
+
+  flash
+}
+
+fn code_bytes(target: Target, field: Field, write: Write, element_count: Size) -> Int {
+  loops = Int(write.count() > 1) + Int(element_count > 1)
+  table_bytes = if write.contents is :table(items) { items.size * field.width.bytes } else { 0 }
+  target.words_in(field.width) * target.store_bytes + loops * target.loop_bytes + table_bytes
+}
+
+pub fn field_writes(
+  firmware: Firmware,
+  instance: Instance,
+  index: Size,
+  rule: Rule,
+) -> List<Write> {
+  field = firmware.records[instance.record].fields[index]
+  initial = instance.values[index]
+  leading = initial.leading.map(value => rule.store_declared(field.width, value))
+  rest = rule.store_declared(field.width, initial.rest)
+
+  var writes = runs(index, leading)
+  if table(index, leading) is some(write)
+      and flash_of(firmware, instance, [write]).if_zeroed
+        < flash_of(firmware, instance, writes).if_zeroed {
+    writes = [write]
+  }
+
+  if leading.size < field.item_count() and not rest.is_zero() {
+    contents = Contents.repeat(field.item_count() - leading.size, rest)
+    writes.push(Write { field: index, first: leading.size, contents })
+  }
+
+  writes
+}
+
+// Returns a write for each run of equal items that aren't zero.
+fn runs(field: Size, items: [Stored]) -> List<Write> {
+  var writes = List<Write>(), first: Size = 0
+  for at, item in items {
+    if at + 1 < items.size and items[at + 1] == item { continue }
+    if not item.is_zero() {
+      writes.push(Write { field, first, contents: :repeat(at + 1 - first, item) })
+    }
+
+    first = at + 1
+  }
+
+  writes
+}
+
+// Returns one write for all of the items that aren't zero, unless one of them is an address.
+fn table(field: Size, items: [Stored]) -> Write? {
+  if not items.all(item => item.is_number()) { return none }
+  first = try items.find_where(item => not item.is_zero())
+  last = try items.find_last_where(item => not item.is_zero())
+  Write { field, first, contents: :table(items[first..last + 1].map(item => item.bits)) }
+}
