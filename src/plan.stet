@@ -1,0 +1,113 @@
+// What changing a field means and costs, and the plan that follows from a set of changes.
+import ./encoding { Rule }
+import ./model { Field, Firmware, Record, Target }
+import ./startup { Startup }
+
+// Why a field's storage can't change, whatever the budget.
+pub table Obstacle | reason: Str {
+  visible          | "visible"
+  already_zero     | "its default is already zero"
+  uncounted        | "it has no access counts"
+}
+
+pub fn obstacle(field: Field) -> Obstacle? {
+  if field.is_visible { return :visible }
+  if field.default.is_zero() { return :already_zero }
+  if field.usage is none { return :uncounted }
+  none
+}
+
+// Returns the rule that stores a field's default as zero, if the field may have one.
+pub fn changed_rule(field: Field) -> Rule {
+  claim if field.is_visible { result is :original }
+  claim (result is :original) == (obstacle(field) is not none)
+  claim if result is not :original and (field.kind is :pointer or field.default.base is :nothing) {
+    result.store_declared(field.width, field.default).is_zero()
+  }
+
+  if obstacle(field) is not none { return :original }
+  match field.kind {
+    :unsigned | :signed | :pointer => :relative(field.default)
+    // Subtracting floats would round, so a float's bits are flipped, like those of a choice.
+    :boolean | :choice(_) | :float => :xor(field.default.bits)
+  }
+}
+
+// What a change adds to all of the accesses, and to the code that makes them.
+pub data Overhead { cycles: i128, code_bytes: Int }
+
+pub fn overhead(target: Target, field: Field) -> Overhead {
+  usage = field.usage else panic("only a field with access counts can change")
+  cost = match field.kind {
+    :unsigned | :signed => target.number
+    :boolean | :choice(_) => target.choice
+    :float => target.float
+    :pointer => target.pointer
+  }
+
+  words = target.words_in(field.width)
+  Overhead {
+    cycles: i128(usage.reads + usage.writes) * cost.cycles * words,
+    code_bytes: Int(usage.sites) * cost.bytes * words,
+  }
+}
+
+// There's a rule for each field of each record, and a startup for each instance.
+pub data Plan { rules: List<List<Rule>>, startups: List<Startup> }
+
+// `changes` says whether to change each field of each record.
+pub fn Plan.new(firmware: Firmware, changes: [List<Bool>]) -> Plan {
+  require changes.size == firmware.records.size
+
+  claim leaves_visible_fields(firmware, result)
+
+  rules = List.filled_by(changes.size, at => rules_for(firmware.records[at], changes[at]))
+  var startups = List<Startup>()
+  for instance in firmware.instances {
+    startups.push(startup.plan(firmware, instance, rules[instance.record]))
+  }
+
+  Plan { rules, startups }
+}
+
+fn rules_for(record: Record, changes: [Bool]) -> List<Rule> {
+  List.filled_by(record.fields.size, at => {
+    if changes[at] { changed_rule(record.fields[at]) } else { Rule.original }
+  })
+}
+
+pub spec fn leaves_visible_fields(firmware: Firmware, plan: Plan) -> Bool {
+  plan.rules.size == firmware.records.size and every r, record in firmware.records {
+    plan.rules[r].size == record.fields.size and every f, field in record.fields {
+      if field.is_visible { plan.rules[r][f] is :original }
+    }
+  }
+}
+
+pub data Totals {
+  flash_today: Int = 0,
+  startup_flash: Int = 0,
+  code_bytes: Int = 0,
+  cycles: i128 = 0,
+}
+
+pub fn Totals.flash_planned(self) -> Int { @startup_flash + @code_bytes }
+
+pub fn Plan.totals(self, firmware: Firmware) -> Totals {
+  var totals = Totals {}
+  for at, instance in firmware.instances {
+    totals.flash_today += startup.flash_today(firmware, instance)
+    totals.startup_flash += @startups[at].flash
+  }
+
+  for r, record in firmware.records {
+    for f, field in record.fields {
+      if @rules[r][f] is :original { continue }
+      added = overhead(firmware.target, field)
+      totals.code_bytes += added.code_bytes
+      totals.cycles += added.cycles
+    }
+  }
+
+  totals
+}
