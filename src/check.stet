@@ -1,0 +1,118 @@
+// Checks a plan against the declarations, by carrying out its startup in zeroed memory. It takes
+// nothing from the planner but the plan, so it runs before anything is printed.
+import ./encoding { Addresses, Rule, Width }
+import ./model { Field, Firmware, Initial, Instance }
+import ./plan { Plan }
+import ./startup { Write }
+
+// Any of these is a bug in the planner.
+pub type Fault =
+  | wrong_value(instance: Text, field: Text)
+  | stray_write(instance: Text, field: Text)
+  | visible_field_changed(record: Text, field: Text)
+  | over_budget
+  | more_flash
+
+// Returns how many values it compared in each instance.
+pub fn verify(firmware: Firmware, plan: Plan, budget: Size) -> List<Int> fails Fault {
+  claim if succeeds { plan.totals(firmware).cycles <= budget }
+  claim if succeeds {
+    plan.totals(firmware).flash_planned() <= plan.totals(firmware).flash_today
+  }
+
+  totals = plan.totals(firmware)
+  if totals.cycles > budget { fail :over_budget }
+  if totals.flash_planned() > totals.flash_today { fail :more_flash }
+  for r, record in firmware.records {
+    for f, field in record.fields {
+      if field.is_visible and plan.rules[r][f] is not :original {
+        fail :visible_field_changed(record.name, field.name)
+      }
+    }
+  }
+
+  symbols = sample_addresses(firmware)
+  var counts = List<Int>()
+  for at, instance in firmware.instances {
+    record = firmware.records[instance.record]
+    var memory = List.filled(record.size, u8(0)), compared = 0
+    for element in 0..instance.element_count() {
+      addresses = Addresses { own: symbols[at] + u64(element * record.size), symbols }
+      if element > 0 { memory.fill(0) }
+      for write in plan.startups[at].writes {
+        apply(edit memory, instance, record.fields[write.field], write, addresses)
+      }
+
+      for f, field in record.fields {
+        if not loads_as_declared(
+          memory,
+          field,
+          plan.rules[instance.record][f],
+          instance.values[f],
+          addresses,
+        ) {
+          fail :wrong_value(instance.name, field.name)
+        }
+
+        compared += field.item_count()
+      }
+    }
+
+    counts.push(compared)
+  }
+
+  counts
+}
+
+// Places the instances one after another, and the externs somewhere else.
+fn sample_addresses(firmware: Firmware) -> List<u64> {
+  var addresses = List<u64>(), next = u64(0x2000_0108)
+  for instance in firmware.instances {
+    addresses.push(next)
+    next += u64(firmware.size_of(instance))
+  }
+
+  addresses + List.filled_by(firmware.externs.size, at => u64(0x0800_c001 + 4 * at))
+}
+
+fn apply(edit memory: [u8], instance: Instance, field: Field, write: Write, addresses: Addresses) {
+  if write.first + write.count() > field.item_count() {
+    fail Fault.stray_write(instance.name, field.name)
+  }
+
+  for position in 0..write.count() {
+    at = field.offset + (write.first + position) * field.width.bytes
+    bits = write.item(position).linked(field.width, addresses)
+    match field.width {
+      :one => memory[at] = u8(bits)
+      :two => memory.store_le16(at, u16(bits))
+      :four => memory.store_le32(at, u32(bits))
+      :eight => memory.store_le64(at, bits)
+    }
+  }
+}
+
+fn loads_as_declared(
+  memory: [u8],
+  field: Field,
+  rule: Rule,
+  initial: Initial,
+  addresses: Addresses,
+) -> Bool {
+  for index in 0..field.item_count() {
+    stored = bits_at(memory, field.offset + index * field.width.bytes, field.width)
+    declared = initial.item(index).linked(field.width, addresses)
+    if rule.load(field.width, stored, addresses) != declared { return false }
+  }
+
+  true
+}
+
+fn bits_at(memory: [u8], at: Size, width: Width) -> u64 {
+  match width {
+    :one => memory[at]
+    :two => memory.load_le16(at)
+    :four => memory.load_le32(at)
+    :eight => memory.load_le64(at)
+  }
+}

@@ -1,0 +1,54 @@
+import ./encoding { Stored }
+import ./reader
+import ./startup { Write }
+
+// Returns firmware with a plan that changes all that it can, at a cost of 30 cycles.
+fn sample() -> (Firmware, Plan) {
+  firmware = reader.read("""
+    record R \{
+      control: u8 visible;
+      levels: i16[8] = -1 reads 10 writes 0 sites 1;
+      next: ptr = &self.levels[1] reads 10 writes 0 sites 1;
+    }
+    instance x: R \{ control = 3; levels = [4, 5, 6]; }
+    instance pool[3]: R \{ next = &pool; }
+    """)
+
+  (firmware, Plan(firmware, [[true, true, true]]))
+}
+
+test "a sound plan passes, and every item of every element is compared" {
+  (firmware, plan) = sample()
+  expect verify(firmware, plan, 30) == [10, 30]
+}
+
+test "a missing write is found" {
+  var (firmware, plan) = sample()
+  _ = plan.startups[0].writes.remove(each(0, 1))
+  expect verify(firmware, plan, 30) fails :wrong_value("x", _)
+}
+
+test "a write that's right only for an array's first element is found" {
+  var (firmware, plan) = sample()
+  plan.startups[1].writes[0].contents = :repeat(1, Stored { bits: 0xffff_fffc })
+  expect verify(firmware, plan, 30) fails :wrong_value("pool", "next")
+}
+
+test "a write into padding is found" {
+  var (firmware, plan) = sample()
+  plan.startups[0].writes.push(Write { field: 0, first: 1, contents: :table([1]) })
+  expect verify(firmware, plan, 30) fails :stray_write("x", "control")
+}
+
+test "a changed visible field is found" {
+  var (firmware, plan) = sample()
+  firmware.records[0].fields[1].is_visible = true
+  expect verify(firmware, plan, 30) fails :visible_field_changed("R", "levels")
+}
+
+test "a plan that costs too much is found" {
+  var (firmware, plan) = sample()
+  expect verify(firmware, plan, 29) fails :over_budget
+  firmware.target.number.bytes = 100
+  expect verify(firmware, plan, 30) fails :more_flash
+}
