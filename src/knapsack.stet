@@ -1,0 +1,167 @@
+// Spends a budget of cycles so as to save the most flash. The answers are exact.
+//
+// A *frontier* is a list of offers in which each takes more cycles and saves more than the one
+// before, so that none is simply worse than another.
+
+pub data Offer { cycles: Size, saved: Int }
+
+// Returns the frontier of all the sets of items that fit the budget.
+pub fn subsets(items: [Offer], budget: Size) -> List<Offer> {
+  var frontier: List<Offer> = [Offer { cycles: 0, saved: 0 }]
+  for item in items {
+    if item.saved > 0 { frontier = merge(frontier, frontier, item, budget) }
+  }
+
+  frontier
+}
+
+// Returns which of the items make up the set that saves the most within the budget.
+pub fn best_subset(items: [Offer], budget: Size) -> List<Bool> {
+  groups = items.map(item => subsets([item], budget))
+  choose(groups, budget).map(offer => offer.saved > 0)
+}
+
+// Returns the frontier of the offers in `kept`, and of those in `moved` with `extra` added to each.
+pub fn merge(kept: [Offer], moved: [Offer], extra: Offer, budget: Size) -> List<Offer> {
+  var merged = List<Offer>(), at = 0
+  merged.reserve(max(kept.size, moved.size))
+  for offer in moved {
+    cycles = offer.cycles + extra.cycles
+    if cycles > budget { break }
+    while at < kept.size and kept[at].cycles <= cycles {
+      add(edit merged, kept[at])
+      at += 1
+    }
+
+    add(edit merged, Offer { cycles, saved: offer.saved + extra.saved })
+  }
+
+  for offer in kept[at..] { add(edit merged, offer) }
+  merged
+}
+
+// Adds an offer that takes at least as many cycles as those already in the frontier.
+inline fn add(edit frontier: List<Offer>, offer: Offer) {
+  if edit frontier.last() is some(last) {
+    if offer.saved <= last.saved { return }
+    if offer.cycles == last.cycles {
+      last = offer
+      return
+    }
+  }
+
+  frontier.push(offer)
+}
+
+// Takes one offer from each group, to save the most within the budget, and then to take the fewest
+// cycles. Each group is a frontier whose first offer takes no cycles.
+//
+// It finds how the best answer divides the budget between two halves of the groups, and then solves
+// each half. That needs only a few frontiers at a time, and no table of every step's choices.
+pub fn choose(groups: [List<Offer>], budget: Size) -> List<Offer> {
+  if groups.size <= 1 {
+    return groups.map(group => group[group.partition_point(offer => offer.cycles <= budget) - 1])
+  }
+
+  bound = greedy_bound(groups, budget) else return groups.map(group => group[group.size - 1])
+  (left, right) = (groups[..groups.size / 2], groups[groups.size / 2..])
+  (left_budget, right_budget) =
+    best_split(combine(left, budget, bound), combine(right, budget, bound), budget)
+  choose(left, left_budget) + choose(right, right_budget)
+}
+
+fn best_split(left: [Offer], right: [Offer], budget: Size) -> (Size, Size) {
+  var best: (Offer, Offer)? = none, end = right.size
+  for offer in left {
+    while end > 0 and offer.cycles + right[end - 1].cycles > budget { end -= 1 }
+    if end == 0 { break }
+    pair = (offer, right[end - 1])
+    if best is not some(other) or rank(pair) > rank(other) { best = pair }
+  }
+
+  (first, second) = best else panic("the bound keeps the greedy answer, or a better one")
+  (first.cycles, second.cycles)
+}
+
+fn rank(pair: (Offer, Offer)) -> (Int, Int) {
+  (pair.0.saved + pair.1.saved, -(pair.0.cycles + pair.1.cycles))
+}
+
+// Returns the frontier of one offer from each group, without what the bound rules out.
+fn combine(groups: [List<Offer>], budget: Size, bound: Bound) -> List<Offer> {
+  var frontier: List<Offer> = [Offer { cycles: 0, saved: 0 }], least_profit = -bound.slack
+  for group in groups {
+    best = bound.best_profit(group)
+    var next = List<Offer>()
+    for offer in group {
+      if bound.profit(offer) >= best - bound.slack { next = merge(next, frontier, offer, budget) }
+    }
+
+    least_profit += best
+    next.retain(offer => bound.profit(offer) >= least_profit)
+    frontier = next
+  }
+
+  frontier
+}
+
+// With a price on cycles, each group has a most profitable offer. An answer that gives up more than
+// `slack` of that profit can't be as good as the greedy one, which rules out nearly all of them.
+type Bound { price: Offer, slack: i128 }
+
+// The result is scaled by `price.cycles`, to keep it whole.
+inline fn Bound.profit(self, offer: Offer) -> i128 {
+  i128(offer.saved) * @price.cycles - i128(offer.cycles) * @price.saved
+}
+
+fn Bound.best_profit(self, group: [Offer]) -> i128 {
+  group.map(offer => @profit(offer)).max() else panic("a group has an offer")
+}
+
+// Takes the steps that save the most for each cycle, and prices cycles by the first step that
+// doesn't fit. Returns none if they all fit.
+fn greedy_bound(groups: [List<Offer>], budget: Size) -> Bound? {
+  var steps = List<(Size, Offer)>()
+  for index, group in groups {
+    for step in convex_steps(group) { steps.push((index, step)) }
+  }
+
+  steps.sort_with((a, b) => is_steeper(a.1, b.1))
+  var price: Offer? = none, is_stopped = List.filled(groups.size, false)
+  var left = budget, saved = groups.sum(group => group[0].saved)
+  for (index, step) in steps {
+    if is_stopped[index] { continue }
+    if step.cycles <= left {
+      left -= step.cycles
+      saved += step.saved
+    } else {
+      is_stopped[index] = true
+      if price is none { price = step }
+    }
+  }
+
+  var bound = Bound { price: try price, slack: 0 }
+  bound.slack =
+    groups.sum(group => bound.best_profit(group)) - bound.profit(Offer { cycles: budget, saved })
+  bound
+}
+
+// Returns steps that lead from a frontier's first offer to its last, none steeper than the one
+// before. A step skips the offers that lie below it.
+fn convex_steps(frontier: [Offer]) -> List<Offer> {
+  var steps = List<Offer>()
+  for at in 1..frontier.size {
+    (from, to) = (frontier[at - 1], frontier[at])
+    var step = Offer { cycles: to.cycles - from.cycles, saved: to.saved - from.saved }
+    while steps.last() is some(last) and is_steeper(step, last) {
+      step = Offer { cycles: last.cycles + step.cycles, saved: last.saved + step.saved }
+      steps.truncate(steps.size - 1)
+    }
+
+    steps.push(step)
+  }
+
+  steps
+}
+
+fn is_steeper(a: Offer, b: Offer) -> Bool { i128(a.saved) * b.cycles > i128(b.saved) * a.cycles }

@@ -1,0 +1,77 @@
+import random
+
+fn offer(cycles: Size, saved: Int) -> Offer { Offer { cycles, saved } }
+
+fn total(offers: [Offer]) -> Offer {
+  offer(offers.sum(each_offer => each_offer.cycles), offers.sum(each_offer => each_offer.saved))
+}
+
+// The plain version: a table of the most that's saved with exactly each number of cycles.
+fn plain_best(groups: [List<Offer>], budget: Size) -> Offer {
+  var most = Map.of_pairs([(0, 0)])
+  for group in groups {
+    var next = Map<Int, Int>()
+    for cycles, saved in most {
+      for added in group {
+        if cycles + added.cycles > budget { continue }
+        edit entry = next.get_or_insert(cycles + added.cycles, saved + added.saved)
+        entry = max(entry, saved + added.saved)
+      }
+    }
+
+    most = next
+  }
+
+  most.map((cycles, saved) => offer(cycles, saved)).max_by(best => (best.saved, -best.cycles))
+    else panic("doing nothing fits")
+}
+
+test "the steepest item isn't always the one to take" {
+  expect best_subset([offer(6, 7), offer(5, 5), offer(5, 5)], 10) == [false, true, true]
+}
+
+test "a free item is taken, and one that saves nothing isn't" {
+  expect best_subset([offer(0, 1), offer(0, 0), offer(1, -1), offer(9, 9)], 8)
+    == [true, false, false, false]
+  expect best_subset([], 8) == []
+}
+
+test "of two answers that save the same, the one with fewer cycles wins" {
+  expect best_subset([offer(5, 4), offer(4, 4), offer(6, 4)], 6) == [false, true, false]
+}
+
+test "the largest numbers don't overflow" {
+  items = [offer(1 << 56, 1 << 32), offer(1 << 55, 1 << 31), offer(1 << 55, (1 << 31) + 1)]
+  expect best_subset(items, 1 << 56) == [false, true, true]
+}
+
+test "choose agrees with the plain version" (seed: u32) {
+  var rng = random.new(seed), groups = List<List<Offer>>()
+  for _ in 0..rng.below(14) {
+    var group: List<Offer> = [offer(0, rng.below(5))]
+    for at in 0..rng.below(5) {
+      group.push(offer(group[at].cycles + 1 + rng.below(9), group[at].saved + 1 + rng.below(9)))
+    }
+
+    groups.push(group)
+  }
+
+  budget = rng.below(120)
+  chosen = choose(groups, budget)
+  expect chosen.size == groups.size
+  for at, group in groups { expect group.has(chosen[at]) }
+  expect total(chosen) == plain_best(groups, budget)
+}
+
+test "subsets and best_subset agree with the plain version" (pairs: List<(u8, i8)>, budget: u8) {
+  items = pairs.map(((cycles, saved)) => offer(cycles, saved))
+  expected = plain_best(items.map(item => copy [offer(0, 0), item][..]), budget)
+  expect subsets(items, budget).last() == expected
+
+  var taken = List<Offer>()
+  for at, is_taken in best_subset(items, budget) {
+    if is_taken { taken.push(items[at]) }
+  }
+
+  expect total(taken) == expected
+}
