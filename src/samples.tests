@@ -1,0 +1,71 @@
+// Generates declarations for other modules' tests.
+import random { Rng }
+
+// Each type has few values, so that instances often agree with each other and with the default.
+const types: List<(Text, List<Text>)> = [
+  ("u8", ["0", "1", "255"]),
+  ("i16", ["0", "-32768", "32767"]),
+  ("u32", ["0", "115200", "0xffffffff"]),
+  ("i64", ["0", "-1", "-9223372036854775808"]),
+  ("bool", ["false", "true", "true"]),
+  ("Mode", ["off", "failed", "running"]),
+  ("f32", ["0", "-0.0", "nan"]),
+  ("f64", ["0", "0.1", "-inf"]),
+  ("ptr", ["null", "&self", "&self.f0"]),
+  ("ptr", ["&x0_0", "&handler", "0x4000"]),
+  ("ptr", ["&self.f0", "&x0_0.f0", "&handler"]),
+]
+
+// Each record has up to `max_fields` fields and up to `max_instances` instances.
+pub fn declarations(seed: u32, records: Size, max_fields: Size, max_instances: Size) -> Text {
+  var rng = random.new(seed)
+  var text = """
+    set pointer_size = {[2, 4, 8][rng.below(3)]}; set store_bytes = {2 + rng.below(8)};
+    choice Mode: i8 \{ off, running, failed = -1 } extern handler;
+    """
+
+  for record in 0..records {
+    var fields = List<(Size, Size?)>()
+    text.add("\nrecord R{record} \{")
+    for at in 0..1 + rng.below(max_fields) {
+      kind = rng.below(types.size)
+      length: Size? = if rng.below(4) == 0 { 1 + rng.below(12) } else { none }
+      fields.push((kind, length))
+      text.add("\n  f{at}: {types[kind].0}{brackets(length)} = {value(edit rng, kind)}")
+      if rng.below(8) == 0 { text.add(" visible") }
+      if rng.below(10) > 0 {
+        text.add(" reads {rng.below(20)} writes {rng.below(3)} sites 1")
+      }
+
+      text.add(";")
+    }
+
+    text.add("\n}")
+    for at in 0..1 + rng.below(max_instances) {
+      length: Size? = if rng.below(5) == 0 { 1 + rng.below(4) } else { none }
+      text.add("\ninstance x{record}_{at}{brackets(length)}: R{record} \{")
+      text.add("{overrides(edit rng, fields)} }")
+    }
+  }
+
+  text
+}
+
+fn overrides(edit rng: Rng, fields: [(Size, Size?)]) -> Text {
+  var text = ""
+  for at, (kind, length) in fields {
+    if rng.below(4) > 0 { continue }
+    var items = List<Text>()
+    for _ in 0..rng.below((length else 0) + 1) { items.push(value(edit rng, kind)) }
+    initial = if items.is_empty() { value(edit rng, kind) } else { "[{items.join(", ")}]" }
+    text.add(" f{at} = {initial};")
+  }
+
+  text
+}
+
+fn value(edit rng: Rng, kind: Size) -> Text { types[kind].1[rng.below(3)] }
+
+fn brackets(length: Size?) -> Text {
+  if length is some(count) { "[{count}]" } else { "" }
+}
