@@ -1,0 +1,99 @@
+import ./check
+import ./reader
+import ./samples
+
+fn changed_fields(declarations: Str, budget: Size) -> List<Text> {
+  firmware = reader.read(declarations)
+  rules = best_plan(firmware, budget).plan.rules
+  var names = List<Text>()
+  for r, record in firmware.records {
+    for f, field in record.fields {
+      if rules[r][f] is not :original { names.push(field.name) }
+    }
+  }
+
+  names
+}
+
+test "records share the budget, down to its last cycle" {
+  declarations = """
+    record A \{ hot: u32 = 1 reads 90 writes 10 sites 1; buffer: u8[64]; }
+    record B \{ cold: u32 = 1 reads 9 writes 1 sites 1; buffer: u8[64]; }
+    instance a1: A; instance a2: A; instance b: B;
+    """
+
+  expect [9, 10, 99, 100, 109, 110].map(budget => changed_fields(declarations, budget).join(" "))
+    == ["", "cold", "cold", "hot", "hot", "hot cold"]
+}
+
+test "changes that pay only together are made together, or not at all" {
+  declarations = """
+    record R \{ a: u32 = 1 reads 1 writes 0 sites 1; b: u32 = 2 reads 1 writes 0 sites 1; }
+    instance x: R; instance y: R;
+    """
+
+  expect changed_fields(declarations, 1) == []
+  expect changed_fields(declarations, 2) == ["a", "b"]
+}
+
+test "a field isn't changed if its code would outweigh its data, or nothing starts at its default" {
+  expect changed_fields("record R \{ a: u32 = 1 reads 1 writes 0 sites 9; } instance x: R;", 99)
+    == []
+  expect changed_fields("record R \{ a: u32 = 1 reads 0 writes 0 sites 0; }", 99) == []
+  expect changed_fields(
+    "record R \{ a: u32 = 1 reads 0 writes 0 sites 0; } instance x: R \{ a = 2; }",
+    99,
+  ) == []
+}
+
+test "the largest counts and costs don't overflow" {
+  most = 1 << 56
+  expect changed_fields(
+    """
+      set number_cycles = 65535; set number_bytes = 65535; set pointer_size = 2;
+      record R \{ a: u64[99] = 1 reads {most} writes {most} sites 0xffffffff; } instance x: R;
+      """,
+    most,
+  ) == []
+}
+
+// The plain version: builds the plan for every set of fields, and returns the least flash within
+// the budget, with the fewest cycles that give it.
+fn plain_best(firmware: Firmware, budget: Size) -> (Int, i128) {
+  var results = List<(Int, i128)>()
+  for set in 0..1 << firmware.records.sum(record => record.fields.size) {
+    var bits = set, changes = List<List<Bool>>()
+    for record in firmware.records {
+      changes.push(List.filled_by(record.fields.size, at => (bits >> at) & 1 == 1))
+      bits >>= record.fields.size
+    }
+
+    totals = Plan(firmware, changes).totals(firmware)
+    if totals.cycles <= budget { results.push((totals.flash_planned(), totals.cycles)) }
+  }
+
+  results.min() else panic("changing nothing fits")
+}
+
+test "no other set of changes does better" (seed: u32, budget: u8, is_one_record: Bool) {
+  firmware = reader.read(
+    if is_one_record {
+      samples.declarations(seed, 1, max_fields: 7, max_instances: 12)
+    } else {
+      samples.declarations(seed, 2, max_fields: 4, max_instances: 4)
+    }
+  )
+
+  outcome = best_plan(firmware, budget)
+  totals = outcome.plan.totals(firmware)
+  expect outcome.is_best
+  expect (totals.flash_planned(), totals.cycles) == plain_best(firmware, budget)
+}
+
+test "every plan passes the check, even where the search can't try everything" (
+  seed: u32,
+  budget: u16,
+) {
+  firmware = reader.read(samples.declarations(seed, 3, max_fields: 24, max_instances: 20))
+  _ = check.verify(firmware, best_plan(firmware, budget).plan, budget)
+}
