@@ -22,6 +22,14 @@ pub fn Target.words_in(self, width: Width) -> Int { width.bytes.ceil_div(@pointe
 
 pub data Choice { name: Text, is_signed: Bool, width: Width, codes: Map<Text, u64> }
 
+pub fn Choice.option_name(self, code: u64) -> Text {
+  for name, other in @codes {
+    if other == code { return name }
+  }
+
+  panic("a declared value is one of its choice's options")
+}
+
 pub type Kind = unsigned | signed | boolean | float | pointer | choice(Size)
 
 // An array's `width` and `default` are those of each item.
@@ -65,4 +73,12 @@ pub data Firmware {
 
 pub fn Firmware.size_of(self, instance: Instance) -> Size {
   @records[instance.record].size * instance.element_count()
+}
+
+pub fn Firmware.symbol_name(self, symbol: Size) -> Str {
+  if symbol < @instances.size {
+    @instances[symbol].name
+  } else {
+    @externs[symbol - @instances.size]
+  }
 }

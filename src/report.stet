@@ -1,0 +1,187 @@
+// Describes a plan for a person: its storage rules, startup writes, costs and check.
+import unicode
+import ./encoding { Base, Rule, Stored, Value, Width }
+import ./model { Field, Firmware, Instance }
+import ./plan
+import ./search { Outcome }
+import ./spelling { brackets, float_text, hex, signed }
+import ./startup { Startup, Write }
+
+// `compared` has how many values the check compared in each instance.
+pub fn describe(firmware: Firmware, outcome: Outcome, budget: Size, compared: [Int]) -> Text {
+  var out =
+    "STORAGE RULES (arithmetic wraps at the field's width, and self is the record's address)\n"
+  for at in 0..firmware.records.size { add_rules(edit out, firmware, outcome, at) }
+
+  out.add("\nSTARTUP WRITES (after memory is zeroed)\n\n")
+  for at, instance in firmware.instances {
+    add_startup(edit out, firmware, instance, outcome.plan.startups[at])
+  }
+
+  out.add("\nCOST\n\n")
+  add_cost(edit out, firmware, outcome, budget)
+
+  out.add("\nCHECK (zeroed memory, then the writes, then each value loaded by its rule)\n\n")
+  for at, instance in firmware.instances {
+    out.add("{title(instance)}: {compared[at].with_noun("value")} as declared\n")
+  }
+
+  visible = firmware.records.sum(record => record.fields.count(field => field.is_visible))
+  out.add("Passed, with {visible.with_noun("visible field")} in the original encoding.\n")
+  out
+}
+
+fn add_rules(edit out: Text, firmware: Firmware, outcome: Outcome, index: Size) {
+  record = firmware.records[index]
+  var rows: List<List<Text>> = [["  field", "default", "cycles", "code", "stored as"]]
+  var not_zero = List<Text>(), has_self_pointer = false
+  for at, field in record.fields {
+    rule = outcome.plan.rules[index][at]
+    var row: List<Text> = [
+      "  {field.name}{brackets(field.length)}",
+      value_text(firmware, field, field.default),
+    ]
+    if rule is :original {
+      row.extend([
+        "",
+        "",
+        "unchanged: {why_unchanged(firmware, field, outcome.forgone[index][at])}",
+      ])
+      if not field.default.is_zero() { not_zero.push(field.name) }
+    } else {
+      added = plan.overhead(firmware.target, field)
+      row.extend(["{added.cycles}", "{added.code_bytes}", rule_text(firmware, field, rule)])
+      if field.default.base is :own { has_self_pointer = true }
+    }
+
+    rows.push(row)
+  }
+
+  out.add("\n{record.name}, {record.size.with_noun("byte")}: the default state is all zero")
+  if not not_zero.is_empty() { out.add(" except for {not_zero.join(", ")}") }
+  out.add("\n{unicode.format_table(rows, [:left, :left, :right, :right])}")
+  if has_self_pointer {
+    out.add(
+      "  A byte-for-byte copy of this record would move its relative pointers, even null ones.\n"
+    )
+  }
+}
+
+fn why_unchanged(firmware: Firmware, field: Field, forgone: Int) -> Text {
+  if plan.obstacle(field) is some(obstacle) { return obstacle.reason }
+  if forgone <= 0 { return "changing it alone saves no flash" }
+  cycles = plan.overhead(firmware.target, field).cycles
+  "saving {forgone.with_noun("byte")} would take {cycles} more cycles"
+}
+
+fn rule_text(firmware: Firmware, field: Field, rule: Rule) -> Text {
+  match rule {
+    :original => "value"
+    :relative(origin) => {
+      distance = value_text(firmware, field, origin)
+      if distance.strip_prefix("-") is some(size) { return "value + {size}" }
+      if distance.contains("+") { "value - ({distance})" } else { "value - {distance}" }
+    }
+    :xor(pattern) => match field.kind {
+      :boolean => "value xor 1: false=1 true=0"
+      :choice(index) => {
+        codes = firmware.choices[index].codes.map((name, code) => "{name}={code ^ pattern}")
+        "value xor {pattern}: {codes.join(" ")}"
+      }
+      else => "bits xor {hex(pattern, field.width)}"
+    }
+  }
+}
+
+fn add_startup(edit out: Text, firmware: Firmware, instance: Instance, startup: Startup) {
+  out.add("{title(instance)}: ")
+  if startup.writes.is_empty() { return out.add("nothing to write\n") }
+  out.add(if startup.is_copied { "an initial copy is smallest, at " } else { "" })
+  out.add("{startup.flash.with_noun("byte")} of flash")
+  out.add(if instance.length is none { "\n" } else { ", to write in each element\n" })
+  for write in startup.writes {
+    field = firmware.records[instance.record].fields[write.field]
+    offset = field.offset + write.first * field.width.bytes
+    out.add("  +{"{offset}".pad_end(4)} {field.name}{items_text(field, write)} = ")
+    match write.contents {
+      :repeat(_, stored) => {
+        declared = value_text(firmware, field, instance.values[write.field].item(write.first))
+        out.add("{stored_text(firmware, field.width, stored)}, which loads as {declared}")
+      }
+      :table(items) => out.add("[{items.map(bits => hex(bits, field.width)).join(", ")}]")
+    }
+
+    out.add(if startup.is_copied and write.needs_code() { ", after the copy\n" } else { "\n" })
+  }
+}
+
+fn items_text(field: Field, write: Write) -> Text {
+  if field.length is none { return "" }
+  if write.count() == 1 { return "[{write.first}]" }
+  "[{write.first} to {write.first + write.count() - 1}]"
+}
+
+fn add_cost(edit out: Text, firmware: Firmware, outcome: Outcome, budget: Size) {
+  totals = outcome.plan.totals(firmware)
+  var copied = 0
+  for at, startup in outcome.plan.startups {
+    if startup.is_copied { copied += firmware.size_of(firmware.instances[at]) }
+  }
+
+  rows: List<List<Text>> = [
+    ["bytes of flash", "today", "planned"],
+    cost_row("  initial copies", totals.flash_today, copied),
+    cost_row("  startup writes", 0, totals.startup_flash - copied),
+    cost_row("  code at accesses", 0, totals.code_bytes),
+    cost_row("  total", totals.flash_today, totals.flash_planned()),
+  ]
+
+  out.add(unicode.format_table(rows, [:left, :right, :right]))
+  saved = totals.flash_today - totals.flash_planned()
+  out.add("Saves {saved.with_noun("byte")} for {Int(totals.cycles).with_noun("extra cycle")}, ")
+  out.add("out of a budget of {budget.with_commas()}.\n")
+  out.add(
+    if outcome.is_best {
+      "No other set of changes within the budget saves more.\n"
+    } else {
+      "A record has too many fields and unlike instances to try every set of changes.\n"
+    }
+  )
+}
+
+fn cost_row(label: Str, today: Int, planned: Int) -> List<Text> {
+  [label, today.with_commas(), planned.with_commas()]
+}
+
+fn title(instance: Instance) -> Text { "{instance.name}{brackets(instance.length)}" }
+
+fn stored_text(firmware: Firmware, width: Width, stored: Stored) -> Text {
+  var text = hex(stored.bits, width)
+  if stored.plus is not :nothing { text.add(" + {base_text(firmware, stored.plus)}") }
+  if stored.minus is not :nothing { text.add(" - {base_text(firmware, stored.minus)}") }
+  text
+}
+
+fn base_text(firmware: Firmware, base: Base) -> Text {
+  match base {
+    :nothing => "0"
+    :own => "self"
+    :symbol(index) => "&{firmware.symbol_name(index)}"
+  }
+}
+
+fn value_text(firmware: Firmware, field: Field, value: Value) -> Text {
+  if value.base is not :nothing {
+    base = base_text(firmware, value.base)
+    return if value.bits == 0 { base } else { "{base} + {value.bits}" }
+  }
+
+  match field.kind {
+    :unsigned => "{value.bits}"
+    :signed => "{signed(value.bits, field.width)}"
+    :boolean => "{value.bits == 1}"
+    :float => float_text(value.bits, field.width)
+    :pointer => if value.bits == 0 { "null" } else { hex(value.bits, field.width) }
+    :choice(index) => firmware.choices[index].option_name(value.bits)
+  }
+}

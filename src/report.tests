@@ -1,0 +1,77 @@
+import ./check
+import ./reader
+import ./search
+
+fn report_on(declarations: Str, budget: Size) -> Text {
+  firmware = reader.read(declarations)
+  outcome = search.best_plan(firmware, budget)
+  describe(firmware, outcome, budget, check.verify(firmware, outcome.plan, budget))
+}
+
+test "a whole report, worked by hand" {
+  declarations = """
+    choice Mode: u8 \{ off, idle, busy }
+    record Motor \{
+      control: u8 = 3 visible;
+      mode: Mode = busy reads 4 writes 1 sites 1;
+      trim: i16[4] = -2 reads 10 writes 0 sites 1;
+      next: ptr = &self.trim reads 5 writes 5 sites 1;
+      speed: u32 = 7 reads 900 writes 0 sites 1;
+      log: u8[80];
+    }
+    instance left: Motor \{ control = 0; speed = 0; trim = [-2, 5]; }
+    instance rest[3]: Motor \{ control = 0; log = [0, 1, 2, 3]; }
+    instance right: Motor \{ next = null; }
+    """
+
+  expect report_on(declarations, 100) == """
+    STORAGE RULES (arithmetic wraps at the field's width, and self is the record's address)
+
+    Motor, 100 bytes: the default state is all zero except for control, speed
+      field    default   cycles  code  stored as
+      control  3                       unchanged: visible
+      mode     busy           5     4  value xor 2: off=2 idle=3 busy=0
+      trim[4]  -2            10     4  value + 2
+      next     self + 2      20     6  value - (self + 2)
+      speed    7                       unchanged: saving 12 bytes would take 900 more cycles
+      log[80]  0                       unchanged: its default is already zero
+      A byte-for-byte copy of this record would move its relative pointers, even null ones.
+
+    STARTUP WRITES (after memory is zeroed)
+
+    left: 8 bytes of flash
+      +4    trim[1] = 0x0007, which loads as 5
+    rest[3]: 43 bytes of flash, to write in each element
+      +16   speed = 0x00000007, which loads as 7
+      +21   log[1 to 3] = [0x01, 0x02, 0x03]
+    right: 24 bytes of flash
+      +0    control = 0x03, which loads as 3
+      +12   next = 0xfffffffe - self, which loads as null
+      +16   speed = 0x00000007, which loads as 7
+
+    COST
+
+    bytes of flash      today  planned
+      initial copies      500        0
+      startup writes        0       75
+      code at accesses      0       14
+      total               500       89
+    Saves 411 bytes for 35 extra cycles, out of a budget of 100.
+    No other set of changes within the budget saves more.
+
+    CHECK (zeroed memory, then the writes, then each value loaded by its rule)
+
+    left: 88 values as declared
+    rest[3]: 264 values as declared
+    right: 88 values as declared
+    Passed, with 1 visible field in the original encoding.
+
+    """
+}
+
+test "an instance that keeps its copy has what's in it listed" {
+  expect report_on("record R \{ a: u8 = 1; b: u8; } instance x: R;", 0).contains("""
+    x: an initial copy is smallest, at 2 bytes of flash
+      +0    a = 0x01, which loads as 1
+    """)
+}
