@@ -1,0 +1,109 @@
+"""Generates random declarations, along with the layout and the values that they declare."""
+import os
+import struct
+import subprocess
+from types import SimpleNamespace as Item
+
+MODES = {"off": 0, "idle": 1, "failed": -1, "busy": 300}
+KINDS = "u8 u16 u32 u64 i8 i16 i32 i64 f32 f64 bool Mode ptr ptr ptr".split()
+
+
+def width_of(kind, pointer_size):
+    return {"bool": 1, "Mode": 2, "ptr": pointer_size}.get(kind) or int(kind[1:]) // 8
+
+
+def values_for(field, record):
+    """Returns some values, each as it's declared and as its bits, which may be added to a base."""
+    count = 256**field.width
+
+    def value(text, bits, base=None):
+        return Item(text=str(text), bits=bits % count, base=base)
+
+    if field.kind == "bool":
+        return [value("false", 0), value("true", 1)]
+    if field.kind == "Mode":
+        return [value(name, code) for name, code in MODES.items()]
+    if field.kind == "ptr":
+        last = record.fields[-1]
+        return [
+            value("null", 0),
+            value("0x4000", 0x4000),
+            value("&handler", 0, "handler"),
+            value("&self", 0, "self"),
+            value(f"&self.{last.name}", last.offset, "self"),
+            value(f"&{record.name}_0.{last.name}", last.offset, f"{record.name}_0"),
+        ]
+    if field.kind[0] == "f":
+        layout = "<f" if field.width == 4 else "<d"
+        return [
+            value(text, int.from_bytes(struct.pack(layout, float(text)), "little"))
+            for text in ["0", "-0.0", "0.1", "3", "1e-40", "3e38", "inf", "-inf", "nan"]
+        ]
+    low = -count // 2 if field.kind[0] == "i" else 0
+    return [value(number, number) for number in [0, 1, 100, low, low + 1, low + count - 1]]
+
+
+def brackets(length):
+    return f"[{length}]" if length else ""
+
+
+def make_record(rng, name, pointer_size):
+    record, end = Item(name=name, fields=[]), 0
+    for index in range(rng.randint(1, 12)):
+        kind, length = rng.choice(KINDS), rng.choice([None, None, None, 1, 3, 20])
+        width = width_of(kind, pointer_size)
+        end += -end % width
+        field = Item(name=f"f{index}", kind=kind, width=width, length=length, offset=end)
+        field.is_visible = rng.random() < 0.15
+        record.fields.append(field)
+        end += width * (length or 1)
+    record.size = end + -end % max(field.width for field in record.fields)
+
+    record.text = f"record {name} {{\n"
+    for field in record.fields:
+        field.default = rng.choice(values_for(field, record))
+        record.text += (
+            f"  {field.name}: {field.kind}{brackets(field.length)} = {field.default.text}"
+            f"{' visible' * field.is_visible} reads {rng.randrange(50)} writes 1 sites 1;\n"
+        )
+    record.text += "}\n"
+    return record
+
+
+def make_instance(rng, name, record):
+    instance = Item(name=name, record=record, length=rng.choice([None, None, 1, 3]), values={})
+    instance.text = f"instance {name}{brackets(instance.length)}: {record.name} {{"
+    override_rate = rng.choice([0, 0.2, 0.8])
+    for field in record.fields:
+        items = instance.values[field.name] = [field.default] * (field.length or 1)
+        if rng.random() >= override_rate:
+            continue
+        if field.length and rng.random() < 0.7:
+            listed = rng.choices(values_for(field, record), k=rng.randint(1, field.length))
+            items[: len(listed)] = listed
+            instance.text += f" {field.name} = [{', '.join(item.text for item in listed)}];"
+        else:
+            items[:] = [rng.choice(values_for(field, record))] * len(items)
+            instance.text += f" {field.name} = {items[0].text};"
+    instance.text += " }\n"
+    return instance
+
+
+def generate(rng, pointer_size, record_count=3):
+    records = [make_record(rng, f"R{index}", pointer_size) for index in range(record_count)]
+    instances = [
+        make_instance(rng, f"{record.name}_{index}", record)
+        for record in records
+        for index in range(rng.randint(1, 5))
+    ]
+    text = (
+        f"set pointer_size = {pointer_size}; set budget = {rng.randrange(200 * record_count)};\n"
+        f"choice Mode: i16 {{ {', '.join(f'{name} = {code}' for name, code in MODES.items())} }}\n"
+        "extern handler;\n" + "".join(item.text for item in records + instances)
+    )
+
+    def run(*options):
+        command = [os.environ["PROGRAM"], *options]
+        return subprocess.check_output(command, input=text, text=True)
+
+    return Item(records=records, instances=instances, run=run)
