@@ -1,7 +1,8 @@
-// allzero [FILE] [--budget CYCLES]
+// allzero [FILE] [--budget CYCLES] [--header]
 import cli
 import io
 import system
+import ./c_header
 import ./check
 import ./reader
 import ./report
@@ -11,6 +12,7 @@ import ./search
 data Options {
   file: cli.File?,  // the declarations, which are otherwise read from standard input
   budget: Size?,    // the most extra cycles to spend, in place of the file's budget
+  header: Bool,     // print a C header that carries out the plan, in place of the report
 }
 
 Options is cli.Cli { file as "FILE", budget as "--budget CYCLES" }
@@ -43,7 +45,13 @@ fn run(options: Options) {
     fail Failure { exit_code: 4, message: "the plan failed its check, which is a bug: {fault}" }
   }
 
-  io.write_stdout(report.describe(firmware, outcome, budget, compared)) catch e {
+  output = if options.header {
+    c_header.generate(firmware, outcome.plan)
+  } else {
+    report.describe(firmware, outcome, budget, compared)
+  }
+
+  io.write_stdout(output) catch e {
     fail Failure { exit_code: 3, message: "the output is incomplete: {e}" }
   }
 }

@@ -42,4 +42,5 @@ test "damaged declarations are refused, or get a plan that passes" (position: u1
   firmware = reader.read(input.utf8_lossy()) catch _ { return }
   outcome = search.best_plan(firmware, 5000)
   _ = report.describe(firmware, outcome, 5000, check.verify(firmware, outcome.plan, 5000))
+  _ = c_header.generate(firmware, outcome.plan)
 }

@@ -41,7 +41,7 @@ fn Reader.add_file(edit self, file: syntax.File) {
 }
 
 fn Reader.declare(edit self, name: Word, meaning: Meaning) {
-  if name.text == "self" or @built_in_type(name.text) is not none {
+  if name.text == "self" or name.text.starts_with("az_") or @built_in_type(name.text) is not none {
     fail mistake(name, "{name.text} is a reserved name")
   }
 

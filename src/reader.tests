@@ -53,6 +53,7 @@ test "mistakes in settings and declarations" {
   expect mistake_in("record R \{ a: u8[0]; }") == "an array can't be empty"
   expect mistake_in("{mixed} extern R;") == "R is declared twice"
   expect mistake_in("extern self;") == "self is a reserved name"
+  expect mistake_in("extern az_value;") == "az_value is a reserved name"
   expect mistake_in("instance x: R;") == "there's no record named R"
 }
 

@@ -1,0 +1,259 @@
+// Writes a plan as a C header: the records, an accessor pair for each field, and the startup.
+//
+// The header's own local names start with az_, which no declared name may, so none can hide one.
+import ./encoding { Base, Rule, Stored, Width }
+import ./model { Choice, Field, Firmware, Instance, Record }
+import ./plan { Plan }
+import ./spelling { brackets, float_text, hex, signed }
+import ./startup { Startup, Write }
+
+const opening = """
+  // Generated by allzero. Declare each extern before you include this. Define ALLZERO_DEFINE first
+  // in one source file, and call allzero_startup() before anything uses an instance.
+  #ifndef ALLZERO_H
+  #define ALLZERO_H
+  #include <math.h>
+  #include <stdbool.h>
+  #include <stddef.h>
+  #include <stdint.h>
+
+  """
+
+pub fn generate(firmware: Firmware, plan: Plan) -> Text {
+  var out = "{opening}\n"
+  out.add(
+    "_Static_assert(sizeof(void *) == {firmware.target.pointer_size.bytes}, \"pointer_size\");\n"
+  )
+  for choice in firmware.choices { add_choice(edit out, choice) }
+  for at, record in firmware.records { add_struct(edit out, firmware, record, plan.rules[at]) }
+
+  out.add("\nvoid allzero_startup(void);\n")
+  for instance in firmware.instances { out.add("extern {variable(firmware, instance)};\n") }
+  for r, record in firmware.records {
+    for f, field in record.fields {
+      add_accessors(edit out, firmware, record, field, plan.rules[r][f])
+    }
+  }
+
+  out.add("\n#ifdef ALLZERO_DEFINE\n")
+  for at, instance in firmware.instances {
+    add_definition(edit out, firmware, instance, plan.rules[instance.record], plan.startups[at])
+  }
+
+  out.add("\nvoid allzero_startup(void) \{\n")
+  for at, instance in firmware.instances {
+    for write in plan.startups[at].writes_in_code() {
+      add_write(edit out, firmware, instance, plan.rules[instance.record][write.field], write)
+    }
+  }
+
+  out + "}\n#endif\n#endif\n"
+}
+
+fn add_choice(edit out: Text, choice: Choice) {
+  out.add("\ntypedef {integer_type(choice.width, choice.is_signed)} {choice.name};\nenum \{\n")
+  for name, code in choice.codes {
+    number = if choice.is_signed { signed_literal(code, choice.width) } else { "{code}u" }
+    out.add("  {choice.name}_{name} = {number},\n")
+  }
+
+  out.add("};\n")
+}
+
+fn add_struct(edit out: Text, firmware: Firmware, record: Record, rules: [Rule]) {
+  out.add("\ntypedef struct {record.name} \{\n")
+  for at, field in record.fields {
+    out.add(
+      "  {member_type(firmware, field, rules[at])}{if field.is_visible { " volatile" } else { "" }}"
+    )
+    out.add(" {member(field, rules[at])}{brackets(field.length)};\n")
+  }
+
+  out.add("} {record.name};\n")
+  out.add("_Static_assert(sizeof({record.name}) == {record.size}, \"max_align\");\n")
+  for at, field in record.fields {
+    offset = "offsetof({record.name}, {member(field, rules[at])})"
+    out.add("_Static_assert({offset} == {field.offset}, \"max_align\");\n")
+  }
+}
+
+// A changed field is renamed, so that code which still reaches it directly doesn't compile.
+fn member(field: Field, rule: Rule) -> Text {
+  if rule is :original { field.name } else { "{field.name}_stored" }
+}
+
+fn member_type(firmware: Firmware, field: Field, rule: Rule) -> Text {
+  if rule is :original { value_type(firmware, field) } else { integer_type(field.width) }
+}
+
+fn value_type(firmware: Firmware, field: Field) -> Text {
+  match field.kind {
+    :unsigned | :signed => integer_type(field.width, field.kind is :signed)
+    :boolean => "bool"
+    :float => if field.width is :four { "float" } else { "double" }
+    :pointer => "void *"
+    :choice(index) => firmware.choices[index].name
+  }
+}
+
+fn integer_type(width: Width, is_signed: Bool = false) -> Text {
+  "{if is_signed { "" } else { "u" }}int{8 * width.bytes}_t"
+}
+
+fn add_accessors(edit out: Text, firmware: Firmware, record: Record, field: Field, rule: Rule) {
+  (index, item) = if field.length is none { ("", "") } else { (", size_t az_i", "[az_i]") }
+  place = "self->{member(field, rule)}{item}"
+  (value, bits) = (value_type(firmware, field), integer_type(field.width))
+  (loaded, stored) = match rule {
+    :original => (place, "az_value")
+    :relative(origin) => {
+      distance = sum(firmware, field.width, Stored { bits: origin.bits, plus: origin.base }, "self")
+      (
+        from_bits(field, value, "{place} + ({distance})"),
+        "({bits})({to_bits(field, value)} - ({distance}))",
+      )
+    }
+    :xor(pattern) => {
+      mask = "{hex(pattern, field.width)}u"
+      (from_bits(field, value, "{place} ^ {mask}"), "({bits})({to_bits(field, value)} ^ {mask})")
+    }
+  }
+
+  out.add("""
+
+    static inline {value} {record.name}_get_{field.name}(const {record.name} *self{index}) \{
+      return {loaded};
+    }
+    static inline void {record.name}_set_{field.name}({record.name} *self{index}, {value} az_value) \{
+      {place} = {stored};
+    }
+
+    """)
+}
+
+fn from_bits(field: Field, value_type: Str, expression: Str) -> Text {
+  bits = integer_type(field.width)
+  if field.kind is :float {
+    "((union \{ {bits} bits; {value_type} value; })\{ {expression} }).value"
+  } else {
+    "({value_type})({bits})({expression})"
+  }
+}
+
+fn to_bits(field: Field, value_type: Str) -> Text {
+  bits = integer_type(field.width)
+  if field.kind is :float {
+    "((union \{ {value_type} value; {bits} bits; })\{ az_value }).bits"
+  } else {
+    "({bits})az_value"
+  }
+}
+
+fn variable(firmware: Firmware, instance: Instance) -> Text {
+  "{firmware.records[instance.record].name} {instance.name}{brackets(instance.length)}"
+}
+
+fn add_definition(
+  edit out: Text,
+  firmware: Firmware,
+  instance: Instance,
+  rules: [Rule],
+  startup: Startup,
+) {
+  if not startup.is_copied { return out.add("{variable(firmware, instance)};\n") }
+  out.add("{variable(firmware, instance)} = \{\n")
+  for at in 0..instance.element_count() {
+    element = if instance.length is none { "" } else { "[{at}]" }
+    for write in startup.writes {
+      if write.needs_code() { continue }
+      (field, rule) = (firmware.records[instance.record].fields[write.field], rules[write.field])
+      for position in 0..write.count() {
+        item = if field.length is none { "" } else { "[{write.first + position}]" }
+        value = literal(firmware, field, rule, write.item(position), "&{instance.name}{element}")
+        out.add("  {element}.{member(field, rule)}{item} = {value},\n")
+      }
+    }
+  }
+
+  out.add("};\n")
+}
+
+fn add_write(edit out: Text, firmware: Firmware, instance: Instance, rule: Rule, write: Write) {
+  field = firmware.records[instance.record].fields[write.field]
+  var loops = "", record = copy instance.name
+  if instance.length is some(length) {
+    loops.add("for (size_t az_e = 0; az_e < {length}; az_e++) ")
+    record.add("[az_e]")
+  }
+
+  var place = "{record}.{member(field, rule)}"
+  if write.count() > 1 or write.contents is :table(_) {
+    loops.add("for (size_t az_i = 0; az_i < {write.count()}; az_i++) ")
+    place.add("[{write.first} + az_i]")
+  } else if field.length is not none {
+    place.add("[{write.first}]")
+  }
+
+  match write.contents {
+    :repeat(_, stored) => {
+      out.add("  {loops}{place} = {literal(firmware, field, rule, stored, "&{record}")};\n")
+    }
+    :table(items) => {
+      values = items.map(bits => literal(firmware, field, rule, Stored { bits }, "")).join(", ")
+      out.add(
+        "  \{\n    static {member_type(firmware, field, rule)} const az_table[] = \{ {values} };\n"
+      )
+      out.add("    {loops}{place} = az_table[az_i];\n  }\n")
+    }
+  }
+}
+
+// Returns an expression of the member's type. `own` is a pointer to the member's record.
+fn literal(firmware: Firmware, field: Field, rule: Rule, stored: Stored, own: Str) -> Text {
+  if rule is not :original { return sum(firmware, field.width, stored, own) }
+  match field.kind {
+    :unsigned => "{stored.bits}u"
+    :signed => signed_literal(stored.bits, field.width)
+    :boolean => "{stored.bits == 1}"
+    :float => float_literal(stored.bits, field.width)
+    :choice(index) => {
+      choice = firmware.choices[index]
+      "{choice.name}_{choice.option_name(stored.bits)}"
+    }
+    :pointer => match pointer_to(firmware, stored.plus, own) {
+      some(base) => "(char *){base} + {stored.bits}"
+      none => "(void *)(uintptr_t){hex(stored.bits, field.width)}u"
+    }
+  }
+}
+
+fn sum(firmware: Firmware, width: Width, stored: Stored, own: Str) -> Text {
+  var text = "{hex(stored.bits, width)}u"
+  if pointer_to(firmware, stored.plus, own) is some(base) { text.add(" + (uintptr_t){base}") }
+  if pointer_to(firmware, stored.minus, own) is some(base) { text.add(" - (uintptr_t){base}") }
+  text
+}
+
+fn pointer_to(firmware: Firmware, base: Base, own: Str) -> Text? {
+  match base {
+    :nothing => none
+    :own => own
+    :symbol(index) => "&{firmware.symbol_name(index)}"
+  }
+}
+
+// C has no negative literals, so it can't spell the least 64-bit number directly.
+fn signed_literal(bits: u64, width: Width) -> Text {
+  number = signed(bits, width)
+  if number == Int.min_value() { "INT64_MIN" } else { "{number}" }
+}
+
+fn float_literal(bits: u64, width: Width) -> Text {
+  text = float_text(bits, width)
+  match text[..] {
+    "inf" => "INFINITY"
+    "-inf" => "-INFINITY"
+    "nan" => "NAN"
+    else => if width is :four { "{text}f" } else { text }
+  }
+}
