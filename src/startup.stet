@@ -22,6 +22,20 @@ pub fn Write.item(self, position: Size) -> Stored {
   }
 }
 
+spec fn Write.covers(self, index: Int) -> Bool { @first <= index < @first + @count() }
+
+// Whether the writes turn zeroed items into these, in whatever order they're made.
+spec fn produce(writes: [Write], items: [Stored]) -> Bool {
+  every write in writes {
+    write.first + write.count() <= items.size and every position in 0..write.count() {
+      write.item(position) == items[write.first + position]
+    }
+  }
+    and every at, item in items {
+      item.is_zero() or any write in writes { write.covers(at) }
+    }
+}
+
 // A linker can put an address in initial data, but can't be relied on to subtract one.
 pub fn Write.needs_code(self) -> Bool {
   @contents is :repeat(_, stored) and stored.minus is not :nothing
@@ -93,17 +107,27 @@ pub fn field_writes(
   initial = instance.values[index]
   leading = initial.leading.map(value => rule.store_declared(field.width, value))
   rest = rule.store_declared(field.width, initial.rest)
+  item_writes(index, leading, rest, field.item_count(), writes => {
+    flash_of(firmware, instance, writes).if_zeroed
+  })
+}
 
-  var writes = runs(index, leading)
-  if table(index, leading) is some(write)
-      and flash_of(firmware, instance, [write]).if_zeroed
-        < flash_of(firmware, instance, writes).if_zeroed {
-    writes = [write]
-  }
+// Returns writes for `count` items, which are `leading` and then copies of `rest`.
+fn item_writes(
+  field: Size,
+  leading: [Stored],
+  rest: Stored,
+  count: Size,
+  cost: fn([Write]) -> Int,
+) -> List<Write> {
+  require leading.size <= count
 
-  if leading.size < field.item_count() and not rest.is_zero() {
-    contents = Contents.repeat(field.item_count() - leading.size, rest)
-    writes.push(Write { field: index, first: leading.size, contents })
+  claim produce(result, leading + range_list(leading.size, count).map(_ => rest))
+
+  var writes = runs(field, leading)
+  if table(field, leading) is some(write) and cost([write]) < cost(writes) { writes = [write] }
+  if leading.size < count and not rest.is_zero() {
+    writes.push(Write { field, first: leading.size, contents: :repeat(count - leading.size, rest) })
   }
 
   writes
@@ -111,8 +135,14 @@ pub fn field_writes(
 
 // Returns a write for each run of equal items that aren't zero.
 fn runs(field: Size, items: [Stored]) -> List<Write> {
+  claim produce(result, items)
+
   var writes = List<Write>(), first: Size = 0
   for at, item in items {
+    invariant first <= at and (at < items.size or first == at)
+    invariant every before in first..at { items[before] == items[at] }
+    invariant produce(writes, items[..first])
+
     if at + 1 < items.size and items[at + 1] == item { continue }
     if not item.is_zero() {
       writes.push(Write { field, first, contents: :repeat(at + 1 - first, item) })
@@ -126,6 +156,8 @@ fn runs(field: Size, items: [Stored]) -> List<Write> {
 
 // Returns one write for all of the items that aren't zero, unless one of them is an address.
 fn table(field: Size, items: [Stored]) -> Write? {
+  claim if result is some(write) { produce([write], items) }
+
   if not items.all(item => item.is_number()) { return none }
   first = try items.find_where(item => not item.is_zero())
   last = try items.find_last_where(item => not item.is_zero())
