@@ -12,3 +12,15 @@
 4. A field whose storage changes holds its default as zero bytes.
 5. The extra work never goes over my budget.
 6. The plan never takes more flash than I use today, counting the code that it adds.
+
+## Other rules
+- A field is only ever stored relative to its declared default, even if most instances start with another value.
+- Of the plans that save the most flash, the one with the fewest extra cycles is chosen.
+- If an initial copy and startup writes take the same flash, the instance keeps its copy.
+- A budget has to be given, in the file or by `--budget`.
+- Names can be used before they're declared. Choices, records, instances and externs share one set of names, in which `self`, the built-in types and anything that starts with `az_` are reserved. A name that C reserves isn't refused, but its header won't compile.
+- An integer has to be in its type's range, so -1 isn't a `u8`. A decimal with a leading 0 is refused, since C would read it as octal.
+- A choice field needs a default if none of its options is 0.
+- A pointer may be just past the end of an array.
+- The instances have to fit in 64 KiB if pointers have 2 bytes, and otherwise in 4 GiB. A count is at most 2^56, `sites` has 32 bits, and a cost has 16.
+- In the header, a changed field is renamed to `NAME_stored`, so that code which skips its accessors doesn't compile. A visible field is `volatile`.
