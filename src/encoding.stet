@@ -64,7 +64,7 @@ pub proof fn every_value_survives(rule: Rule, width: Width, bits: u64, addresses
   require if rule is :relative(origin) { addresses.knows(origin.base) }
 
   claim rule.store(width, bits, addresses) <= width.mask
-  claim rule.load(width, rule.store(width, bits, addresses), addresses) == bits by { cases width }
+  claim rule.load(width, rule.store(width, bits, addresses), addresses) == bits
 }
 
 // What a field holds at startup, before any address is known: bits + plus - minus.
@@ -104,7 +104,5 @@ pub proof fn declared_value_loads_at_any_address(
   require if rule is :relative(origin) { addresses.knows(origin.base) }
 
   claim rule.load(width, rule.store_declared(width, value).linked(width, addresses), addresses)
-      == value.linked(width, addresses) by {
-    cases width
-  }
+    == value.linked(width, addresses)
 }

@@ -140,7 +140,6 @@ fn runs(field: Size, items: [Stored]) -> List<Write> {
   var writes = List<Write>(), first: Size = 0
   for at, item in items {
     invariant first <= at and (at < items.size or first == at)
-    invariant every before in first..at { items[before] == items[at] }
     invariant produce(writes, items[..first])
 
     if at + 1 < items.size and items[at + 1] == item { continue }
