@@ -28,7 +28,10 @@ fn read_declarations(file: cli.File?) -> Text {
 }
 
 fn run(options: Options) {
+  // Only a plan that has passed the check is described or printed.
   claim before io.write_stdout(_) { check.verify returned _ }
+  claim before report.describe(_, shown, _, _) { check.verify(plan: shown.plan) returned _ }
+  claim before c_header.generate(_, shown) { check.verify(plan: shown) returned _ }
 
   text = read_declarations(options.file)
   firmware = reader.read(text.trim_prefix("\u{feff}")) catch e {
