@@ -1,7 +1,6 @@
 // Writes a plan as a C header: the records, an accessor pair for each field, and the startup.
-//
-// The header's own local names start with az_, which no declared name may, so none can hide one.
-import ./encoding { Base, Rule, Stored, Width }
+import ./c_names { Member }
+import ./encoding { Base, Stored, Width }
 import ./model { Choice, Field, Firmware, Instance, Record }
 import ./plan { Plan }
 import ./spelling { brackets, float_text, hex, signed }
@@ -20,30 +19,31 @@ const opening = """
   """
 
 pub fn generate(firmware: Firmware, plan: Plan) -> Text {
+  members =
+    List.filled_by(plan.rules.size, at => { c_names.members(firmware.records[at], plan.rules[at]) })
+
   var out = "{opening}\n"
   out.add(
     "_Static_assert(sizeof(void *) == {firmware.target.pointer_size.bytes}, \"pointer_size\");\n"
   )
   for choice in firmware.choices { add_choice(edit out, choice) }
-  for at, record in firmware.records { add_struct(edit out, firmware, record, plan.rules[at]) }
+  for at, record in firmware.records { add_struct(edit out, firmware, record, members[at]) }
 
   out.add("\nvoid allzero_startup(void);\n")
   for instance in firmware.instances { out.add("extern {variable(firmware, instance)};\n") }
-  for r, record in firmware.records {
-    for f, field in record.fields {
-      add_accessors(edit out, firmware, record, field, plan.rules[r][f])
-    }
+  for at, record in firmware.records {
+    for member in members[at] { add_accessors(edit out, firmware, record, member) }
   }
 
   out.add("\n#ifdef ALLZERO_DEFINE\n")
   for at, instance in firmware.instances {
-    add_definition(edit out, firmware, instance, plan.rules[instance.record], plan.startups[at])
+    add_definition(edit out, firmware, instance, members[instance.record], plan.startups[at])
   }
 
   out.add("\nvoid allzero_startup(void) \{\n")
   for at, instance in firmware.instances {
     for write in plan.startups[at].writes_in_code() {
-      add_write(edit out, firmware, instance, plan.rules[instance.record][write.field], write)
+      add_write(edit out, firmware, instance, members[instance.record][write.field], write)
     }
   }
 
@@ -60,30 +60,25 @@ fn add_choice(edit out: Text, choice: Choice) {
   out.add("};\n")
 }
 
-fn add_struct(edit out: Text, firmware: Firmware, record: Record, rules: [Rule]) {
+fn add_struct(edit out: Text, firmware: Firmware, record: Record, members: [Member]) {
   out.add("\ntypedef struct {record.name} \{\n")
-  for at, field in record.fields {
-    out.add(
-      "  {member_type(firmware, field, rules[at])}{if field.is_visible { " volatile" } else { "" }}"
-    )
-    out.add(" {member(field, rules[at])}{brackets(field.length)};\n")
+  for member in members {
+    qualifier = if member.field.is_visible { " volatile" } else { "" }
+    out.add("  {member_type(firmware, member)}{qualifier}")
+    out.add(" {member.name}{brackets(member.field.length)};\n")
   }
 
   out.add("} {record.name};\n")
   out.add("_Static_assert(sizeof({record.name}) == {record.size}, \"max_align\");\n")
-  for at, field in record.fields {
-    offset = "offsetof({record.name}, {member(field, rules[at])})"
-    out.add("_Static_assert({offset} == {field.offset}, \"max_align\");\n")
+  for member in members {
+    offset = "offsetof({record.name}, {member.name})"
+    out.add("_Static_assert({offset} == {member.field.offset}, \"max_align\");\n")
   }
 }
 
-// A changed field is renamed, so that code which still reaches it directly doesn't compile.
-fn member(field: Field, rule: Rule) -> Text {
-  if rule is :original { field.name } else { "{field.name}_stored" }
-}
-
-fn member_type(firmware: Firmware, field: Field, rule: Rule) -> Text {
-  if rule is :original { value_type(firmware, field) } else { integer_type(field.width) }
+fn member_type(firmware: Firmware, member: Member) -> Text {
+  field = member.field
+  if member.rule is :original { value_type(firmware, field) } else { integer_type(field.width) }
 }
 
 fn value_type(firmware: Firmware, field: Field) -> Text {
@@ -100,11 +95,12 @@ fn integer_type(width: Width, is_signed: Bool = false) -> Text {
   "{if is_signed { "" } else { "u" }}int{8 * width.bytes}_t"
 }
 
-fn add_accessors(edit out: Text, firmware: Firmware, record: Record, field: Field, rule: Rule) {
+fn add_accessors(edit out: Text, firmware: Firmware, record: Record, member: Member) {
+  field = member.field
   (index, item) = if field.length is none { ("", "") } else { (", size_t az_i", "[az_i]") }
-  place = "self->{member(field, rule)}{item}"
+  place = "self->{member.name}{item}"
   (value, bits) = (value_type(firmware, field), integer_type(field.width))
-  (loaded, stored) = match rule {
+  (loaded, stored) = match member.rule {
     :original => (place, "az_value")
     :relative(origin) => {
       distance = sum(firmware, field.width, Stored { bits: origin.bits, plus: origin.base }, "self")
@@ -157,7 +153,7 @@ fn add_definition(
   edit out: Text,
   firmware: Firmware,
   instance: Instance,
-  rules: [Rule],
+  members: [Member],
   startup: Startup,
 ) {
   if not startup.is_copied { return out.add("{variable(firmware, instance)};\n") }
@@ -166,11 +162,11 @@ fn add_definition(
     element = if instance.length is none { "" } else { "[{at}]" }
     for write in startup.writes {
       if write.needs_code() { continue }
-      (field, rule) = (firmware.records[instance.record].fields[write.field], rules[write.field])
+      member = members[write.field]
       for position in 0..write.count() {
-        item = if field.length is none { "" } else { "[{write.first + position}]" }
-        value = literal(firmware, field, rule, write.item(position), "&{instance.name}{element}")
-        out.add("  {element}.{member(field, rule)}{item} = {value},\n")
+        item = if member.field.length is none { "" } else { "[{write.first + position}]" }
+        value = literal(firmware, member, write.item(position), "&{instance.name}{element}")
+        out.add("  {element}.{member.name}{item} = {value},\n")
       }
     }
   }
@@ -178,30 +174,29 @@ fn add_definition(
   out.add("};\n")
 }
 
-fn add_write(edit out: Text, firmware: Firmware, instance: Instance, rule: Rule, write: Write) {
-  field = firmware.records[instance.record].fields[write.field]
+fn add_write(edit out: Text, firmware: Firmware, instance: Instance, member: Member, write: Write) {
   var loops = "", record = copy instance.name
   if instance.length is some(length) {
     loops.add("for (size_t az_e = 0; az_e < {length}; az_e++) ")
     record.add("[az_e]")
   }
 
-  var place = "{record}.{member(field, rule)}"
+  var place = "{record}.{member.name}"
   if write.count() > 1 or write.contents is :table(_) {
     loops.add("for (size_t az_i = 0; az_i < {write.count()}; az_i++) ")
     place.add("[{write.first} + az_i]")
-  } else if field.length is not none {
+  } else if member.field.length is not none {
     place.add("[{write.first}]")
   }
 
   match write.contents {
     :repeat(_, stored) => {
-      out.add("  {loops}{place} = {literal(firmware, field, rule, stored, "&{record}")};\n")
+      out.add("  {loops}{place} = {literal(firmware, member, stored, "&{record}")};\n")
     }
     :table(items) => {
-      values = items.map(bits => literal(firmware, field, rule, Stored { bits }, "")).join(", ")
+      values = items.map(bits => literal(firmware, member, Stored { bits }, "")).join(", ")
       out.add(
-        "  \{\n    static {member_type(firmware, field, rule)} const az_table[] = \{ {values} };\n"
+        "  \{\n    static {member_type(firmware, member)} const az_table[] = \{ {values} };\n"
       )
       out.add("    {loops}{place} = az_table[az_i];\n  }\n")
     }
@@ -209,8 +204,9 @@ fn add_write(edit out: Text, firmware: Firmware, instance: Instance, rule: Rule,
 }
 
 // Returns an expression of the member's type. `own` is a pointer to the member's record.
-fn literal(firmware: Firmware, field: Field, rule: Rule, stored: Stored, own: Str) -> Text {
-  if rule is not :original { return sum(firmware, field.width, stored, own) }
+fn literal(firmware: Firmware, member: Member, stored: Stored, own: Str) -> Text {
+  field = member.field
+  if member.rule is not :original { return sum(firmware, field.width, stored, own) }
   match field.kind {
     :unsigned => "{stored.bits}u"
     :signed => signed_literal(stored.bits, field.width)
