@@ -18,9 +18,11 @@ const opening = """
 
   """
 
-pub fn generate(firmware: Firmware, plan: Plan) -> Text {
+pub fn generate(firmware: Firmware, plan: Plan) -> Text fails c_names.Clash {
   members =
     List.filled_by(plan.rules.size, at => { c_names.members(firmware.records[at], plan.rules[at]) })
+
+  c_names.refuse_clashes(firmware, members)
 
   var out = "{opening}\n"
   out.add(
@@ -54,7 +56,7 @@ fn add_choice(edit out: Text, choice: Choice) {
   out.add("\ntypedef {integer_type(choice.width, choice.is_signed)} {choice.name};\nenum \{\n")
   for name, code in choice.codes {
     number = if choice.is_signed { signed_literal(code, choice.width) } else { "{code}u" }
-    out.add("  {choice.name}_{name} = {number},\n")
+    out.add("  {c_names.option(choice, name)} = {number},\n")
   }
 
   out.add("};\n")
@@ -115,12 +117,13 @@ fn add_accessors(edit out: Text, firmware: Firmware, record: Record, member: Mem
     }
   }
 
+  (getter, setter) = c_names.accessors(record, field)
   out.add("""
 
-    static inline {value} {record.name}_get_{field.name}(const {record.name} *self{index}) \{
+    static inline {value} {getter}(const {record.name} *self{index}) \{
       return {loaded};
     }
-    static inline void {record.name}_set_{field.name}({record.name} *self{index}, {value} az_value) \{
+    static inline void {setter}({record.name} *self{index}, {value} az_value) \{
       {place} = {stored};
     }
 
@@ -214,7 +217,7 @@ fn literal(firmware: Firmware, member: Member, stored: Stored, own: Str) -> Text
     :float => float_literal(stored.bits, field.width)
     :choice(index) => {
       choice = firmware.choices[index]
-      "{choice.name}_{choice.option_name(stored.bits)}"
+      c_names.option(choice, choice.option_name(stored.bits))
     }
     :pointer => match pointer_to(firmware, stored.plus, own) {
       some(base) => "(char *){base} + {stored.bits}"

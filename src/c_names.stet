@@ -1,6 +1,8 @@
-// The names that the header gives to things.
+// The names that the header gives to things. Many are joined from two declared names, so they can
+// clash in C though no declared names do.
+import ./c_reserved
 import ./encoding { Rule }
-import ./model { Field, Record }
+import ./model { Choice, Field, Firmware, Record }
 
 // A field as its C struct holds it.
 pub data Member { name: Text, field: Field, rule: Rule }
@@ -24,4 +26,67 @@ fn stored_name(field_name: Str, declared: Set<Text>) -> Text {
   var name = "{field_name}_stored"
   while declared.has(name) { name.push('_') }
   name
+}
+
+pub fn option(choice: Choice, name: Str) -> Text { "{choice.name}_{name}" }
+
+// Returns the names of a field's getter and setter.
+pub fn accessors(record: Record, field: Field) -> (Text, Text) {
+  ("{record.name}_get_{field.name}", "{record.name}_set_{field.name}")
+}
+
+// `first` and `second` describe the two things that would have the name.
+pub data Clash { name: Text, first: Text, second: Text }
+
+const own_macros: List<Text> = ["ALLZERO_H", "ALLZERO_DEFINE"]
+
+// The local names are here too, since one would hide an option without any error.
+const own_names: List<Text> = ["allzero_startup", "az_e", "az_i", "az_table", "az_value"]
+
+// What each name stands for.
+type Scope { owners: Map<Text, Text> = Map() }
+
+fn Scope.refuse_if_taken(self, name: Str, owner: Str) {
+  if @owners.get(name) is some(first) { fail Clash { name, first, second: owner } }
+}
+
+fn Scope.declare(edit self, name: Str, owner: Str) {
+  @refuse_if_taken(name, owner)
+  @owners[name] = owner
+}
+
+// `members` has those of each record.
+pub fn refuse_clashes(firmware: Firmware, members: [List<Member>]) fails Clash {
+  // Keywords and macros have no scope, so even a struct's member can't have such a name.
+  var everywhere = Scope {}
+  for name in c_reserved.keywords { everywhere.declare(name, "a keyword") }
+  for name in c_reserved.macros { everywhere.declare(name, "a standard macro") }
+  for name in own_macros { everywhere.declare(name, "one of the header's own names") }
+
+  var file = copy everywhere
+  for name in own_names { file.declare(name, "one of the header's own names") }
+  for name in c_reserved.types { file.declare(name, "a standard type") }
+  for name in c_reserved.functions {
+    // An extern may well be this very function.
+    if not firmware.externs.has(name) { file.declare(name, "a standard function") }
+  }
+
+  for name in firmware.externs { file.declare(name, "an extern") }
+  for instance in firmware.instances { file.declare(instance.name, "an instance") }
+  for choice in firmware.choices {
+    file.declare(choice.name, "a choice")
+    for name, _ in choice.codes {
+      file.declare(option(choice, name), "option {name} of {choice.name}")
+    }
+  }
+
+  for at, record in firmware.records {
+    file.declare(record.name, "a record")
+    for member in members[at] {
+      everywhere.refuse_if_taken(member.name, "a field of {record.name}")
+      (getter, setter) = accessors(record, member.field)
+      file.declare(getter, "the getter of {record.name}.{member.field.name}")
+      file.declare(setter, "the setter of {record.name}.{member.field.name}")
+    }
+  }
 }

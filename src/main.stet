@@ -49,7 +49,12 @@ fn run(options: Options) {
   }
 
   output = if options.header {
-    c_header.generate(firmware, outcome.plan)
+    c_header.generate(firmware, outcome.plan) catch clash {
+      fail Failure {
+        exit_code: 1,
+        message: "in C, {clash.name} would be both {clash.first} and {clash.second}",
+      }
+    }
   } else {
     report.describe(firmware, outcome, budget, compared)
   }

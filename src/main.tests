@@ -34,6 +34,17 @@ test "each way to fail has its message and exit code" with scenarios {
   })
 }
 
+test "names that clash in C are refused, but only for a header" with scenarios {
+  with_tool(() => {
+    input = "set budget = 0; choice A: u8 \{ b_c } choice A_b: u8 \{ c }"
+    expect run_command("", input: input).exit_code == 0
+    expect run_command("--header", input: input) == CommandResult {
+      exit_code: 1,
+      stderr: "allzero: in C, A_b_c would be both option b_c of A and option c of A_b\n",
+    }
+  })
+}
+
 // Changes one byte of the example, or cuts it short there.
 test "damaged declarations are refused, or get a plan that passes" (position: u16, byte: u8?) {
   var input = copy example
