@@ -21,6 +21,7 @@ pub fn declarations(seed: u32, records: Size, max_fields: Size, max_instances: S
   var rng = random.new(seed)
   var text = """
     set pointer_size = {[2, 4, 8][rng.below(3)]}; set store_bytes = {2 + rng.below(8)};
+    set max_align = {[1, 2, 4, 8][rng.below(4)]};
     choice Mode: i8 \{ off, running, failed = -1 } extern handler;
     """
 

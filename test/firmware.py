@@ -6,6 +6,11 @@ from types import SimpleNamespace as Item
 
 MODES = {"off": 0, "idle": 1, "failed": -1, "busy": 300}
 KINDS = "u8 u16 u32 u64 i8 i16 i32 i64 f32 f64 bool Mode ptr ptr ptr".split()
+COSTS = ["store_bytes", "loop_bytes"] + [
+    f"{kind}_{unit}"
+    for kind in ["number", "choice", "float", "pointer"]
+    for unit in ["cycles", "bytes"]
+]
 
 
 def width_of(kind, pointer_size):
@@ -25,12 +30,14 @@ def values_for(field, record):
         return [value(name, code) for name, code in MODES.items()]
     if field.kind == "ptr":
         last = record.fields[-1]
+        end = last.offset + (last.length or 0) * last.width
         return [
             value("null", 0),
             value("0x4000", 0x4000),
             value("&handler", 0, "handler"),
             value("&self", 0, "self"),
             value(f"&self.{last.name}", last.offset, "self"),
+            value(f"&self.{last.name}{brackets(last.length)}", end, "self"),
             value(f"&{record.name}_0.{last.name}", last.offset, f"{record.name}_0"),
         ]
     if field.kind[0] == "f":
@@ -47,24 +54,28 @@ def brackets(length):
     return f"[{length}]" if length else ""
 
 
-def make_record(rng, name, pointer_size):
+def make_record(rng, name, settings):
     record, end = Item(name=name, fields=[]), 0
     for index in range(rng.randint(1, 12)):
         kind, length = rng.choice(KINDS), rng.choice([None, None, None, 1, 3, 20])
-        width = width_of(kind, pointer_size)
-        end += -end % width
+        width = width_of(kind, settings["pointer_size"])
+        end += -end % min(width, settings["max_align"])
         field = Item(name=f"f{index}", kind=kind, width=width, length=length, offset=end)
         field.is_visible = rng.random() < 0.15
         record.fields.append(field)
         end += width * (length or 1)
-    record.size = end + -end % max(field.width for field in record.fields)
+    widest = max(field.width for field in record.fields)
+    record.size = end + -end % min(widest, settings["max_align"])
 
     record.text = f"record {name} {{\n"
     for field in record.fields:
         field.default = rng.choice(values_for(field, record))
+        field.reads, field.writes = rng.randrange(50), rng.randrange(5)
+        field.sites = rng.choice([1, 1, 1, 2, 3])
         record.text += (
             f"  {field.name}: {field.kind}{brackets(field.length)} = {field.default.text}"
-            f"{' visible' * field.is_visible} reads {rng.randrange(50)} writes 1 sites 1;\n"
+            f"{' visible' * field.is_visible}"
+            f" reads {field.reads} writes {field.writes} sites {field.sites};\n"
         )
     record.text += "}\n"
     return record
@@ -89,16 +100,22 @@ def make_instance(rng, name, record):
     return instance
 
 
-def generate(rng, pointer_size, record_count=3):
-    records = [make_record(rng, f"R{index}", pointer_size) for index in range(record_count)]
+def generate(rng, pointer_size, record_count=3, max_align=None):
+    settings = {
+        "pointer_size": pointer_size,
+        "max_align": max_align or rng.choice([1, 2, 4, 8]),
+        "budget": rng.randrange(400 * record_count),
+        **{name: rng.randrange(12 if name.endswith("bytes") else 4) for name in COSTS},
+    }
+    records = [make_record(rng, f"R{index}", settings) for index in range(record_count)]
     instances = [
         make_instance(rng, f"{record.name}_{index}", record)
         for record in records
         for index in range(rng.randint(1, 5))
     ]
     text = (
-        f"set pointer_size = {pointer_size}; set budget = {rng.randrange(200 * record_count)};\n"
-        f"choice Mode: i16 {{ {', '.join(f'{name} = {code}' for name, code in MODES.items())} }}\n"
+        "".join(f"set {name} = {value};\n" for name, value in settings.items())
+        + f"choice Mode: i16 {{ {', '.join(f'{name} = {code}' for name, code in MODES.items())} }}\n"
         "extern handler;\n" + "".join(item.text for item in records + instances)
     )
 
@@ -106,4 +123,4 @@ def generate(rng, pointer_size, record_count=3):
         command = [os.environ["PROGRAM"], *options]
         return subprocess.check_output(command, input=text, text=True)
 
-    return Item(records=records, instances=instances, run=run)
+    return Item(settings=settings, records=records, instances=instances, run=run)

@@ -50,7 +50,7 @@ def round_trip_checks(record):
 
 
 def try_header(seed, optimization):
-    declared = firmware.generate(random.Random(seed), struct.calcsize("P"), record_count=12)
+    declared = firmware.generate(random.Random(seed), struct.calcsize("P"), 12, max_align=8)
     groups = [initial_state_checks(instance) for instance in declared.instances]
     groups += [round_trip_checks(record) for record in declared.records]
     with open("plan.h", "w") as header, open("main.c", "w") as source:

@@ -1,65 +1,125 @@
 #!/usr/bin/env python3
 """Carries out the printed report as a reader would, on random declarations, and compares the result
-with what was declared. It shares no code with the program."""
+with what was declared. Then it works out the report's costs again, from the README's rules."""
 import random
 import re
 
 import firmware
+import report
 
 
-def evaluate(text, addresses, **values):
-    """Evaluates one of the report's expressions."""
-    text = re.sub(r"&(\w+)", lambda name: str(addresses[name[1]]), text.replace("xor", "^"))
-    return eval(text, {}, values)
+def field_of(record, write):
+    return next(field for field in record.fields if field.name == write.field)
 
 
-def sections(text, heading):
-    """Returns the indented lines under each heading, by the name in it."""
-    found = re.findall(heading + r".*\n((?:  .*\n)*)", text, re.MULTILINE)
-    return {name: body.splitlines() for name, body in found}
-
-
-def run_writes(lines, record, addresses, own):
+def run_writes(writes, record, addresses, own):
     memory = bytearray(record.size)
-    for line in lines:
-        offset, name, first, last, stored = re.match(
-            r"  \+(\d+) +(\w+)(?:\[(\d+)(?: to (\d+))?\])? = (\[.*\]|[^,]*)", line
-        ).groups()
-        width = next(field.width for field in record.fields if field.name == name)
-        items = evaluate(stored, addresses, self=own)
-        if not isinstance(items, list):
-            items = [items] * (int(last) - int(first) + 1 if last else 1)
-        data = b"".join((item % 256**width).to_bytes(width, "little") for item in items)
-        memory[int(offset) : int(offset) + len(data)] = data
+    for write in sorted(writes, key=lambda write: write.is_after_copy):
+        items = report.evaluate(write.stored, addresses, self=own)
+        if not write.is_table:
+            items = [items] * write.count
+        data = b"".join(report.as_bytes(item, field_of(record, write).width) for item in items)
+        memory[write.offset : write.offset + len(data)] = data
     return memory
 
 
-def replay(seed):
-    rng = random.Random(seed)
-    declared = firmware.generate(rng, pointer_size=rng.choice([2, 4, 8]))
-    rules_text, writes_text = declared.run().split("\nCOST\n")[0].split("STARTUP WRITES")
-    rules = sections(rules_text, r"^(\w+), [\d,]+ bytes?:")
-    writes = sections(writes_text, r"^(\w+)(?:\[\d+\])?: ")
-    addresses = {name: rng.getrandbits(64) for name in [*writes, "handler"]}
-
+def replay(declared, printed, addresses):
     for instance in declared.instances:
-        record = instance.record
+        record, startup = instance.record, printed.startups[instance.name]
+        rules = printed.rules[record.name]
         for element in range(instance.length or 1):
             own = addresses[instance.name] + element * record.size
-            memory = run_writes(writes[instance.name], record, addresses, own)
-            expected = bytearray(record.size)
-            for field, row in zip(record.fields, rules[record.name][1:]):
-                rule = re.split(r"  +", row)[-1].split(":")[0].replace("unchanged", "value")
-                assert rule == "value" or not field.is_visible, (seed, row)
-                for index, value in enumerate(instance.values[field.name]):
-                    bits = value.bits + {None: 0, "self": own, **addresses}[value.base]
-                    stored = evaluate(rule, addresses, self=own, value=bits, bits=bits)
-                    at = field.offset + index * field.width
-                    expected[at : at + field.width] = (stored % 256**field.width).to_bytes(
-                        field.width, "little"
-                    )
-            assert memory == expected, (seed, instance.name, memory.hex(), expected.hex())
+            memory = run_writes(startup.writes, record, addresses, own)
+            expected = report.stored_by_rules(instance, rules, addresses, own)
+            assert memory == expected, (instance.name, memory.hex(), expected.hex())
+
+        for write in startup.writes:
+            assert write.is_after_copy == (startup.is_copied and " - " in write.stored), write
 
 
+def check_rules(record, rules, addresses):
+    for field in record.fields:
+        rule = rules[field.name]
+        assert not (rule.is_changed and field.is_visible), field
+        if rule.is_changed:
+            own = addresses["handler"] + 64
+            bits = report.linked(field.default, addresses, own)
+            stored = report.evaluate(rule.stored, addresses, self=own, value=bits, bits=bits)
+            assert stored % 256**field.width == 0, field
+
+
+def words(settings, field):
+    return max(1, field.width // settings["pointer_size"])
+
+
+def write_bytes(settings, instance, write):
+    field = field_of(instance.record, write)
+    loops = (write.count > 1) + ((instance.length or 1) > 1)
+    table = write.count * field.width if write.is_table else 0
+    return words(settings, field) * settings["store_bytes"] + loops * settings["loop_bytes"] + table
+
+
+def recount_accesses(declared, printed):
+    """Returns the cycles and the bytes of code that the changed fields add."""
+    settings, cycles, code = declared.settings, 0, 0
+    for record in declared.records:
+        for field in record.fields:
+            rule = printed.rules[record.name][field.name]
+            if rule.is_changed:
+                kind = {"u": "number", "i": "number", "f": "float", "p": "pointer"}.get(
+                    field.kind[0], "choice"
+                )
+                size = words(settings, field)
+                accesses = field.reads + field.writes
+                assert rule.cycles == accesses * size * settings[f"{kind}_cycles"], field
+                assert rule.code == field.sites * size * settings[f"{kind}_bytes"], field
+                cycles, code = cycles + rule.cycles, code + rule.code
+    return cycles, code
+
+
+def recount_startups(declared, printed):
+    """Returns the flash for today's copies, for the planned ones, and for the startup's code."""
+    today = copies = code = 0
+    for instance in declared.instances:
+        size = instance.record.size * (instance.length or 1)
+        if any(value.bits or value.base for items in instance.values.values() for value in items):
+            today += size
+
+        startup = printed.startups[instance.name]
+        costs = [(write_bytes(declared.settings, instance, w), w.stored) for w in startup.writes]
+        if_zeroed = sum(cost for cost, _ in costs)
+        if_copied = size + sum(cost for cost, stored in costs if " - " in stored)
+        assert startup.is_copied == (if_copied <= if_zeroed), instance.name
+        assert startup.flash == min(if_copied, if_zeroed), instance.name
+        copies += size * startup.is_copied
+        code += startup.flash - size * startup.is_copied
+    return today, copies, code
+
+
+def recount(declared, printed):
+    cycles, access_code = recount_accesses(declared, printed)
+    today, copies, startup_code = recount_startups(declared, printed)
+    planned, budget = copies + startup_code + access_code, declared.settings["budget"]
+    assert cycles <= budget and planned <= today
+
+    table = [today, copies, 0, startup_code, 0, access_code, today, planned]
+    numbers = [report.number(text) for text in re.findall(r"\d[\d,]*", printed.cost)]
+    assert numbers == [*table, today - planned, cycles, budget], printed.cost
+
+
+seen = set()
 for seed in range(200):
-    replay(seed)
+    print("seed", seed)
+    rng = random.Random(seed)
+    declared = firmware.generate(rng, pointer_size=rng.choice([2, 4, 8]))
+    printed = report.read(declared)
+    addresses = {name: rng.getrandbits(64) for name in [*printed.startups, "handler"]}
+    replay(declared, printed, addresses)
+    for record in declared.records:
+        check_rules(record, printed.rules[record.name], addresses)
+    recount(declared, printed)
+    for startup in printed.startups.values():
+        seen |= {(startup.is_copied, w.is_after_copy, w.is_table) for w in startup.writes}
+
+# Tables and single values, with and without a copy, and a value that's written after one.
+assert len(seen) == 5, seen
