@@ -1,75 +1,151 @@
 #!/usr/bin/env python3
-"""Compiles the header for random declarations, and has C itself check the initial state, that every
-kind of value comes back, and that visible fields can still be read directly."""
+"""Compiles and runs the header for random declarations, with each pointer size and max_align, and
+with the instances at random addresses. C itself checks the initial state and the accessors."""
+import itertools
 import os
+import platform
 import random
-import shutil
-import struct
+import re
 import subprocess
-import sys
+from concurrent.futures import ThreadPoolExecutor
 
 import firmware
+import report
+from compiler import cc, skip
 
-PRELUDE = """
-#include <assert.h>
-#include <string.h>
-void handler(void) {}
-#define ALLZERO_DEFINE
-#include "plan.h"
-#define BITS(e) ({ __auto_type v = (e); uint64_t n = 0; memcpy(&n, &v, sizeof v); n; })
-#define AS(like, e) ({ uint64_t n = (e); __typeof__(like) v; memcpy(&v, &n, sizeof v); v; })
-"""
-
-
-def bits_of(value, own):
-    base = {None: "0", "self": own}.get(value.base, f"&{value.base}")
-    return f"({value.bits}ull + (uintptr_t){base})"
+# 32-bit x86 stands in for a Cortex-M. It's kept off the x87, which changes a signaling NaN.
+FLAGS = {
+    2: ["-Wno-pointer-to-int-cast", "-Wno-overflow"],  # Both are about with_short_pointers.
+    4: "-m32 -malign-double -mgeneral-regs-only -ffreestanding -nostdlib -static -Ilibc".split(),
+    8: ["-mcmodel=large"],
+}
+MEMORY = {2: 0x2000_0000, 4: 0xA000_0000, 8: 0x1234_0000_0000}
 
 
-def initial_state_checks(instance):
+def with_short_pointers(header, addresses):
+    """There's no compiler for 2-byte pointers here, so a pointer becomes its address's low 16 bits.
+    The linker can't put those in an initial copy, so each address is written out."""
+    header = re.sub(r"\b(void \*|char \*|uintptr_t)", "uint16_t", header)
+    return re.sub(r"&(\w+)", lambda m: f"&(*(__typeof__({m[1]}) *){addresses[m[1]]}l)", header)
+
+
+def place(rng, declared):
+    """Returns an address for everything, and a linker script that puts them there."""
+    start = MEMORY[declared.settings["pointer_size"]]
+    addresses, lines, end = {"handler": rng.randrange(0x8000, 0x10000)}, ["BYTE(0);"], 1
+    for instance in rng.sample(declared.instances, len(declared.instances)):
+        offset = end + -end % 32 + 32 * rng.randrange(16)
+        end = offset + instance.record.size * (instance.length or 1)
+        addresses[instance.name] = start + offset
+        lines.append(f". = {offset}; *(.bss.{instance.name} .data.{instance.name})")
+    script = f"SECTIONS {{ .instances {start} : {{ {' '.join(lines)} }} }} INSERT AFTER .bss;"
+    return addresses, f"handler = {addresses['handler']}; {script}"
+
+
+def bits_of(value, field, addresses, own):
+    return f"{report.linked(value, addresses, own) % 256**field.width}ull"
+
+
+def expect_bytes(name, memory):
+    text = "".join(f"\\x{byte:02x}" for byte in memory)
+    return f'expect_bytes(&{name}, "{text}", {len(memory)}, "{name}");'
+
+
+def initial_state_checks(instance, rules, addresses):
+    record = instance.record
     for element in range(instance.length or 1):
-        own = f"(&{instance.name}{f'[{element}]' if instance.length else ''})"
-        for field in instance.record.fields:
+        name = instance.name + (f"[{element}]" if instance.length else "")
+        own = addresses[instance.name] + element * record.size
+        yield expect_bytes(name, report.stored_by_rules(instance, rules, addresses, own))
+        for field in record.fields:
             for index, value in enumerate(instance.values[field.name]):
                 argument, item = (f", {index}", f"[{index}]") if field.length else ("", "")
-                getter = f"{instance.record.name}_get_{field.name}({own}{argument})"
-                yield f"assert(BITS({getter}) == {bits_of(value, own)});"
-                if field.is_visible:
-                    yield f"assert(BITS({own}->{field.name}{item}) == {bits_of(value, own)});"
+                reads = [f"{record.name}_get_{field.name}(&{name}{argument})"]
+                reads += [f"{name}.{field.name}{item}"] * field.is_visible
+                for read in reads:
+                    bits = bits_of(value, field, addresses, own)
+                    yield f'expect(BITS({read}) == {bits}, "{read}", " starts wrong\\n");'
 
 
-def round_trip_checks(record):
-    yield f"{record.name} r = {{0}};"
-    for field in record.fields:
-        index = f", {field.length - 1}" if field.length else ""
-        getter = f"{record.name}_get_{field.name}(&r{index})"
-        for value in firmware.values_for(field, record):
-            bits = bits_of(value, "&r")
-            yield f"{record.name}_set_{field.name}(&r{index}, AS({getter}, {bits}));"
-            yield f"assert(BITS({getter}) == {bits});"
+def item_for(record, field, rule, addresses):
+    """Returns C that defines an Item for the field's last item, in the record's first instance."""
+    name, own, last = f"{record.name}_{field.name}", f"{record.name}_0", (field.length or 1) - 1
+    arguments = f"({record.name} *)&{own}" + (f", {last}" if field.length else "")
+    get = f"{record.name}_get_{field.name}({arguments})"
+    return f"""
+        static uint64_t get_{name}(void) {{ return BITS({get}); }}
+        static void set_{name}(uint64_t bits) {{
+          {record.name}_set_{field.name}({arguments}, AS({get}, bits));
+        }}
+        static const Item {name} = {{
+          "{name}", &{own}, {record.size}, {field.offset + last * field.width}, {field.width},
+          {1 if field.kind == "bool" else 256**field.width - 1}ull,
+          {bits_of(field.default, field, addresses, addresses[own])}, {int(rule.is_changed)},
+          get_{name}, set_{name},
+        }};
+    """
 
 
-def try_header(seed, optimization):
-    declared = firmware.generate(random.Random(seed), struct.calcsize("P"), 12, max_align=8)
-    groups = [initial_state_checks(instance) for instance in declared.instances]
-    groups += [round_trip_checks(record) for record in declared.records]
-    with open("plan.h", "w") as header, open("main.c", "w") as source:
-        header.write(declared.run("--header"))
-        source.write(PRELUDE)
-        for index, lines in enumerate(groups):
-            source.write(f"void check{index}(void) {{\n" + "\n".join(lines) + "\n}\n")
-        calls = "".join(f"check{index}(); " for index in range(len(groups)))
-        source.write(f"int main(void) {{ allzero_startup(); {calls}}}\n")
+def checks(declared, printed, addresses):
+    items, before, after, tries = [], [], [], []
+    for instance in declared.instances:
+        if not printed.startups[instance.name].is_copied:
+            size = instance.record.size * (instance.length or 1)
+            before.append(expect_bytes(instance.name, bytes(size)))
+        after += initial_state_checks(instance, printed.rules[instance.record.name], addresses)
+    for record in declared.records:
+        for field in record.fields:
+            items.append(item_for(record, field, printed.rules[record.name][field.name], addresses))
+            item, own = f"&{record.name}_{field.name}", addresses[f"{record.name}_0"]
+            tries.append(f"try_item({item});")
+            for value in firmware.values_for(field, record):
+                tries.append(f"try_value({item}, {bits_of(value, field, addresses, own)});")
+    main = ["int main(void) {", *before, "allzero_startup();", *after, *tries, "return 0; }"]
+    return "\n".join(['#include "harness.h"', *items, *main])
 
-    flags = ["-std=gnu11", "-Wall", "-Wextra", "-Werror", optimization]
-    subprocess.run(["cc", *flags, "main.c", "-o", "main"], check=True)
-    subprocess.run(["./main"], check=True)
+
+def expect_reported_code(header, printed):
+    """The startup has to make just the writes that the report paid for."""
+    body = header.split("void allzero_startup(void) {")[1]
+    assert re.findall(r"(\w+)(?:\[az_e\])?\.(f\d+)", body) == [
+        (name, write.field)
+        for name, startup in printed.startups.items()
+        for write in startup.writes
+        if write.is_after_copy or not startup.is_copied
+    ]
 
 
-if not shutil.which("cc"):
-    with open(os.environ["SKIP_FILE"], "w") as skip:
-        skip.write("there's no C compiler")
-    sys.exit()
+def try_header(seed, pointer_size, max_align, optimization):
+    rng, name = random.Random(seed), f"pointer{pointer_size}-align{max_align}{optimization}"
+    declared = firmware.generate(rng, pointer_size, record_count=12, max_align=max_align)
+    printed, header = report.read(declared), declared.run("--header")
+    expect_reported_code(header, printed)
+    addresses, script = place(rng, declared)
+    with open(f"{name}.ld", "w") as file:
+        file.write(script)
 
-for seed in range(6):
-    try_header(seed, "-O2" if seed % 2 else "-O0")
+    flags = [*FLAGS[pointer_size], "-DALLZERO_DEFINE", f"-I{os.path.dirname(__file__)}"]
+    header = f"#pragma pack(push, {max_align})\n{header}#pragma pack(pop)\n"
+    if pointer_size == 2:
+        header = with_short_pointers(header, addresses)
+    else:
+        cc(*flags, "-fsyntax-only", source=f"extern char handler;\n{header}")
+
+    # Strict C11 has no pointer from a function to data, and the harness uses GNU C.
+    flags += ["-std=gnu11", "-Wno-pedantic", optimization, "-fno-stack-protector"]
+    flags += ["-fno-pie", "-no-pie", "-fdata-sections", f"-Wl,-T,{name}.ld"]
+    source = f"void handler(void);\n{header}{checks(declared, printed, addresses)}"
+    cc(*flags, "-o", name, source=source)
+    subprocess.run([f"./{name}"], check=True, timeout=120)
+
+
+if (platform.system(), platform.machine()) != ("Linux", "x86_64"):
+    skip("this needs x86-64 Linux")
+
+os.mkdir("libc")
+with open("libc/math.h", "w") as file:
+    file.write('#define INFINITY __builtin_inff()\n#define NAN __builtin_nanf("")\n')
+
+targets = itertools.product([2, 4, 8], [1, 2, 4, 8], ["-O0", "-O2"])
+with ThreadPoolExecutor(4) as pool:
+    list(pool.map(lambda case: try_header(case[0], *case[1]), enumerate(targets)))
