@@ -24,4 +24,4 @@
 - A choice field needs a default if none of its options is 0.
 - A pointer may be just past the end of an array.
 - The instances have to fit in 64 KiB if pointers have 2 bytes, and otherwise in 4 GiB. A count is at most 2^56, `sites` has 32 bits, and a cost has 16.
-- In the header, a changed field is renamed to `NAME_stored`, so that code which skips its accessors doesn't compile. If the record declares that name too, underscores are added until it's new. A visible field is `volatile`.
+- In the header, a changed field is renamed to `NAME_stored`, so that code which skips its accessors doesn't compile. If the record declares that name too, underscores are added until it's new. A visible field is `volatile`. An option is an enum constant if it fits in a 16-bit `int`, and otherwise a macro.

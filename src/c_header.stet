@@ -53,13 +53,19 @@ pub fn generate(firmware: Firmware, plan: Plan) -> Text fails c_names.Clash {
 }
 
 fn add_choice(edit out: Text, choice: Choice) {
-  out.add("\ntypedef {integer_type(choice.width, choice.is_signed)} {choice.name};\nenum \{\n")
-  for name, code in choice.codes {
+  out.add("\ntypedef {integer_type(choice.width, choice.is_signed)} {choice.name};\n")
+  var constants = ""
+  for option, code in choice.codes {
+    name = c_names.option(choice, option)
     number = if choice.is_signed { signed_literal(code, choice.width) } else { "{code}u" }
-    out.add("  {c_names.option(choice, name)} = {number},\n")
+    if c_names.is_macro(choice, code) {
+      out.add("#define {name} (({choice.name}){number})\n")
+    } else {
+      constants.add("  {name} = {number},\n")
+    }
   }
 
-  out.add("};\n")
+  if not constants.is_empty() { out.add("enum \{\n{constants}};\n") }
 }
 
 fn add_struct(edit out: Text, firmware: Firmware, record: Record, members: [Member]) {

@@ -3,6 +3,7 @@
 import ./c_reserved
 import ./encoding { Rule }
 import ./model { Choice, Field, Firmware, Record }
+import ./spelling { signed }
 
 // A field as its C struct holds it.
 pub data Member { name: Text, field: Field, rule: Rule }
@@ -29,6 +30,12 @@ fn stored_name(field_name: Str, declared: Set<Text>) -> Text {
 }
 
 pub fn option(choice: Choice, name: Str) -> Text { "{choice.name}_{name}" }
+
+// In C11 an enum's constants have to fit in an int, which may have only 16 bits. Any other option
+// is a macro.
+pub fn is_macro(choice: Choice, code: u64) -> Bool {
+  if choice.is_signed { i16.of(signed(code, choice.width)) is none } else { i16.of(code) is none }
+}
 
 // Returns the names of a field's getter and setter.
 pub fn accessors(record: Record, field: Field) -> (Text, Text) {
@@ -75,8 +82,10 @@ pub fn refuse_clashes(firmware: Firmware, members: [List<Member>]) fails Clash {
   for instance in firmware.instances { file.declare(instance.name, "an instance") }
   for choice in firmware.choices {
     file.declare(choice.name, "a choice")
-    for name, _ in choice.codes {
-      file.declare(option(choice, name), "option {name} of {choice.name}")
+    for name, code in choice.codes {
+      (joined, owner) = (option(choice, name), "option {name} of {choice.name}")
+      file.declare(joined, owner)
+      if is_macro(choice, code) { everywhere.declare(joined, owner) }
     }
   }
 

@@ -47,3 +47,14 @@ test "a field may have any name that C allows it, and an extern may be a standar
   expect clash_in("record R \{ R: u8; log: u8; size_t: u8; az_i: u8; f: ptr = &sin; } extern sin;")
     == "no clash"
 }
+
+test "an option that's too large for a 16-bit int is a macro, so no field can have its name" {
+  clashes = [
+    "i32 \{ a = -32769 }",
+    "i32 \{ a = -32768 }",
+    "u16 \{ a = 32767 }",
+    "u16 \{ a = 32768 }",
+  ].map(choice => clash_in("choice C: {choice} record R \{ C_a: u8; }"))
+  clash = "C_a: option a of C, a field of R"
+  expect clashes == [clash, "no clash", "no clash", clash]
+}

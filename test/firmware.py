@@ -4,8 +4,13 @@ import struct
 import subprocess
 from types import SimpleNamespace as Item
 
-MODES = {"off": 0, "idle": 1, "failed": -1, "busy": 300}
-KINDS = "u8 u16 u32 u64 i8 i16 i32 i64 f32 f64 bool Mode ptr ptr ptr".split()
+CHOICES = {
+    "Mode": ("i16", {"off": 0, "idle": 1, "failed": -1, "busy": 300}),
+    "Level": ("u8", {"low": 1, "high": 255, "top": 255}),
+    "Mask": ("u32", {"none": 0, "bit14": 0x4000, "bit15": 0x8000, "all": 2**32 - 1}),
+    "Limit": ("i64", {"least": -(2**63), "low": -(2**31), "most": 2**63 - 1}),
+}
+KINDS = "u8 u16 u32 u64 i8 i16 i32 i64 f32 f64 bool Mode ptr ptr ptr".split() + list(CHOICES)
 COSTS = ["store_bytes", "loop_bytes"] + [
     f"{kind}_{unit}"
     for kind in ["number", "choice", "float", "pointer"]
@@ -14,7 +19,9 @@ COSTS = ["store_bytes", "loop_bytes"] + [
 
 
 def width_of(kind, pointer_size):
-    return {"bool": 1, "Mode": 2, "ptr": pointer_size}.get(kind) or int(kind[1:]) // 8
+    if kind in CHOICES:
+        kind = CHOICES[kind][0]
+    return {"bool": 1, "ptr": pointer_size}.get(kind) or int(kind[1:]) // 8
 
 
 def values_for(field, record):
@@ -26,8 +33,8 @@ def values_for(field, record):
 
     if field.kind == "bool":
         return [value("false", 0), value("true", 1)]
-    if field.kind == "Mode":
-        return [value(name, code) for name, code in MODES.items()]
+    if field.kind in CHOICES:
+        return [value(name, code) for name, code in CHOICES[field.kind][1].items()]
     if field.kind == "ptr":
         last = record.fields[-1]
         end = last.offset + (last.length or 0) * last.width
@@ -100,6 +107,11 @@ def make_instance(rng, name, record):
     return instance
 
 
+def choice_text(name, kind, codes):
+    options = ", ".join(f"{option} = {code}" for option, code in codes.items())
+    return f"choice {name}: {kind} {{ {options} }}\n"
+
+
 def generate(rng, pointer_size, record_count=3, max_align=None):
     settings = {
         "pointer_size": pointer_size,
@@ -115,8 +127,9 @@ def generate(rng, pointer_size, record_count=3, max_align=None):
     ]
     text = (
         "".join(f"set {name} = {value};\n" for name, value in settings.items())
-        + f"choice Mode: i16 {{ {', '.join(f'{name} = {code}' for name, code in MODES.items())} }}\n"
-        "extern handler;\n" + "".join(item.text for item in records + instances)
+        + "".join(choice_text(name, *choice) for name, choice in CHOICES.items())
+        + "extern handler;\n"
+        + "".join(item.text for item in records + instances)
     )
 
     def run(*options):

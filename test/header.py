@@ -86,6 +86,13 @@ def item_for(record, field, rule, addresses):
     """
 
 
+def option_checks():
+    for name, (_, codes) in firmware.CHOICES.items():
+        for option, code in codes.items():
+            value = f"({name}){code % 2**64}ull"
+            yield f'_Static_assert({name}_{option} == {value}, "{name}_{option}");'
+
+
 def checks(declared, printed, addresses):
     items, before, after, tries = [], [], [], []
     for instance in declared.instances:
@@ -101,7 +108,7 @@ def checks(declared, printed, addresses):
             for value in firmware.values_for(field, record):
                 tries.append(f"try_value({item}, {bits_of(value, field, addresses, own)});")
     main = ["int main(void) {", *before, "allzero_startup();", *after, *tries, "return 0; }"]
-    return "\n".join(['#include "harness.h"', *items, *main])
+    return "\n".join(['#include "harness.h"', *option_checks(), *items, *main])
 
 
 def expect_reported_code(header, printed):
