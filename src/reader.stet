@@ -5,6 +5,10 @@ import scan
 import ./encoding { Value, Width }
 import ./model { Choice, Field, Firmware, Initial, Instance, Kind, Record, Target }
 import ./syntax { Indexed, Literal, Word }
+import ./well_formed {
+  are_apart, can_hold, can_start, has_sound_records, has_sound_values, is_sound_field,
+  is_well_formed,
+}
 
 type Mistake { at: Size, message: Text }
 
@@ -20,6 +24,8 @@ type Reader {
 type Meaning = choice(Size) | record(Size) | instance(Size) | extern(Size)
 
 pub fn read(text: Str) -> Firmware fails scan.ParseError {
+  claim if succeeds { is_well_formed(result) }
+
   file = syntax.parse(text)
   var reader = Reader {}
   reader.add_file(file) catch e { fail scan.new(text).error_at(e.at, e.message) }
@@ -27,17 +33,38 @@ pub fn read(text: Str) -> Firmware fails scan.ParseError {
 }
 
 fn Reader.add_file(edit self, file: syntax.File) {
+  proved require @firmware.records.is_empty() and @firmware.instances.is_empty()
+
+  claim if succeeds { is_well_formed(@firmware) }
+
   @add_settings(file.settings)
   for choice in file.choices { @add_choice(choice) }
-  for record in file.records { @add_record(record) }
+  for record in file.records {
+    invariant has_sound_records(@firmware)
+
+    @add_record(record)
+  }
+
   @add_instances(file.instances)
   for name in file.externs {
     @declare(name, :extern(@firmware.externs.size))
     @firmware.externs.push(name.text)
   }
 
-  for index, record in file.records { @add_defaults(index, record) }
-  for index, instance in file.instances { @add_values(index, instance) }
+  for index, record in file.records {
+    invariant has_sound_records(@firmware)
+
+    @add_defaults(index, record)
+  }
+
+  for index, instance in file.instances {
+    invariant @firmware.instances.size == file.instances.size
+    invariant every done in 0..index {
+      has_sound_values(@firmware.records, @firmware.instances[done])
+    }
+
+    @add_values(index, instance)
+  }
 }
 
 fn Reader.declare(edit self, name: Word, meaning: Meaning) {
@@ -149,9 +176,14 @@ fn integer_bits(word: Word, number: i128, is_signed: Bool, width: Width) -> u64 
 
 // Lays the fields out as C does: in order, each aligned to its width, with padding at the end.
 fn Reader.add_record(edit self, declared: syntax.Record) {
+  claim if succeeds and has_sound_records(old @firmware) { has_sound_records(@firmware) }
+
   @declare(declared.name, :record(@firmware.records.size))
   var fields = List<Field>(), indexes = Map<Text, Size>(), end: Size = 0, record_align = 1
   for field in declared.fields {
+    invariant are_apart(fields, end)
+    invariant every each in fields { is_sound_field(@firmware, each) }
+
     if indexes.has(field.name.text) {
       fail mistake(field.name, "{field.name.text} is declared twice")
     }
@@ -179,6 +211,10 @@ fn Reader.add_record(edit self, declared: syntax.Record) {
 }
 
 fn Reader.add_instances(edit self, instances: [syntax.Instance]) {
+  claim if succeeds {
+    @firmware.instances.size == (old @firmware.instances).size + instances.size
+  }
+
   var used: Size = 0
   for declared in instances {
     name = declared.variable.name

@@ -2,7 +2,11 @@
 part of reader
 
 fn Reader.add_defaults(edit self, record: Size, declared: syntax.Record) {
+  claim if succeeds and has_sound_records(old @firmware) { has_sound_records(@firmware) }
+
   for index, field in declared.fields {
+    invariant if has_sound_records(old @firmware) { has_sound_records(@firmware) }
+
     if field.default is some(literal) {
       value = @value(record, @firmware.records[record].fields[index], literal)
       @firmware.records[record].fields[index].default = value
@@ -14,10 +18,24 @@ fn Reader.add_defaults(edit self, record: Size, declared: syntax.Record) {
 }
 
 fn Reader.add_values(edit self, index: Size, declared: syntax.Instance) {
+  proved require has_sound_records(@firmware)
+
+  claim @firmware.instances.size == (old @firmware.instances).size
+  claim if succeeds {
+    has_sound_values(@firmware.records, @firmware.instances[index])
+  }
+
+  claim every at, other in old @firmware.instances {
+    at == index or identical(@firmware.instances[at], other)
+  }
+
   record = @firmware.instances[index].record
   fields = @firmware.records[record].fields
   var values = fields.map(field => Initial { rest: field.default }), seen = Set<Size>()
   for (name, initializer) in declared.values {
+    invariant values.size == fields.size
+    invariant every at, initial in values { can_start(fields[at], initial) }
+
     at = @field_index(record, name)
     if seen.has(at) { fail mistake(name, "{name.text} is set twice") }
     seen.add(at)
@@ -26,9 +44,7 @@ fn Reader.add_values(edit self, index: Size, declared: syntax.Instance) {
       :list(items) => {
         length = fields[at].length else fail mistake(name, "{name.text} isn't an array")
         if items.size > length { fail mistake(name, "{name.text} has more values than items") }
-        for item in items {
-          values[at].leading.push(@instance_value(index, fields[at], item))
-        }
+        values[at].leading = items.map(item => @instance_value(index, fields[at], item))
       }
     }
   }
@@ -38,6 +54,8 @@ fn Reader.add_values(edit self, index: Size, declared: syntax.Instance) {
 
 // An instance that points at itself by name has a self-pointer, just as if it had said `self`.
 fn Reader.instance_value(self, index: Size, field: Field, literal: Literal) -> Value {
+  claim if succeeds { can_hold(field, result) }
+
   instance = @firmware.instances[index]
   value = @value(instance.record, field, literal)
   if field.default.base is :own and value.base == :symbol(index) and instance.element_count() == 1 {
@@ -48,6 +66,8 @@ fn Reader.instance_value(self, index: Size, field: Field, literal: Literal) -> V
 }
 
 fn Reader.value(self, record: Size, field: Field, literal: Literal) -> Value {
+  claim if succeeds { can_hold(field, result) }
+
   match literal {
     :word(word) => Value { bits: @bits(field, word) }
     :address(target, inner) => {
