@@ -2,7 +2,7 @@
 import ./c_names { Member }
 import ./encoding { Base, Stored, Width }
 import ./model { Choice, Field, Firmware, Instance, Record }
-import ./plan { Plan }
+import ./plan { Plan, is_sound }
 import ./spelling { brackets, float_text, hex, signed }
 import ./startup { Startup, Write }
 
@@ -19,6 +19,8 @@ const opening = """
   """
 
 pub fn generate(firmware: Firmware, plan: Plan) -> Text fails c_names.Clash {
+  proved require is_sound(firmware, plan)
+
   members =
     List.filled_by(plan.rules.size, at => { c_names.members(firmware.records[at], plan.rules[at]) })
 

@@ -1,7 +1,8 @@
 // What changing a field means and costs, and the plan that follows from a set of changes.
 import ./encoding { Rule }
-import ./model { Field, Firmware, Record, Target }
-import ./startup { Startup }
+import ./model { Field, Firmware, Instance, Record, Target }
+import ./startup { Startup, fit, produce_all, stored_fields }
+import ./well_formed { can_hold, is_well_formed, suits }
 
 // Why a field's storage can't change, whatever the budget.
 pub table Obstacle | reason: Str {
@@ -60,10 +61,19 @@ pub fn Plan.new(firmware: Firmware, changes: [List<Bool>]) -> Plan {
   require changes.size == firmware.records.size
 
   claim leaves_visible_fields(firmware, result)
+  claim if is_well_formed(firmware) { is_sound(firmware, result) }
 
   rules = List.filled_by(changes.size, at => rules_for(firmware.records[at], changes[at]))
   var startups = List<Startup>()
-  for instance in firmware.instances {
+  prove if is_well_formed(firmware) { has_sound_rules(firmware, rules) }
+  for at, instance in firmware.instances {
+    invariant startups.size == at
+    invariant if is_well_formed(firmware) {
+      every done in 0..at {
+        starts(firmware, rules, firmware.instances[done], startups[done])
+      }
+    }
+
     startups.push(startup.plan(firmware, instance, rules[instance.record]))
   }
 
@@ -82,6 +92,43 @@ pub spec fn leaves_visible_fields(firmware: Firmware, plan: Plan) -> Bool {
       if field.is_visible { plan.rules[r][f] is :original }
     }
   }
+}
+
+// What's proved of every plan. guarantees.stet draws the rules that users rely on from this.
+pub spec fn is_sound(firmware: Firmware, plan: Plan) -> Bool {
+  is_well_formed(firmware)
+    and has_sound_rules(firmware, plan.rules)
+    and plan.startups.size == firmware.instances.size
+    and every at, instance in firmware.instances {
+      starts(firmware, plan.rules, instance, plan.startups[at])
+    }
+}
+
+pub spec fn has_sound_rules(firmware: Firmware, rules: [List<Rule>]) -> Bool {
+  rules.size == firmware.records.size and every r, record in firmware.records {
+    rules[r].size == record.fields.size
+      and every f, field in record.fields { is_sound_rule(field, rules[r][f]) }
+  }
+}
+
+pub spec fn is_sound_rule(field: Field, rule: Rule) -> Bool {
+  can_hold(field, field.default)
+    and suits(field, rule)
+    and if rule is not :original {
+      not field.is_visible and rule.store_declared(field.width, field.default).is_zero()
+    }
+}
+
+pub spec fn starts(
+  firmware: Firmware,
+  rules: [List<Rule>],
+  instance: Instance,
+  startup: Startup,
+) -> Bool {
+  if instance.record >= min(firmware.records.size, rules.size) { return false }
+  fields = firmware.records[instance.record].fields
+  fit(fields, rules[instance.record], instance.values)
+    and produce_all(startup.writes, stored_fields(fields, rules[instance.record], instance.values))
 }
 
 pub data Totals {

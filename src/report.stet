@@ -9,6 +9,8 @@ import ./startup { Startup, Write }
 
 // `compared` has how many values the check compared in each instance.
 pub fn describe(firmware: Firmware, outcome: Outcome, budget: Size, compared: [Int]) -> Text {
+  proved require plan.is_sound(firmware, outcome.plan)
+
   var out =
     "STORAGE RULES (arithmetic wraps at the field's width, and self is the record's address)\n"
   for at in 0..firmware.records.size { add_rules(edit out, firmware, outcome, at) }

@@ -3,6 +3,7 @@ import ./knapsack { Offer }
 import ./model { Firmware }
 import ./plan { Plan }
 import ./savings { Saving, Savings }
+import ./well_formed { is_well_formed }
 
 pub data Outcome {
   plan: Plan,
@@ -14,6 +15,7 @@ pub data Outcome {
 
 pub fn best_plan(firmware: Firmware, budget: Size) -> Outcome {
   claim plan.leaves_visible_fields(firmware, result.plan)
+  claim if is_well_formed(firmware) { plan.is_sound(firmware, result.plan) }
 
   var instances = List.filled(firmware.records.size, List<Size>())
   for at, instance in firmware.instances { instances[instance.record].push(at) }

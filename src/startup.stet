@@ -1,6 +1,7 @@
 // Finds the writes that take an instance from zeroed memory to its initial state.
 import ./encoding { Rule, Stored }
-import ./model { Field, Firmware, Instance, Target }
+import ./model { Field, Firmware, Initial, Instance, Target }
+import ./well_formed { can_start, suits }
 
 // Sets some items of one field, starting at `first`, in every element of an instance.
 pub data Write { field: Size, first: Size, contents: Contents }
@@ -22,18 +23,49 @@ pub fn Write.item(self, position: Size) -> Stored {
   }
 }
 
-spec fn Write.covers(self, index: Int) -> Bool { @first <= index < @first + @count() }
+pub spec fn Write.covers(self, index: Int) -> Bool { @first <= index < @first + @count() }
 
-// Whether the writes turn zeroed items into these, in whatever order they're made.
-spec fn produce(writes: [Write], items: [Stored]) -> Bool {
+// Whether the writes are all to this field, and turn zeroed items into these in any order.
+spec fn produce(writes: [Write], field: Int, items: [Stored]) -> Bool {
+  every write in writes { write.field == field and agrees(write, items) }
+    and is_covered(writes, field, items)
+}
+
+// The same for a whole record, with the items of each field.
+pub spec fn produce_all(writes: [Write], items: [[Stored]]) -> Bool {
   every write in writes {
-    write.first + write.count() <= items.size and every position in 0..write.count() {
-      write.item(position) == items[write.first + position]
-    }
+    write.field < items.size and agrees(write, items[write.field])
+  } and every field in 0..items.size { is_covered(writes, field, items[field]) }
+}
+
+pub spec fn agrees(write: Write, items: [Stored]) -> Bool {
+  write.first + write.count() <= items.size
+    and every position in 0..write.count() { write.item(position) == items[write.first + position] }
+}
+
+pub spec fn is_covered(writes: [Write], field: Int, items: [Stored]) -> Bool {
+  every at, item in items {
+    item.is_zero() or any write in writes { write.field == field and write.covers(at) }
   }
-    and every at, item in items {
-      item.is_zero() or any write in writes { write.covers(at) }
-    }
+}
+
+// What each of a field's items has to hold at startup.
+pub spec fn stored_items(field: Field, rule: Rule, initial: Initial) -> [Stored] {
+  require suits(field, rule) and can_start(field, initial)
+
+  range_list(0, field.item_count()).map(at => rule.store_declared(field.width, initial.item(at)))
+}
+
+pub spec fn fit(fields: [Field], rules: [Rule], values: [Initial]) -> Bool {
+  rules.size == fields.size
+    and values.size == fields.size
+    and every at, field in fields { suits(field, rules[at]) and can_start(field, values[at]) }
+}
+
+pub spec fn stored_fields(fields: [Field], rules: [Rule], values: [Initial]) -> [[Stored]] {
+  require fit(fields, rules, values)
+
+  range_list(0, fields.size).map(at => stored_items(fields[at], rules[at], values[at]))
 }
 
 // A linker can put an address in initial data, but can't be relied on to subtract one.
@@ -54,8 +86,22 @@ pub data Flash { if_zeroed: Int, if_copied: Int }
 
 // `rules` has a rule for each field of the instance's record.
 pub fn plan(firmware: Firmware, instance: Instance, rules: [Rule]) -> Startup {
+  spec fields = firmware.records[instance.record].fields
+  proved require instance.record < firmware.records.size
+
+  claim if fit(fields, rules, instance.values) {
+    produce_all(result.writes, stored_fields(fields, rules, instance.values))
+  }
+
   var writes = List<Write>()
-  for field, rule in rules { writes.append(field_writes(firmware, instance, field, rule)) }
+  for field, rule in rules {
+    invariant if fit(fields, rules, instance.values) {
+      produce_all(writes, stored_fields(fields, rules, instance.values)[..field])
+    }
+
+    writes.append(field_writes(firmware, instance, field, rule))
+  }
+
   flash = flash_of(firmware, instance, writes)
   with_copy = firmware.size_of(instance) + flash.if_copied
   Startup {
@@ -103,6 +149,11 @@ pub fn field_writes(
   index: Size,
   rule: Rule,
 ) -> List<Write> {
+  spec declared = firmware.records[instance.record].fields[index]
+  claim if suits(declared, rule) and can_start(declared, instance.values[index]) {
+    produce(result, index, stored_items(declared, rule, instance.values[index]))
+  }
+
   field = firmware.records[instance.record].fields[index]
   initial = instance.values[index]
   leading = initial.leading.map(value => rule.store_declared(field.width, value))
@@ -122,7 +173,7 @@ fn item_writes(
 ) -> List<Write> {
   require leading.size <= count
 
-  claim produce(result, leading + range_list(leading.size, count).map(_ => rest))
+  claim produce(result, field, leading + range_list(leading.size, count).map(_ => rest))
 
   var writes = runs(field, leading)
   if table(field, leading) is some(write) and cost([write]) < cost(writes) { writes = [write] }
@@ -135,12 +186,12 @@ fn item_writes(
 
 // Returns a write for each run of equal items that aren't zero.
 fn runs(field: Size, items: [Stored]) -> List<Write> {
-  claim produce(result, items)
+  claim produce(result, field, items)
 
   var writes = List<Write>(), first: Size = 0
   for at, item in items {
     invariant first <= at and (at < items.size or first == at)
-    invariant produce(writes, items[..first])
+    invariant produce(writes, field, items[..first])
 
     if at + 1 < items.size and items[at + 1] == item { continue }
     if not item.is_zero() {
@@ -155,7 +206,7 @@ fn runs(field: Size, items: [Stored]) -> List<Write> {
 
 // Returns one write for all of the items that aren't zero, unless one of them is an address.
 fn table(field: Size, items: [Stored]) -> Write? {
-  claim if result is some(write) { produce([write], items) }
+  claim if result is some(write) { produce([write], field, items) }
 
   if not items.all(item => item.is_number()) { return none }
   first = try items.find_where(item => not item.is_zero())

@@ -1,5 +1,5 @@
 // What the reader guarantees of any firmware that it accepts, and the other proofs rely on.
-import ./encoding { Value }
+import ./encoding { Rule, Value }
 import ./model { Field, Firmware, Initial, Instance, Record }
 
 pub spec fn is_well_formed(firmware: Firmware) -> Bool {
@@ -52,4 +52,13 @@ pub spec fn can_start(field: Field, initial: Initial) -> Bool {
   initial.leading.size <= field.item_count()
     and can_hold(field, initial.rest)
     and every value in initial.leading { can_hold(field, value) }
+}
+
+// Only an integer or a pointer can be subtracted from, and a linker can't flip an address's bits.
+pub spec fn suits(field: Field, rule: Rule) -> Bool {
+  match rule {
+    :original => true
+    :relative(origin) => field.kind is :unsigned | :signed | :pointer and can_hold(field, origin)
+    :xor(_) => field.kind is not :pointer
+  }
 }
