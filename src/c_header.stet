@@ -169,10 +169,10 @@ fn add_definition(
 ) {
   if not startup.is_copied { return out.add("{variable(firmware, instance)};\n") }
   out.add("{variable(firmware, instance)} = \{\n")
+  writes = startup.writes_in_copy()
   for at in 0..instance.element_count() {
     element = if instance.length is none { "" } else { "[{at}]" }
-    for write in startup.writes {
-      if write.needs_code() { continue }
+    for write in writes {
       member = members[write.field]
       for position in 0..write.count() {
         item = if member.field.length is none { "" } else { "[{write.first + position}]" }

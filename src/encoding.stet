@@ -24,7 +24,7 @@ pub fn Addresses.of(self, base: Base) -> u64 {
   }
 }
 
-spec fn Addresses.knows(self, base: Base) -> Bool {
+pub spec fn Addresses.knows(self, base: Base) -> Bool {
   if base is :symbol(index) { index < @symbols.size } else { true }
 }
 

@@ -4,6 +4,7 @@ import io
 import system
 import ./c_header
 import ./check
+import ./guarantees
 import ./reader
 import ./report
 import ./search

@@ -113,7 +113,9 @@ fn add_startup(edit out: Text, firmware: Firmware, instance: Instance, startup: 
       :table(items) => out.add("[{items.map(bits => hex(bits, field.width)).join(", ")}]")
     }
 
-    out.add(if startup.is_copied and write.needs_code() { ", after the copy\n" } else { "\n" })
+    out.add(
+      if startup.is_copied and not startup.is_in_copy(write) { ", after the copy\n" } else { "\n" }
+    )
   }
 }
 

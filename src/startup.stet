@@ -77,8 +77,19 @@ pub fn Write.needs_code(self) -> Bool {
 // of the writes that don't need code.
 pub data Startup { is_copied: Bool, writes: List<Write>, flash: Int }
 
+pub fn Startup.is_in_copy(self, write: Write) -> Bool { @is_copied and not write.needs_code() }
+
+pub fn Startup.writes_in_copy(self) -> List<Write> {
+  // The linker is never asked to subtract an address, or to fill an instance that has no copy.
+  claim every write in result {
+    @is_copied and every position in 0..write.count() { write.item(position).minus is :nothing }
+  }
+
+  @writes.filter(write => @is_in_copy(write))
+}
+
 pub fn Startup.writes_in_code(self) -> List<Write> {
-  @writes.filter(write => not @is_copied or write.needs_code())
+  @writes.filter(write => not @is_in_copy(write))
 }
 
 // The flash that some writes take in an instance that's zeroed, and in one that's copied.

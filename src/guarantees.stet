@@ -1,0 +1,188 @@
+// What users rely on, proved of every sound plan. No other plan can be printed.
+import ./encoding { Addresses, Rule, Stored, Value, Width }
+import ./model { Field, Firmware, Initial }
+import ./plan { Plan, is_sound }
+import ./startup { Startup, Write, agrees, fit, produce_all, stored_fields }
+import ./well_formed { are_apart, end_of }
+
+// The byte at `offset` in a record that was zeroed, and then got these writes in this order.
+spec fn byte_after(fields: [Field], writes: [Write], addresses: Addresses, offset: Int) -> Int {
+  write = writes.last() else return 0
+  if reaches(fields, write, offset) { return written_byte(fields, write, addresses, offset) }
+  byte_after(fields, writes[..writes.size - 1], addresses, offset)
+}
+
+spec fn reaches(fields: [Field], write: Write, offset: Int) -> Bool {
+  field = fields.get(write.field) else return false
+  start_of(field, write.first) <= offset < start_of(field, write.first + write.count())
+}
+
+spec fn written_byte(fields: [Field], write: Write, addresses: Addresses, offset: Int) -> Int {
+  require reaches(fields, write, offset)
+
+  field = fields[write.field]
+  distance = offset - start_of(field, write.first)
+  stored = write.item(distance / field.width.bytes)
+
+  // No byte has this value, so nothing can be proved of a symbol that has no address.
+  if not addresses.knows(stored.plus) or not addresses.knows(stored.minus) { return -1 }
+  byte_of(stored.linked(field.width, addresses), distance % field.width.bytes)
+}
+
+spec fn start_of(field: Field, index: Int) -> Int { field.offset + index * field.width.bytes }
+
+// Nothing here depends on the order of a value's bytes.
+spec fn byte_of(bits: u64, part: Int) -> Int {
+  require 0 <= part < 8
+
+  (bits >> (8 * part)) & 0xff
+}
+
+// The initial copy is in place before any code runs.
+spec fn in_order(startup: Startup) -> [Write] {
+  startup.writes_in_copy() + startup.writes_in_code()
+}
+
+// Wherever the linker puts things, each byte of each item starts as if its declared value had been
+// stored by its rule. `addresses.own` is any address, so this covers each element of an array.
+pub proof fn every_item_starts_as_declared(
+  firmware: Firmware,
+  plan: Plan,
+  addresses: Addresses,
+  at: Size,
+  f: Size,
+  index: Size,
+  part: Size,
+) {
+  require is_sound(firmware, plan) and at < firmware.instances.size
+
+  spec instance = firmware.instances[at]
+  spec fields = firmware.records[instance.record].fields
+
+  require f < fields.size and index < fields[f].item_count() and part < fields[f].width.bytes
+
+  spec (field, rule, value) =
+    (fields[f], plan.rules[instance.record][f], instance.values[f].item(index))
+
+  require addresses.knows(value.base)
+    and if rule is :relative(origin) { addresses.knows(origin.base) }
+
+  claim byte_after(fields, in_order(plan.startups[at]), addresses, start_of(field, index) + part)
+    == byte_of(rule.store(field.width, value.linked(field.width, addresses), addresses), part)
+
+  items = stored_fields(fields, plan.rules[instance.record], instance.values)
+  split_loses_nothing(plan.startups[at], items)
+  item_after(
+    fields,
+    firmware.records[instance.record].size,
+    in_order(plan.startups[at]),
+    items,
+    addresses,
+    f,
+    index,
+    part,
+  )
+  declared_is_stored(rule, field.width, value, addresses)
+}
+
+// No write reaches padding, or goes outside its record.
+pub proof fn every_other_byte_stays_zero(
+  firmware: Firmware,
+  plan: Plan,
+  addresses: Addresses,
+  at: Size,
+  offset: Int,
+) {
+  require is_sound(firmware, plan) and at < firmware.instances.size
+
+  spec instance = firmware.instances[at]
+  spec record = firmware.records[instance.record]
+
+  require offset >= record.size
+    or every field in record.fields { not (field.offset <= offset < end_of(field)) }
+
+  claim every write in in_order(plan.startups[at]) { not reaches(record.fields, write, offset) }
+  claim byte_after(record.fields, in_order(plan.startups[at]), addresses, offset) == 0
+
+  split_loses_nothing(
+    plan.startups[at],
+    stored_fields(record.fields, plan.rules[instance.record], instance.values),
+  )
+  untouched(record.fields, in_order(plan.startups[at]), addresses, offset)
+}
+
+proof fn untouched(fields: [Field], writes: [Write], addresses: Addresses, offset: Int) {
+  claim if every write in writes { not reaches(fields, write, offset) } {
+    byte_after(fields, writes, addresses, offset) == 0
+  }
+}
+
+proof fn split_loses_nothing(startup: Startup, items: [[Stored]]) {
+  require produce_all(startup.writes, items)
+
+  claim produce_all(in_order(startup), items)
+}
+
+proof fn declared_is_stored(rule: Rule, width: Width, value: Value, addresses: Addresses) {
+  require rule is not :xor(_) or value.base is :nothing
+  require addresses.knows(value.base)
+  require if rule is :relative(origin) { addresses.knows(origin.base) }
+
+  claim rule.store_declared(width, value).linked(width, addresses)
+    == rule.store(width, value.linked(width, addresses), addresses)
+}
+
+proof fn item_after(
+  fields: [Field],
+  size: Int,
+  writes: [Write],
+  items: [[Stored]],
+  addresses: Addresses,
+  f: Size,
+  index: Size,
+  part: Size,
+) {
+  require are_apart(fields, size) and items.size == fields.size
+  require every at, field in fields { items[at].size == field.item_count() }
+  require every write in writes {
+    write.field < items.size and agrees(write, items[write.field])
+  }
+
+  require f < fields.size and index < items[f].size and part < fields[f].width.bytes
+
+  spec item = items[f][index]
+
+  require addresses.knows(item.plus) and addresses.knows(item.minus)
+  require item.is_zero() or any write in writes { write.field == f and write.covers(index) }
+
+  claim byte_after(fields, writes, addresses, start_of(fields[f], index) + part)
+    == byte_of(item.linked(fields[f].width, addresses), part)
+
+  write = writes.last() else return
+  only_its_own_item(fields, size, write, f, index, part)
+  if not (write.field == f and write.covers(index)) {
+    item_after(fields, size, writes[..writes.size - 1], items, addresses, f, index, part)
+  }
+}
+
+proof fn only_its_own_item(
+  fields: [Field],
+  size: Int,
+  write: Write,
+  f: Size,
+  index: Size,
+  part: Size,
+) {
+  require are_apart(fields, size) and write.field < fields.size and f < fields.size
+  require write.first + write.count() <= fields[write.field].item_count()
+  require index < fields[f].item_count() and part < fields[f].width.bytes
+
+  spec offset = start_of(fields[f], index) + part
+  spec distance = offset - start_of(fields[f], write.first)
+
+  claim reaches(fields, write, offset) == (write.field == f and write.covers(index))
+  claim if write.covers(index) {
+    distance / fields[f].width.bytes == index - write.first
+      and distance % fields[f].width.bytes == part
+  }
+}
