@@ -1,7 +1,7 @@
 // Checks a plan against the declarations, by carrying out its startup in zeroed memory. It takes
 // nothing from the planner but the plan, so it runs before anything is printed.
 import ./encoding { Addresses, Rule, Width }
-import ./model { Field, Firmware, Initial, Instance }
+import ./model { Field, Firmware, Initial, Instance, Record }
 import ./plan { Plan }
 import ./startup { Write }
 
@@ -9,6 +9,7 @@ import ./startup { Write }
 pub type Fault =
   | wrong_value(instance: Text, field: Text)
   | stray_write(instance: Text, field: Text)
+  | misplaced_field(record: Text, field: Text)
   | visible_field_changed(record: Text, field: Text)
   | over_budget
   | more_flash
@@ -24,6 +25,7 @@ pub fn verify(firmware: Firmware, plan: Plan, budget: Size) -> List<Int> fails F
   if totals.cycles > budget { fail :over_budget }
   if totals.flash_planned() > totals.flash_today { fail :more_flash }
   for r, record in firmware.records {
+    refuse_overlaps(record)
     for f, field in record.fields {
       if field.is_visible and plan.rules[r][f] is not :original {
         fail :visible_field_changed(record.name, field.name)
@@ -35,11 +37,14 @@ pub fn verify(firmware: Firmware, plan: Plan, budget: Size) -> List<Int> fails F
   var counts = List<Int>()
   for at, instance in firmware.instances {
     record = firmware.records[instance.record]
+
+    // These are the two lists that the header carries out, in the order that they take effect.
+    writes = plan.startups[at].writes_in_copy() + plan.startups[at].writes_in_code()
     var memory = List.filled(record.size, u8(0)), compared = 0
     for element in 0..instance.element_count() {
       addresses = Addresses { own: symbols[at] + u64(element * record.size), symbols }
       if element > 0 { memory.fill(0) }
-      for write in plan.startups[at].writes {
+      for write in writes {
         apply(edit memory, instance, record.fields[write.field], write, addresses)
       }
 
@@ -62,6 +67,16 @@ pub fn verify(firmware: Firmware, plan: Plan, budget: Size) -> List<Int> fails F
   }
 
   counts
+}
+
+// The replay alone would pass two fields that share bytes, if they start with the same ones.
+fn refuse_overlaps(record: Record) {
+  var end = 0
+  for field in record.fields {
+    is_overlapping = field.offset < end
+    end = field.offset + field.item_count() * field.width.bytes
+    if is_overlapping or end > record.size { fail Fault.misplaced_field(record.name, field.name) }
+  }
 }
 
 // Places the instances one after another, and the externs somewhere else.

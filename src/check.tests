@@ -40,6 +40,36 @@ test "a write into padding is found" {
   expect verify(firmware, plan, 30) fails :stray_write("x", "control")
 }
 
+test "fields that overlap are found, even if their bytes are equal" {
+  var firmware = reader.read("record R \{ a: u16 = 0x0101; b: u16 = 0x0101; } instance x: R;")
+  plan = Plan(firmware, [[false, false]])
+  expect verify(firmware, plan, 0) == [2]
+
+  // At 3 it overlaps whatever follows the record.
+  firmware.records[0].fields[1].offset = each(0, 1, 3)
+  expect verify(firmware, plan, 0) fails :misplaced_field("R", "b")
+}
+
+test "the code's writes are made after the copy, wherever they're listed" {
+  firmware = reader.read("""
+    record R \{ next: ptr = &self reads 0 writes 0 sites 0; a: u8 = 1; b: u8 = 2; }
+    instance x: R \{ next = null; } instance y[9]: R;
+    """)
+
+  var plan = Plan(firmware, [[true, false, false]])
+  expect plan.startups[0].is_copied
+  expect verify(firmware, plan, 0) == [3, 27]
+
+  // The right write comes later in the list, but it's in the copy, so this one replaces it.
+  plan.startups[0].writes.insert(0, Write {
+    field: 1,
+    first: 0,
+    contents: :repeat(1, Stored { bits: 1, minus: :own }),
+  })
+
+  expect verify(firmware, plan, 0) fails :wrong_value("x", "a")
+}
+
 test "a changed visible field is found" {
   var (firmware, plan) = sample()
   firmware.records[0].fields[1].is_visible = true
