@@ -1,6 +1,7 @@
 // Writes a plan as a C header: the records, an accessor pair for each field, and the startup.
+import ./accessors { Accessors, Step, Type }
 import ./c_names { Member }
-import ./encoding { Base, Stored, Width }
+import ./encoding { Base, Stored, Value, Width }
 import ./model { Choice, Field, Firmware, Instance, Record }
 import ./plan { Plan, is_sound }
 import ./spelling { brackets, float_text, hex, signed }
@@ -87,18 +88,21 @@ fn add_struct(edit out: Text, firmware: Firmware, record: Record, members: [Memb
 }
 
 fn member_type(firmware: Firmware, member: Member) -> Text {
-  field = member.field
-  if member.rule is :original { value_type(firmware, field) } else { integer_type(field.width) }
+  type_name(firmware, Accessors(member.field, member.rule).member)
 }
 
-fn value_type(firmware: Firmware, field: Field) -> Text {
-  match field.kind {
-    :unsigned | :signed => integer_type(field.width, field.kind is :signed)
+fn type_name(firmware: Firmware, of: Type) -> Text {
+  match of.kind {
+    :unsigned | :signed => integer_type(of.width, of.kind is :signed)
     :boolean => "bool"
-    :float => if field.width is :four { "float" } else { "double" }
+    :float => float_type(of.width)
     :pointer => "void *"
     :choice(index) => firmware.choices[index].name
   }
+}
+
+fn float_type(width: Width) -> Text {
+  if width is :four { "float" } else { "double" }
 }
 
 fn integer_type(width: Width, is_signed: Bool = false) -> Text {
@@ -109,22 +113,10 @@ fn add_accessors(edit out: Text, firmware: Firmware, record: Record, member: Mem
   field = member.field
   (index, item) = if field.length is none { ("", "") } else { (", size_t az_i", "[az_i]") }
   place = "self->{member.name}{item}"
-  (value, bits) = (value_type(firmware, field), integer_type(field.width))
-  (loaded, stored) = match member.rule {
-    :original => (place, "az_value")
-    :relative(origin) => {
-      distance = sum(firmware, field.width, Stored { bits: origin.bits, plus: origin.base }, "self")
-      (
-        from_bits(field, value, "{place} + ({distance})"),
-        "({bits})({to_bits(field, value)} - ({distance}))",
-      )
-    }
-    :xor(pattern) => {
-      mask = "{hex(pattern, field.width)}u"
-      (from_bits(field, value, "{place} ^ {mask}"), "({bits})({to_bits(field, value)} ^ {mask})")
-    }
-  }
-
+  accessors = Accessors(field, member.rule)
+  value = type_name(firmware, accessors.value)
+  loaded = expression(firmware, field.width, place, accessors.getter)
+  stored = expression(firmware, field.width, "az_value", accessors.setter)
   (getter, setter) = c_names.accessors(record, field)
   out.add("""
 
@@ -138,22 +130,29 @@ fn add_accessors(edit out: Text, firmware: Firmware, record: Record, member: Mem
     """)
 }
 
-fn from_bits(field: Field, value_type: Str, expression: Str) -> Text {
-  bits = integer_type(field.width)
-  if field.kind is :float {
-    "((union \{ {bits} bits; {value_type} value; })\{ {expression} }).value"
-  } else {
-    "({value_type})({bits})({expression})"
+// Applies the steps to `input`. Constants are padded to `width`, which doesn't change their type.
+fn expression(firmware: Firmware, width: Width, input: Str, steps: [Step]) -> Text {
+  var text: Text = input, needs_parentheses = false
+  for step in steps {
+    operand = if needs_parentheses { "({text})" } else { copy text }
+    needs_parentheses = step is :add(_) | :subtract(_) | :xor(_)
+    text = match step {
+      :cast(to) => "({type_name(firmware, to)}){operand}"
+      :bits_to_float(size) =>
+        "((union \{ {integer_type(size)} bits; {float_type(size)} value; })\{ {text} }).value"
+      :float_to_bits(size) =>
+        "((union \{ {float_type(size)} value; {integer_type(size)} bits; })\{ {text} }).bits"
+      :add(origin) => "{operand} + ({distance(firmware, width, origin)})"
+      :subtract(origin) => "{operand} - ({distance(firmware, width, origin)})"
+      :xor(pattern) => "{operand} ^ {hex(pattern, width)}u"
+    }
   }
+
+  text
 }
 
-fn to_bits(field: Field, value_type: Str) -> Text {
-  bits = integer_type(field.width)
-  if field.kind is :float {
-    "((union \{ {value_type} value; {bits} bits; })\{ az_value }).bits"
-  } else {
-    "({bits})az_value"
-  }
+fn distance(firmware: Firmware, width: Width, origin: Value) -> Text {
+  sum(firmware, width, Stored { bits: origin.bits, plus: origin.base }, "self")
 }
 
 fn variable(firmware: Firmware, instance: Instance) -> Text {

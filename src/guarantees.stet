@@ -1,9 +1,41 @@
 // What users rely on, proved of every sound plan. No other plan can be printed.
+import ./accessors { Accessors }
+import ./c_meaning { Machine, accessors_follow_rule, get, set }
 import ./encoding { Addresses, Rule, Stored, Value, Width }
 import ./model { Field, Firmware, Initial }
 import ./plan { Plan, is_sound }
 import ./startup { Startup, Write, agrees, fit, produce_all, stored_fields }
-import ./well_formed { are_apart, end_of }
+import ./well_formed { are_apart, end_of, is_sound_field, suits }
+
+// The header's setter stores any value by the field's rule, and its getter then returns that value.
+pub proof fn every_value_survives_its_accessors(
+  firmware: Firmware,
+  plan: Plan,
+  r: Size,
+  f: Size,
+  bits: u64,
+  int_size: Width,
+  addresses: Addresses,
+) {
+  require is_sound(firmware, plan)
+  require r < firmware.records.size and f < firmware.records[r].fields.size
+
+  spec (field, rule) = (firmware.records[r].fields[f], plan.rules[r][f])
+
+  require bits <= if field.kind is :boolean { 1 } else { field.width.mask }
+  require if rule is :relative(origin) { addresses.knows(origin.base) }
+
+  spec machine = Machine { int_size, pointer_size: firmware.target.pointer_size }
+  spec stored = rule.store(field.width, bits, addresses)
+
+  claim set(Accessors(field, rule), bits, machine, addresses) == stored
+  claim get(Accessors(field, rule), stored, machine, addresses) == bits
+
+  prove is_sound_field(firmware, field) and suits(field, rule)
+  encoding.every_value_survives(rule, field.width, bits, addresses)
+  accessors_follow_rule(field, rule, bits, machine, addresses)
+  accessors_follow_rule(field, rule, stored, machine, addresses)
+}
 
 // The byte at `offset` in a record that was zeroed, and then got these writes in this order.
 spec fn byte_after(fields: [Field], writes: [Write], addresses: Addresses, offset: Int) -> Int {
