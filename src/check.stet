@@ -1,8 +1,9 @@
-// Checks a plan against the declarations, by carrying out its startup in zeroed memory. It takes
-// nothing from the planner but the plan, so it runs before anything is printed.
+// Checks a plan against the declarations, by carrying out its startup in zeroed memory. It runs
+// before anything is printed. It uses the planner's totals, which are proved against prices.stet.
 import ./encoding { Addresses, Rule, Width }
 import ./model { Field, Firmware, Initial, Instance, Record }
-import ./plan { Plan }
+import ./plan { Plan, is_sound }
+import ./prices
 import ./startup { Write }
 
 // Any of these is a bug in the planner.
@@ -19,6 +20,17 @@ pub fn verify(firmware: Firmware, plan: Plan, budget: Size) -> List<Int> fails F
   claim if succeeds { plan.totals(firmware).cycles <= budget }
   claim if succeeds {
     plan.totals(firmware).flash_planned() <= plan.totals(firmware).flash_today
+  }
+
+  // The same again, without the planner's arithmetic.
+  claim if succeeds {
+    prices.extra_cycles(firmware.target, firmware.records, plan.rules) <= budget
+  }
+
+  claim if succeeds and is_sound(firmware, plan) {
+    prices.startup_flash(firmware, plan.startups)
+        + prices.access_flash(firmware.target, firmware.records, plan.rules)
+      <= prices.flash_today(firmware)
   }
 
   totals = plan.totals(firmware)

@@ -4,7 +4,7 @@ import io
 import system
 import ./c_header
 import ./check
-import ./guarantees
+import ./guarantees  // Nothing calls it, but its proofs are part of the program.
 import ./reader
 import ./report
 import ./search
@@ -31,8 +31,16 @@ fn read_declarations(file: cli.File?) -> Text {
 fn run(options: Options) {
   // Only a plan that has passed the check is described or printed.
   claim before io.write_stdout(_) { check.verify returned _ }
-  claim before report.describe(_, shown, _, _) { check.verify(plan: shown.plan) returned _ }
-  claim before c_header.generate(_, shown) { check.verify(plan: shown) returned _ }
+  claim before report.describe(declared, shown, limit, _) {
+    check.verify(declared, shown.plan, limit) returned _
+  }
+
+  claim before c_header.generate(declared, shown) { check.verify(declared, shown, _) returned _ }
+
+  // It's checked against the user's own budget.
+  claim before check.verify(declared, _, limit) {
+    if options.budget is some(given) { limit == given } else { declared.budget == limit }
+  }
 
   text = read_declarations(options.file)
   firmware = reader.read(text.trim_prefix("\u{feff}")) catch e {

@@ -1,6 +1,7 @@
 // What changing a field means and costs, and the plan that follows from a set of changes.
 import ./encoding { Rule }
 import ./model { Field, Firmware, Instance, Record, Target }
+import ./prices
 import ./startup { Startup, fit, produce_all, stored_fields }
 import ./well_formed { can_hold, is_well_formed, suits }
 
@@ -38,6 +39,9 @@ pub fn changed_rule(field: Field) -> Rule {
 pub data Overhead { cycles: i128, code_bytes: Int }
 
 pub fn overhead(target: Target, field: Field) -> Overhead {
+  claim result.cycles == prices.field_cycles(target, field)
+  claim result.code_bytes == prices.field_flash(target, field)
+
   usage = field.usage else panic("only a field with access counts can change")
   cost = match field.kind {
     :unsigned | :signed => target.number
@@ -127,7 +131,8 @@ pub spec fn starts(
 ) -> Bool {
   if instance.record >= min(firmware.records.size, rules.size) { return false }
   fields = firmware.records[instance.record].fields
-  fit(fields, rules[instance.record], instance.values)
+  startup.flash == prices.instance_planned(firmware, instance, startup)
+    and fit(fields, rules[instance.record], instance.values)
     and produce_all(startup.writes, stored_fields(fields, rules[instance.record], instance.values))
 }
 
@@ -141,20 +146,53 @@ pub data Totals {
 pub fn Totals.flash_planned(self) -> Int { @startup_flash + @code_bytes }
 
 pub fn Plan.totals(self, firmware: Firmware) -> Totals {
+  claim result.cycles == prices.extra_cycles(firmware.target, firmware.records, @rules)
+  claim result.code_bytes == prices.access_flash(firmware.target, firmware.records, @rules)
+  claim if is_sound(firmware, self) {
+    result.flash_today == prices.flash_today(firmware)
+      and result.startup_flash == prices.startup_flash(firmware, @startups)
+  }
+
   var totals = Totals {}
   for at, instance in firmware.instances {
+    invariant if is_sound(firmware, self) {
+      totals.flash_today
+          == firmware.instances[..at].sum(done => prices.instance_today(firmware, done))
+        and totals.startup_flash == range_list(0, at)
+          .sum(done => prices.instance_planned(firmware, firmware.instances[done], @startups[done]))
+    }
+
     totals.flash_today += startup.flash_today(firmware, instance)
     totals.startup_flash += @startups[at].flash
   }
 
   for r, record in firmware.records {
-    for f, field in record.fields {
-      if @rules[r][f] is :original { continue }
-      added = overhead(firmware.target, field)
-      totals.code_bytes += added.code_bytes
-      totals.cycles += added.cycles
-    }
+    invariant totals.cycles == prices.extra_cycles(firmware.target, firmware.records[..r], @rules)
+    invariant totals.code_bytes
+      == prices.access_flash(firmware.target, firmware.records[..r], @rules)
+
+    added = record_overhead(firmware.target, record, @rules[r])
+    totals.code_bytes += added.code_bytes
+    totals.cycles += added.cycles
   }
 
   totals
+}
+
+fn record_overhead(target: Target, record: Record, rules: [Rule]) -> Overhead {
+  claim result.cycles == prices.record_cycles(target, record.fields, rules)
+  claim result.code_bytes == prices.record_flash(target, record.fields, rules)
+
+  var total = Overhead { cycles: 0, code_bytes: 0 }
+  for at, field in record.fields {
+    invariant total.cycles == prices.record_cycles(target, record.fields[..at], rules)
+    invariant total.code_bytes == prices.record_flash(target, record.fields[..at], rules)
+
+    if rules[at] is :original { continue }
+    added = overhead(target, field)
+    total.code_bytes += added.code_bytes
+    total.cycles += added.cycles
+  }
+
+  total
 }

@@ -1,7 +1,8 @@
 // Finds the writes that take an instance from zeroed memory to its initial state.
 import ./encoding { Rule, Stored }
 import ./model { Field, Firmware, Initial, Instance, Target }
-import ./well_formed { can_start, suits }
+import ./prices
+import ./well_formed { can_start, has_sound_values, suits }
 
 // Sets some items of one field, starting at `first`, in every element of an instance.
 pub data Write { field: Size, first: Size, contents: Contents }
@@ -100,6 +101,7 @@ pub fn plan(firmware: Firmware, instance: Instance, rules: [Rule]) -> Startup {
   spec fields = firmware.records[instance.record].fields
   proved require instance.record < firmware.records.size
 
+  claim result.flash == prices.instance_planned(firmware, instance, result)
   claim if fit(fields, rules, instance.values) {
     produce_all(result.writes, stored_fields(fields, rules, instance.values))
   }
@@ -124,8 +126,16 @@ pub fn plan(firmware: Firmware, instance: Instance, rules: [Rule]) -> Startup {
 
 // Today, as in C, an instance has a whole initial copy unless it's all zero.
 pub fn flash_today(firmware: Firmware, instance: Instance) -> Size {
+  claim if has_sound_values(firmware.records, instance) {
+    result == prices.instance_today(firmware, instance)
+  }
+
   fields = firmware.records[instance.record].fields
   for index, initial in instance.values {
+    invariant if has_sound_values(firmware.records, instance) {
+      every f in 0..index { prices.is_zero(fields[f], instance.values[f]) }
+    }
+
     has_rest = initial.leading.size < fields[index].item_count()
     if initial.leading.any(value => not value.is_zero())
         or (has_rest and not initial.rest.is_zero()) {
@@ -137,6 +147,13 @@ pub fn flash_today(firmware: Firmware, instance: Instance) -> Size {
 }
 
 pub fn flash_of(firmware: Firmware, instance: Instance, writes: [Write]) -> Flash {
+  claim result.if_zeroed == writes.sum(write => prices.write_flash(firmware, instance, write))
+  claim result.if_copied == writes.sum(write => if write.needs_code() {
+    prices.write_flash(firmware, instance, write)
+  } else {
+    0
+  })
+
   var flash = Flash { if_zeroed: 0, if_copied: 0 }
   for write in writes {
     field = firmware.records[instance.record].fields[write.field]
