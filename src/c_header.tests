@@ -1,0 +1,106 @@
+import ./reader
+
+test "a whole header, worked by hand" {
+  firmware = reader.read("""
+    choice Mode: u16 \{ off, busy = 2, lost = 0x8000 }
+    record Motor \{
+      control: u8 = 3 visible;
+      mode: Mode = busy reads 1 writes 0 sites 1;
+      next: ptr = &self.log reads 1 writes 0 sites 1;
+      log: u8[12];
+    }
+    instance left: Motor \{ mode = off; next = null; }
+    instance rest[3]: Motor \{ control = 0; log = [0, 1, 2, 3]; }
+    """)
+
+  expect generate(firmware, Plan(firmware, [[true, true, true, true]])) == opening + """
+
+    _Static_assert(sizeof(void *) == 4, "pointer_size");
+
+    typedef uint16_t Mode;
+    #define Mode_lost ((Mode)32768u)
+    enum \{
+      Mode_off = 0u,
+      Mode_busy = 2u,
+    };
+
+    typedef struct Motor \{
+      uint8_t volatile control;
+      uint16_t mode_stored;
+      uint32_t next_stored;
+      uint8_t log[12];
+    } Motor;
+    _Static_assert(sizeof(Motor) == 20, "max_align");
+    _Static_assert(offsetof(Motor, control) == 0, "max_align");
+    _Static_assert(offsetof(Motor, mode_stored) == 2, "max_align");
+    _Static_assert(offsetof(Motor, next_stored) == 4, "max_align");
+    _Static_assert(offsetof(Motor, log) == 8, "max_align");
+
+    void allzero_startup(void);
+    extern Motor left;
+    extern Motor rest[3];
+
+    static inline uint8_t Motor_get_control(const Motor *self) \{
+      return self->control;
+    }
+    static inline void Motor_set_control(Motor *self, uint8_t az_value) \{
+      self->control = az_value;
+    }
+
+    static inline Mode Motor_get_mode(const Motor *self) \{
+      return (Mode)(uint16_t)(self->mode_stored ^ 0x0002u);
+    }
+    static inline void Motor_set_mode(Motor *self, Mode az_value) \{
+      self->mode_stored = (uint16_t)((uint16_t)az_value ^ 0x0002u);
+    }
+
+    static inline void * Motor_get_next(const Motor *self) \{
+      return (void *)(uint32_t)(self->next_stored + (0x00000008u + (uintptr_t)self));
+    }
+    static inline void Motor_set_next(Motor *self, void * az_value) \{
+      self->next_stored = (uint32_t)((uint32_t)az_value - (0x00000008u + (uintptr_t)self));
+    }
+
+    static inline uint8_t Motor_get_log(const Motor *self, size_t az_i) \{
+      return self->log[az_i];
+    }
+    static inline void Motor_set_log(Motor *self, size_t az_i, uint8_t az_value) \{
+      self->log[az_i] = az_value;
+    }
+
+    #ifdef ALLZERO_DEFINE
+    Motor left;
+    Motor rest[3];
+
+    void allzero_startup(void) \{
+      left.control = 3u;
+      left.mode_stored = 0x0002u;
+      left.next_stored = 0xfffffff8u - (uintptr_t)&left;
+      \{
+        static uint8_t const az_table[] = \{ 1u, 2u, 3u };
+        for (size_t az_e = 0; az_e < 3; az_e++) for (size_t az_i = 0; az_i < 3; az_i++) rest[az_e].log[1 + az_i] = az_table[az_i];
+      }
+    }
+    #endif
+    #endif
+
+    """
+}
+
+test "a copy holds all but the distance between two addresses, which code writes after it" {
+  firmware = reader.read("""
+    record R \{ next: ptr = &self reads 1 writes 0 sites 1; other: ptr = &self.a; a: i8 = -1; }
+    instance x: R \{ next = null; }
+    """)
+
+  expect generate(firmware, Plan(firmware, [[true, false, false]])).contains("""
+    R x = \{
+      .other = (char *)&x + 8,
+      .a = -1,
+    };
+
+    void allzero_startup(void) \{
+      x.next_stored = 0x00000000u - (uintptr_t)&x;
+    }
+    """)
+}
