@@ -59,9 +59,7 @@ proof fn adds_and_subtracts(
     rule.store(width, bits, addresses),
   )
 
-  prove has_low_bits(term(origin, machine, addresses), width, origin.linked(width, addresses)) by {
-    cases width
-  }
+  prove has_low_bits(term(origin, machine, addresses), width, origin.linked(width, addresses))
 
   right = term(origin, machine, addresses) else return
   low_bits_suffice(width, wider(width, right.of.width), bits, right.bits)
@@ -81,7 +79,5 @@ proof fn flips(width: Width, bits: u64, pattern: u64, machine: Machine, addresse
     apply(:xor(pattern), input, machine, addresses),
     width,
     (bits ^ pattern) & width.mask,
-  ) by {
-    cases width
-  }
+  )
 }

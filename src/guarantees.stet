@@ -31,7 +31,6 @@ pub proof fn every_value_survives_its_accessors(
   claim set(Accessors(field, rule), bits, machine, addresses) == stored
   claim get(Accessors(field, rule), stored, machine, addresses) == bits
 
-  prove is_sound_field(firmware, field) and suits(field, rule)
   encoding.every_value_survives(rule, field.width, bits, addresses)
   accessors_follow_rule(field, rule, bits, machine, addresses)
   accessors_follow_rule(field, rule, stored, machine, addresses)

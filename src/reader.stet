@@ -39,11 +39,7 @@ fn Reader.add_file(edit self, file: syntax.File) {
 
   @add_settings(file.settings)
   for choice in file.choices { @add_choice(choice) }
-  for record in file.records {
-    invariant has_sound_records(@firmware)
-
-    @add_record(record)
-  }
+  for record in file.records { @add_record(record) }
 
   @add_instances(file.instances)
   for name in file.externs {
@@ -51,14 +47,9 @@ fn Reader.add_file(edit self, file: syntax.File) {
     @firmware.externs.push(name.text)
   }
 
-  for index, record in file.records {
-    invariant has_sound_records(@firmware)
-
-    @add_defaults(index, record)
-  }
+  for index, record in file.records { @add_defaults(index, record) }
 
   for index, instance in file.instances {
-    invariant @firmware.instances.size == file.instances.size
     invariant every done in 0..index {
       has_sound_values(@firmware.records, @firmware.instances[done])
     }

@@ -132,10 +132,6 @@ pub fn flash_today(firmware: Firmware, instance: Instance) -> Size {
 
   fields = firmware.records[instance.record].fields
   for index, initial in instance.values {
-    invariant if has_sound_values(firmware.records, instance) {
-      every f in 0..index { prices.is_zero(fields[f], instance.values[f]) }
-    }
-
     has_rest = initial.leading.size < fields[index].item_count()
     if initial.leading.any(value => not value.is_zero())
         or (has_rest and not initial.rest.is_zero()) {

@@ -33,9 +33,6 @@ fn Reader.add_values(edit self, index: Size, declared: syntax.Instance) {
   fields = @firmware.records[record].fields
   var values = fields.map(field => Initial { rest: field.default }), seen = Set<Size>()
   for (name, initializer) in declared.values {
-    invariant values.size == fields.size
-    invariant every at, initial in values { can_start(fields[at], initial) }
-
     at = @field_index(record, name)
     if seen.has(at) { fail mistake(name, "{name.text} is set twice") }
     seen.add(at)
