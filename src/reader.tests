@@ -92,6 +92,7 @@ test "pointers" {
   expect default_of("ptr = &self") == Value { base: :own, bits: 0 }
   expect default_of("ptr = &self.buffer[4]") == Value { base: :own, bits: 12 }
   expect default_of("ptr = &pool[2].buffer[1]") == Value { base: :symbol(1), bits: 30 }
+  expect default_of("ptr = &pool[3]") == Value { base: :symbol(1), bits: 36 }
   expect default_of("ptr = &handler") == Value { base: :symbol(2), bits: 0 }
 }
 
