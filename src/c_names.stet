@@ -10,6 +10,9 @@ pub data Member { name: Text, field: Field, rule: Rule }
 
 // `rules` has a rule for each of the record's fields.
 pub fn members(record: Record, rules: [Rule]) -> List<Member> {
+  claim result.map(member => member.field) == record.fields
+  claim every at, member in result { at < rules.size and member.rule == rules[at] }
+
   declared = Set.of(record.fields.map(field => field.name))
   List.filled_by(record.fields.size, at => {
     (field, rule) = (record.fields[at], rules[at])
