@@ -1,10 +1,12 @@
 """Runs the C compiler for the scripts that test the header."""
 import os
 import shutil
+import struct
 import subprocess
 import sys
 
 STRICT = ["-std=c11", "-pedantic-errors", "-Wall", "-Wextra", "-Werror"]
+HOST_SETTINGS = f"set budget = 99; set pointer_size = {struct.calcsize('P')};"
 
 
 def skip(reason):

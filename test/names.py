@@ -3,12 +3,9 @@
 import itertools
 import os
 import re
-import struct
 import subprocess
 
-from compiler import cc
-
-SETTINGS = f"set budget = 99; set pointer_size = {struct.calcsize('P')};"
+from compiler import HOST_SETTINGS, cc
 
 # A field that changes, since that costs nothing and saves a store.
 CHANGED = "u8 = 1 reads 0 writes 0 sites 0"
@@ -16,8 +13,8 @@ CHANGED = "u8 = 1 reads 0 writes 0 sites 0"
 
 def header_for(declarations):
     """Returns None if it's refused for a clash."""
-    command = [os.environ["PROGRAM"], "--header"]
-    ran = subprocess.run(command, input=SETTINGS + declarations, text=True, capture_output=True)
+    command, text = [os.environ["PROGRAM"], "--header"], HOST_SETTINGS + declarations
+    ran = subprocess.run(command, input=text, text=True, capture_output=True)
     if ran.returncode == 0:
         return ran.stdout
     assert (ran.returncode, ran.stdout) == (1, ""), (declarations, ran)
