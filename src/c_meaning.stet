@@ -1,5 +1,6 @@
 // What an accessor's steps do in C, for the proofs. It gives no result for anything that compilers
-// needn't agree on, such as signed arithmetic, or a cast between a pointer and a narrower integer.
+// needn't agree on, such as signed arithmetic, a cast between a pointer and a narrower integer, or
+// a pointer that's made by arithmetic which the compiler can see.
 //
 // It takes two things from real compilers that C leaves to them: a cast to a signed type wraps, and
 // a pointer has the same bits as the integer that it's cast to.
@@ -13,7 +14,9 @@ import ./well_formed { suits }
 // C does no arithmetic in less than an `int`, which has 2 bytes on the smallest machines.
 pub data Machine { int_size: Width, pointer_size: Width }
 
-data Operand { of: Type, bits: u64 }
+// A compiler may take a number that's worked out from an address to be inside that address's
+// object, whatever its bits are.
+data Operand { of: Type, bits: u64, is_worked_out: Bool = false }
 
 // Returns what the setter leaves in the member.
 pub spec fn set(accessors: Accessors, bits: u64, machine: Machine, addresses: Addresses) -> u64? {
@@ -36,7 +39,7 @@ spec fn apply(step: Step, input: Operand, machine: Machine, addresses: Addresses
   opaque
 
   match step {
-    :cast(to) => Operand { of: to, bits: try convert(input, to, machine) }
+    :cast(to) => Operand { ..input, of: to, bits: try convert(input, to, machine) }
     :bits_to_float(width) => through_union(input, unsigned(width), float(width), machine)
     :float_to_bits(width) => through_union(input, float(width), unsigned(width), machine)
     :add(value) => {
@@ -59,6 +62,7 @@ spec fn convert(input: Operand, to: Type, machine: Machine) -> u64? {
   from = input.of
   if from == to { return input.bits }
   if from.kind is :float or to.kind is :float { return none }
+  if to.kind is :pointer and input.is_worked_out { return none }
   if from.kind is :pointer or to.kind is :pointer {
     other = if from.kind is :pointer { to } else { from }
     return if other == unsigned(machine.pointer_size) { input.bits } else { none }
@@ -106,7 +110,7 @@ spec fn term(value: Value, machine: Machine, addresses: Addresses) -> Operand? {
 spec fn arithmetic(left: Operand, right: Operand, bits: u64) -> Operand? {
   if left.of.kind is not :unsigned { return none }
   width = wider(left.of.width, right.of.width)
-  Operand { of: unsigned(width), bits: bits & width.mask }
+  Operand { of: unsigned(width), bits: bits & width.mask, is_worked_out: true }
 }
 
 spec fn wider(a: Width, b: Width) -> Width {
