@@ -14,6 +14,7 @@ pub type Step =
   | add(Value)
   | subtract(Value)
   | xor(u64)
+  | hide  // Keeps the compiler from seeing how an address was worked out.
 
 // The getter's steps start from the struct's member, and the setter's from the value that it's
 // given.
@@ -36,10 +37,11 @@ pub fn Accessors.new(field: Field, rule: Rule) -> Accessors {
     }
   }
 
-  Accessors {
-    value,
-    member: bits,
-    getter: [decode, :cast(bits), :cast(value)],
-    setter: [:cast(bits), encode, :cast(bits)],
+  getter: List<Step> = if field.kind is :pointer {
+    [decode, :cast(bits), :hide, :cast(value)]
+  } else {
+    [decode, :cast(bits), :cast(value)]
   }
+
+  Accessors { value, member: bits, getter, setter: [:cast(bits), encode, :cast(bits)] }
 }

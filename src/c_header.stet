@@ -17,6 +17,18 @@ const opening = """
   #include <stddef.h>
   #include <stdint.h>
 
+  // A compiler may take the sum of an address and a distance to be inside the address's object, and
+  // then drop a write through it. This hides where the sum came from.
+  static inline uintptr_t az_hide(uintptr_t az_value) \{
+  #ifdef __GNUC__
+    __asm__("" : "+r"(az_value));
+    return az_value;
+  #else
+    volatile uintptr_t az_hidden = az_value;
+    return az_hidden;
+  #endif
+  }
+
   """
 
 pub fn generate(firmware: Firmware, plan: Plan) -> Text fails c_names.Clash {
@@ -145,6 +157,7 @@ fn expression(firmware: Firmware, width: Width, input: Str, steps: [Step]) -> Te
       :add(origin) => "{operand} + ({distance(firmware, width, origin)})"
       :subtract(origin) => "{operand} - ({distance(firmware, width, origin)})"
       :xor(pattern) => "{operand} ^ {hex(pattern, width)}u"
+      :hide => "az_hide({text})"
     }
   }
 

@@ -55,7 +55,7 @@ test "a whole header, worked by hand" {
     }
 
     static inline void * Motor_get_next(const Motor *self) \{
-      return (void *)(uint32_t)(self->next_stored + (0x00000008u + (uintptr_t)self));
+      return (void *)az_hide((uint32_t)(self->next_stored + (0x00000008u + (uintptr_t)self)));
     }
     static inline void Motor_set_next(Motor *self, void * az_value) \{
       self->next_stored = (uint32_t)((uint32_t)az_value - (0x00000008u + (uintptr_t)self));

@@ -54,6 +54,10 @@ spec fn apply(step: Step, input: Operand, machine: Machine, addresses: Addresses
       right = try term(Value { bits }, machine, addresses)
       arithmetic(input, right, input.bits ^ right.bits)
     }
+    :hide => {
+      address = unsigned(machine.pointer_size)
+      Operand { of: address, bits: try convert(input, address, machine) }
+    }
   }
 }
 

@@ -51,7 +51,9 @@ pub data Clash { name: Text, first: Text, second: Text }
 const own_macros: List<Text> = ["ALLZERO_H", "ALLZERO_DEFINE"]
 
 // The local names are here too, since one would hide an option without any error.
-const own_names: List<Text> = ["allzero_startup", "az_e", "az_i", "az_table", "az_value"]
+const own_names: List<Text> = [
+  "allzero_startup", "az_e", "az_hidden", "az_hide", "az_i", "az_table", "az_value",
+]
 
 // What each name stands for.
 type Scope { owners: Map<Text, Text> = Map() }
