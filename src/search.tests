@@ -46,6 +46,19 @@ test "a field isn't changed if its code would outweigh its data, or nothing star
   ) == []
 }
 
+test "a field that a declared pointer points at isn't changed" {
+  expect changed_fields(
+    """
+      record R \{
+        cursor: ptr = &self.buffer reads 1 writes 1 sites 1;
+        buffer: u8[64] = 0xff reads 1 writes 1 sites 1;
+      }
+      instance x: R; instance y: R;
+      """,
+    99,
+  ) == ["cursor"]
+}
+
 test "the largest counts and costs don't overflow" {
   most = 1 << 56
   expect changed_fields(
