@@ -24,28 +24,29 @@ def width_of(kind, pointer_size):
     return {"bool": 1, "ptr": pointer_size}.get(kind) or int(kind[1:]) // 8
 
 
-def values_for(field, record):
-    """Returns some values, each as it's declared and as its bits, which may be added to a base."""
+def values_for(field):
+    """Returns some values, each as it's declared and as its bits, which may be added to a base.
+    A pointer's target is the field that it names."""
     count = 256**field.width
 
-    def value(text, bits, base=None):
-        return Item(text=str(text), bits=bits % count, base=base)
+    def value(text, bits, base=None, target=None):
+        return Item(text=str(text), bits=bits % count, base=base, target=target)
 
     if field.kind == "bool":
         return [value("false", 0), value("true", 1)]
     if field.kind in CHOICES:
         return [value(name, code) for name, code in CHOICES[field.kind][1].items()]
     if field.kind == "ptr":
-        last = record.fields[-1]
-        end = last.offset + (last.length or 0) * last.width
+        near, far, other = field.near, field.far, f"{field.far_record.name}_0"
+        end = near.offset + (near.length or 0) * near.width
         return [
             value("null", 0),
             value("0x4000", 0x4000),
             value("&handler", 0, "handler"),
             value("&self", 0, "self"),
-            value(f"&self.{last.name}", last.offset, "self"),
-            value(f"&self.{last.name}{brackets(last.length)}", end, "self"),
-            value(f"&{record.name}_0.{last.name}", last.offset, f"{record.name}_0"),
+            value(f"&self.{near.name}", near.offset, "self", near),
+            value(f"&self.{near.name}{brackets(near.length)}", end, "self", near),
+            value(f"&{other}.{far.name}", far.offset, other, far),
         ]
     if field.kind[0] == "f":
         layout = "<f" if field.width == 4 else "<d"
@@ -61,7 +62,7 @@ def brackets(length):
     return f"[{length}]" if length else ""
 
 
-def make_record(rng, name, settings):
+def make_record(rng, name, settings, earlier):
     record, end = Item(name=name, fields=[]), 0
     for index in range(rng.randint(1, 12)):
         kind, length = rng.choice(KINDS), rng.choice([None, None, None, 1, 3, 20])
@@ -76,7 +77,11 @@ def make_record(rng, name, settings):
 
     record.text = f"record {name} {{\n"
     for field in record.fields:
-        field.default = rng.choice(values_for(field, record))
+        # If it's a pointer, it may name a field of its own record or of the one before.
+        field.near = rng.choice(record.fields)
+        field.far_record = rng.choice([record, *earlier[-1:]])
+        field.far = rng.choice(field.far_record.fields)
+        field.default = rng.choice(values_for(field))
         field.reads, field.writes = rng.randrange(50), rng.randrange(5)
         field.sites = rng.choice([1, 1, 1, 2, 3])
         record.text += (
@@ -97,11 +102,11 @@ def make_instance(rng, name, record):
         if rng.random() >= override_rate:
             continue
         if field.length and rng.random() < 0.7:
-            listed = rng.choices(values_for(field, record), k=rng.randint(1, field.length))
+            listed = rng.choices(values_for(field), k=rng.randint(1, field.length))
             items[: len(listed)] = listed
             instance.text += f" {field.name} = [{', '.join(item.text for item in listed)}];"
         else:
-            items[:] = [rng.choice(values_for(field, record))] * len(items)
+            items[:] = [rng.choice(values_for(field))] * len(items)
             instance.text += f" {field.name} = {items[0].text};"
     instance.text += " }\n"
     return instance
@@ -119,7 +124,9 @@ def generate(rng, pointer_size, record_count=3, max_align=None):
         "budget": rng.randrange(400 * record_count),
         **{name: rng.randrange(12 if name.endswith("bytes") else 4) for name in COSTS},
     }
-    records = [make_record(rng, f"R{index}", settings) for index in range(record_count)]
+    records = []
+    for index in range(record_count):
+        records.append(make_record(rng, f"R{index}", settings, records))
     instances = [
         make_instance(rng, f"{record.name}_{index}", record)
         for record in records

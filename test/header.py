@@ -105,7 +105,7 @@ def checks(declared, printed, addresses):
             items.append(item_for(record, field, printed.rules[record.name][field.name], addresses))
             item, own = f"&{record.name}_{field.name}", addresses[f"{record.name}_0"]
             tries.append(f"try_item({item});")
-            for value in firmware.values_for(field, record):
+            for value in firmware.values_for(field):
                 tries.append(f"try_value({item}, {bits_of(value, field, addresses, own)});")
     main = ["int main(void) {", *before, "allzero_startup();", *after, *tries, "return 0; }"]
     return "\n".join(['#include "harness.h"', *option_checks(), *items, *main])

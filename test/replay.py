@@ -48,6 +48,18 @@ def check_rules(record, rules, addresses):
             assert stored % 256**field.width == 0, field
 
 
+def check_targets(declared, printed):
+    """Code that follows a declared pointer to a field finds it in its original encoding."""
+    fields = [(record, field) for record in declared.records for field in record.fields]
+    values = [field.default for _, field in fields] + [
+        value for each in declared.instances for items in each.values.values() for value in items
+    ]
+    for record, field in fields:
+        if printed.rules[record.name][field.name].is_changed:
+            pointers = [value.text for value in values if value.target is field]
+            assert not pointers, f"{record.name}.{field.name} is changed under {pointers[0]}"
+
+
 def words(settings, field):
     return max(1, field.width // settings["pointer_size"])
 
@@ -117,6 +129,7 @@ for seed in range(200):
     replay(declared, printed, addresses)
     for record in declared.records:
         check_rules(record, printed.rules[record.name], addresses)
+    check_targets(declared, printed)
     recount(declared, printed)
     for startup in printed.startups.values():
         seen |= {(startup.is_copied, w.is_after_copy, w.is_table) for w in startup.writes}
