@@ -8,7 +8,7 @@ fn sample() -> (Firmware, Plan) {
     record R \{
       control: u8 visible;
       levels: i16[8] = -1 reads 10 writes 0 sites 1;
-      next: ptr = &self.levels[1] reads 10 writes 0 sites 1;
+      next: ptr = &self.control reads 10 writes 0 sites 1;
     }
     instance x: R \{ control = 3; levels = [4, 5, 6]; }
     instance pool[3]: R \{ next = &pool; }
@@ -30,7 +30,7 @@ test "a missing write is found" {
 
 test "a write that's right only for an array's first element is found" {
   var (firmware, plan) = sample()
-  plan.startups[1].writes[0].contents = :repeat(1, Stored { bits: 0xffff_fffc })
+  plan.startups[1].writes[0].contents = :repeat(1, Stored { bits: 0 })
   expect verify(firmware, plan, 30) fails :wrong_value("pool", "next")
 }
 

@@ -41,6 +41,7 @@ pub data Field {
   offset: Size,
   default: Value = Value { bits: 0 },
   is_visible: Bool,
+  is_pointed_at: Bool,  // Whether a declared pointer names it, and so gets around its accessors.
   usage: Usage?,
 }
 

@@ -9,12 +9,14 @@ import ./well_formed { can_hold, is_well_formed, suits }
 pub table Obstacle | reason: Str {
   visible          | "visible"
   already_zero     | "its default is already zero"
+  pointed_at       | "a declared pointer points at it"
   uncounted        | "it has no access counts"
 }
 
 pub fn obstacle(field: Field) -> Obstacle? {
   if field.is_visible { return :visible }
   if field.default.is_zero() { return :already_zero }
+  if field.is_pointed_at { return :pointed_at }
   if field.usage is none { return :uncounted }
   none
 }
@@ -119,7 +121,9 @@ pub spec fn is_sound_rule(field: Field, rule: Rule) -> Bool {
   can_hold(field, field.default)
     and suits(field, rule)
     and if rule is not :original {
-      not field.is_visible and rule.store_declared(field.width, field.default).is_zero()
+      not field.is_visible
+        and not field.is_pointed_at
+        and rule.store_declared(field.width, field.default).is_zero()
     }
 }
 

@@ -39,7 +39,8 @@ fn Reader.add_file(edit self, file: syntax.File) {
 
   @add_settings(file.settings)
   for choice in file.choices { @add_choice(choice) }
-  for record in file.records { @add_record(record) }
+  pointed_at = fields_pointed_at(file)
+  for record in file.records { @add_record(record, pointed_at) }
 
   @add_instances(file.instances)
   for name in file.externs {
@@ -166,7 +167,7 @@ fn integer_bits(word: Word, number: i128, is_signed: Bool, width: Width) -> u64 
 }
 
 // Lays the fields out as C does: in order, each aligned to its width, with padding at the end.
-fn Reader.add_record(edit self, declared: syntax.Record) {
+fn Reader.add_record(edit self, declared: syntax.Record, pointed_at: Set<FieldName>) {
   claim if succeeds and has_sound_records(old @firmware) { has_sound_records(@firmware) }
 
   @declare(declared.name, :record(@firmware.records.size))
@@ -192,6 +193,10 @@ fn Reader.add_record(edit self, declared: syntax.Record) {
       length: field.kind.index,
       offset,
       is_visible: field.is_visible or declared.is_visible,
+      is_pointed_at: pointed_at.has(FieldName {
+        record: declared.name.text,
+        field: field.name.text,
+      }),
       usage: field.usage,
     })
   }

@@ -52,6 +52,7 @@ test "mistakes in settings and declarations" {
   expect mistake_in("record R \{ a: R; }") == "R isn't a type that a field can have"
   expect mistake_in("record R \{ a: u8[0]; }") == "an array can't be empty"
   expect mistake_in("{mixed} extern R;") == "R is declared twice"
+  expect mistake_in("{mixed} instance x: R; instance x: R;") == "x is declared twice"
   expect mistake_in("extern self;") == "self is a reserved name"
   expect mistake_in("extern az_value;") == "az_value is a reserved name"
   expect mistake_in("instance x: R;") == "there's no record named R"
@@ -114,6 +115,19 @@ test "an instance's own name is a self-pointer, unless it names an array of them
     """)
 
   expect firmware.instances.map(instance => instance.values[0].rest.base) == [:own, :symbol(1)]
+}
+
+test "a field is pointed at if a default or an initial value names it, in that record alone" {
+  firmware = read("""
+    record A \{ whole: ptr = &self; list: ptr[2] = &self.a[2]; a: u8[2]; b: u8; c: u8; }
+    record B \{ a: u8; b: u8; c: u8; p: ptr = &x; }
+    instance x: A \{ list = [null, &y[1].b]; }
+    instance y[2]: B \{ p = &self.c; }
+    """)
+
+  expect firmware.records.map(record => {
+    record.fields.filter(field => field.is_pointed_at).map(field => field.name).join(" ")
+  }) == ["a", "b c"]
 }
 
 test "mistakes in values" {

@@ -15,7 +15,7 @@ test "a whole report, worked by hand" {
       control: u8 = 3 visible;
       mode: Mode = busy reads 4 writes 1 sites 1;
       trim: i16[4] = -2 reads 10 writes 0 sites 1;
-      next: ptr = &self.trim reads 5 writes 5 sites 1;
+      next: ptr = &self.log reads 5 writes 5 sites 1;
       speed: u32 = 7 reads 900 writes 0 sites 1;
       log: u8[80];
     }
@@ -28,13 +28,13 @@ test "a whole report, worked by hand" {
     STORAGE RULES (arithmetic wraps at the field's width, and self is the record's address)
 
     Motor, 100 bytes: the default state is all zero except for control, speed
-      field    default   cycles  code  stored as
-      control  3                       unchanged: visible
-      mode     busy           5     4  value xor 2: off=2 idle=3 busy=0
-      trim[4]  -2            10     4  value + 2
-      next     self + 2      20     6  value - (self + 2)
-      speed    7                       unchanged: saving 12 bytes would take 900 more cycles
-      log[80]  0                       unchanged: its default is already zero
+      field    default    cycles  code  stored as
+      control  3                        unchanged: visible
+      mode     busy            5     4  value xor 2: off=2 idle=3 busy=0
+      trim[4]  -2             10     4  value + 2
+      next     self + 20      20     6  value - (self + 20)
+      speed    7                        unchanged: saving 12 bytes would take 900 more cycles
+      log[80]  0                        unchanged: its default is already zero
       A byte-for-byte copy of this record would move its relative pointers, even null ones.
 
     STARTUP WRITES (after memory is zeroed)
@@ -46,7 +46,7 @@ test "a whole report, worked by hand" {
       +21   log[1 to 3] = [0x01, 0x02, 0x03]
     right: 24 bytes of flash
       +0    control = 0x03, which loads as 3
-      +12   next = 0xfffffffe - self, which loads as null
+      +12   next = 0xffffffec - self, which loads as null
       +16   speed = 0x00000007, which loads as 7
 
     COST
@@ -67,6 +67,11 @@ test "a whole report, worked by hand" {
     Passed, with 1 visible field in the original encoding.
 
     """
+}
+
+test "the report says which field a pointer keeps from changing" {
+  expect report_on("record R \{ a: u8 = 1 reads 1 writes 1 sites 1; p: ptr = &self.a; }", 9)
+    .contains("unchanged: a declared pointer points at it")
 }
 
 test "an instance that keeps its copy has what's in it listed" {

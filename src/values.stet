@@ -146,3 +146,32 @@ fn checked_index(indexed: Indexed, length: Size?, may_be_past_end: Bool) -> Size
 
   index
 }
+
+type FieldName { record: Text, field: Text }
+
+// Returns each field that a default or an initial value takes the address of. A pointer to a whole
+// record names no field. A name that isn't declared is refused when its value is read.
+fn fields_pointed_at(file: syntax.File) -> Set<FieldName> {
+  var literals = List<(Text, Literal)>()  // Each with the record that `self` is.
+  for record in file.records {
+    for field in record.fields {
+      if field.default is some(literal) { literals.push((record.name.text, literal)) }
+    }
+  }
+
+  for instance in file.instances {
+    for (_, initializer) in instance.values {
+      match initializer {
+        :single(literal) => literals.push((instance.record.text, literal))
+        :list(items) => literals.extend(items.map(item => (instance.record.text, item)))
+      }
+    }
+  }
+
+  record_names = Map.of(file.instances, each => (each.variable.name.text, each.record.text))
+  Set.of(literals.filter_map(((own, literal)) => {
+    :address(target, some(inner)) = literal else return none
+    record = if target.name.text == "self" { own } else { try record_names.get(target.name.text) }
+    FieldName { record, field: inner.name.text }
+  }))
+}
