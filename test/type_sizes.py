@@ -1,0 +1,23 @@
+#!/usr/bin/env python3
+"""Some compilers have types of other sizes, such as avr-gcc's 4-byte double. A header that uses
+such a type mustn't compile."""
+import os
+import subprocess
+
+from compiler import HOST_SETTINGS, STRICT
+
+
+def compiles(fields, c_type, replacement):
+    """Returns whether the header passes its assertions, when a macro replaces one of C's types."""
+    declarations = f"record R {{ {fields} buffer: u8[64]; }} instance x: R; instance y: R;"
+    command = [os.environ["PROGRAM"], "--header"]
+    header = subprocess.check_output(command, input=HOST_SETTINGS + declarations, text=True)
+    includes = "".join(line + "\n" for line in header.splitlines() if line.startswith("#include"))
+    source = f"{includes}#undef {c_type}\n#define {c_type} {replacement}\n{header}"
+    command = ["cc", *STRICT, "-DALLZERO_DEFINE", "-fsyntax-only", "-x", "c", "-"]
+    ran = subprocess.run(command, input=source, text=True, capture_output=True)
+    assert ran.returncode == 0 or "static assertion failed" in ran.stderr, ran.stderr
+    return ran.returncode == 0
+
+
+assert not compiles("gain: f64 = 1.5 reads 1 writes 1 sites 1;", "double", "float")
