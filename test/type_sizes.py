@@ -1,6 +1,7 @@
 #!/usr/bin/env python3
 """Some compilers have types of other sizes, such as avr-gcc's 4-byte double. A header that uses
 such a type mustn't compile."""
+import itertools
 import os
 import subprocess
 
@@ -20,4 +21,11 @@ def compiles(fields, c_type, replacement):
     return ran.returncode == 0
 
 
-assert not compiles("gain: f64 = 1.5 reads 1 writes 1 sites 1;", "double", "float")
+# The header is refused just when it has a field of the type that's wrong, however that's stored.
+# The field after it is aligned, so that no offset need move.
+VALUES = {"bool": "true", "f32": "1.5", "f64": "1.5", "u32": "1"}
+ODD_TYPES = {"bool": ("bool", "int"), "f32": ("float", "double"), "f64": ("double", "float")}
+MARKS = ["", "visible", "reads 1 writes 1 sites 1"]
+for odd_kind, kind, mark in itertools.product(ODD_TYPES, VALUES, MARKS):
+    fields = f"a: {kind} = {VALUES[kind]} {mark}; b: u64;"
+    assert compiles(fields, *ODD_TYPES[odd_kind]) == (kind != odd_kind), (odd_kind, fields)
