@@ -40,9 +40,7 @@ pub fn generate(firmware: Firmware, plan: Plan) -> Text fails c_names.Clash {
   c_names.refuse_clashes(firmware, members)
 
   var out = "{opening}\n"
-  out.add(
-    "_Static_assert(sizeof(void *) == {firmware.target.pointer_size.bytes}, \"pointer_size\");\n"
-  )
+  add_type_sizes(edit out, firmware)
   for choice in firmware.choices { add_choice(edit out, choice) }
   for at, record in firmware.records { add_struct(edit out, firmware, record, members[at]) }
 
@@ -65,6 +63,21 @@ pub fn generate(firmware: Firmware, plan: Plan) -> Text fails c_names.Clash {
   }
 
   out + "}\n#endif\n#endif\n"
+}
+
+// C doesn't fix these sizes. A record's layout needn't show that one is wrong, since padding can
+// hide it, and a changed field's member is an integer.
+fn add_type_sizes(edit out: Text, firmware: Firmware) {
+  out.add(
+    "_Static_assert(sizeof(void *) == {firmware.target.pointer_size.bytes}, \"pointer_size\");\n"
+  )
+
+  fields = firmware.records.flat_map(record => record.fields)
+  for of in Set.of(fields.map(field => Type { kind: field.kind, width: field.width })) {
+    if of.kind is not :boolean | :float { continue }
+    name = type_name(firmware, of)
+    out.add("_Static_assert(sizeof({name}) == {of.width.bytes}, \"the size of {name}\");\n")
+  }
 }
 
 fn add_choice(edit out: Text, choice: Choice) {
