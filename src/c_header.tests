@@ -104,3 +104,23 @@ test "a copy holds all but the distance between two addresses, which code writes
     }
     """)
 }
+
+// In C11, a number that's made from an address isn't a constant. And ARM's relocation for it sets
+// the low bit of a function's address after the sum, so an odd number would lose that bit.
+test "a copy doesn't hold the distance from a number to an address either" {
+  firmware = reader.read("""
+    record R \{ call: ptr = 0x1fff_1ff1 reads 1 writes 0 sites 1; a: u8 = 1; b: u8 = 2; }
+    instance x: R \{ call = &handler; } extern handler;
+    """)
+
+  expect generate(firmware, Plan(firmware, [[true, false, false]])).contains("""
+    R x = \{
+      .a = 1u,
+      .b = 2u,
+    };
+
+    void allzero_startup(void) \{
+      x.call_stored = 0xe000e00fu + (uintptr_t)&handler;
+    }
+    """)
+}
