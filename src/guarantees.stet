@@ -143,3 +143,21 @@ pub proof fn every_other_byte_stays_zero(
   )
   untouched(record.fields, in_order(plan.startups[at]), addresses, offset)
 }
+
+// An initial copy holds only what C11 takes as a constant: a number, or an address in a member
+// that's still a pointer.
+pub proof fn every_copied_item_is_a_constant(
+  firmware: Firmware,
+  plan: Plan,
+  at: Size,
+  write: Write,
+  position: Size,
+) {
+  require is_sound(firmware, plan) and at < firmware.instances.size
+  require plan.startups[at].writes_in_copy().has(write) and position < write.count()
+
+  spec (item, rules) = (write.item(position), plan.rules[firmware.instances[at].record])
+
+  claim item.minus is :nothing
+  claim item.plus is :nothing or rules.get(write.field) is some(:original)
+}
