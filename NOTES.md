@@ -18,6 +18,7 @@
 - A field is only ever stored relative to its declared default, even if most instances start with another value.
 - Of the plans that save the most flash, the one with the fewest extra cycles is chosen.
 - If an initial copy and startup writes take the same flash, the instance keeps its copy.
+- A changed pointer whose stored value depends on an address is written by the startup's code, even in an instance that keeps its copy.
 - A budget has to be given, in the file or by `--budget`.
 - Names can be used before they're declared. Choices, records, instances and externs share one set of names, in which `self`, the built-in types and anything that starts with `az_` are reserved.
 - `--header` is refused if two things would have one name in C, or if a name is a keyword or comes from the header's includes in C11. The report is still given. Names that a compiler adds beyond C11, such as `unix`, `gamma` or `_MATH_H`, aren't known.

@@ -64,7 +64,7 @@ test "the code's writes are made after the copy, wherever they're listed" {
   plan.startups[0].writes.insert(0, Write {
     field: 1,
     first: 0,
-    contents: :repeat(1, Stored { bits: 1, minus: :own }),
+    contents: :repeat(1, Stored { bits: 1, minus: :own, is_distance: true }),
   })
 
   expect verify(firmware, plan, 0) fails :wrong_value("x", "a")

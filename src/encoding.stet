@@ -68,9 +68,15 @@ pub proof fn every_value_survives(rule: Rule, width: Width, bits: u64, addresses
 }
 
 // What a field holds at startup, before any address is known: bits + plus - minus.
-pub data Stored { bits: u64, plus: Base = :nothing, minus: Base = :nothing }
+pub data Stored {
+  bits: u64,
+  plus: Base = :nothing,
+  minus: Base = :nothing,
+  // Whether it's a number that depends on an address, and not a pointer.
+  is_distance: Bool = false,
+}
 
-pub fn Stored.is_number(self) -> Bool { @plus is :nothing and @minus is :nothing }
+pub fn Stored.is_number(self) -> Bool { self == Stored { bits: @bits } }
 
 pub fn Stored.is_zero(self) -> Bool { @is_number() and @bits == 0 }
 
@@ -88,7 +94,7 @@ pub fn Rule.store_declared(self, width: Width, value: Value) -> Stored {
     :relative(origin) => {
       bits = (value.bits -% origin.bits) & width.mask
       if value.base == origin.base { return Stored { bits } }
-      Stored { bits, plus: value.base, minus: origin.base }
+      Stored { bits, plus: value.base, minus: origin.base, is_distance: true }
     }
   }
 }

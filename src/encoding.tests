@@ -29,7 +29,8 @@ test "a self-pointer's default is zero at any address, and null is still null" {
 test "two addresses cancel only if they have the same base" {
   rule = Rule.relative(Value { base: :own, bits: 8 })
   expect rule.store_declared(:two, Value { base: :own, bits: 12 }) == Stored { bits: 4 }
-  expect rule.store_declared(:two, Value { bits: 0 }) == Stored { bits: 0xfff8, minus: :own }
+  expect rule.store_declared(:two, Value { bits: 0 })
+    == Stored { bits: 0xfff8, minus: :own, is_distance: true }
   expect rule.store_declared(:two, Value { base: :symbol(0), bits: 8 })
-    == Stored { bits: 0, plus: :symbol(0), minus: :own }
+    == Stored { bits: 0, plus: :symbol(0), minus: :own, is_distance: true }
 }

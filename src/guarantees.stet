@@ -160,4 +160,14 @@ pub proof fn every_copied_item_is_a_constant(
 
   claim item.minus is :nothing
   claim item.plus is :nothing or rules.get(write.field) is some(:original)
+
+  instance = firmware.instances[at]
+  fields = firmware.records[instance.record].fields
+  prove plan.startups[at].writes.has(write) and not item.is_distance
+  prove write.field < fields.size
+    and agrees(write, stored_fields(fields, rules, instance.values)[write.field])
+  prove item == rules[write.field].store_declared(
+    fields[write.field].width,
+    instance.values[write.field].item(write.first + position),
+  )
 }

@@ -69,10 +69,8 @@ pub spec fn stored_fields(fields: [Field], rules: [Rule], values: [Initial]) -> 
   range_list(0, fields.size).map(at => stored_items(fields[at], rules[at], values[at]))
 }
 
-// A linker can put an address in initial data, but can't be relied on to subtract one.
-pub fn Write.needs_code(self) -> Bool {
-  @contents is :repeat(_, stored) and stored.minus is not :nothing
-}
+// A linker can put a pointer in initial data, but can't be relied on to work out a distance.
+pub fn Write.needs_code(self) -> Bool { @contents is :repeat(_, stored) and stored.is_distance }
 
 // How an instance starts. If that takes less flash, it keeps an initial copy, which then makes all
 // of the writes that don't need code.
@@ -81,9 +79,9 @@ pub data Startup { is_copied: Bool, writes: List<Write>, flash: Int }
 pub fn Startup.is_in_copy(self, write: Write) -> Bool { @is_copied and not write.needs_code() }
 
 pub fn Startup.writes_in_copy(self) -> List<Write> {
-  // The linker is never asked to subtract an address, or to fill an instance that has no copy.
+  // The linker is never asked for a distance, or to fill an instance that has no copy.
   claim every write in result {
-    @is_copied and every position in 0..write.count() { write.item(position).minus is :nothing }
+    @is_copied and every position in 0..write.count() { not write.item(position).is_distance }
   }
 
   @writes.filter(write => @is_in_copy(write))

@@ -12,6 +12,11 @@ def field_of(record, write):
     return next(field for field in record.fields if field.name == write.field)
 
 
+def needs_code(write, rules):
+    """A copy can't hold a changed field's value if that depends on an address."""
+    return rules[write.field].is_changed and bool(re.search("&|self", write.stored))
+
+
 def run_writes(writes, record, addresses, own):
     memory = bytearray(record.size)
     for write in sorted(writes, key=lambda write: write.is_after_copy):
@@ -34,7 +39,7 @@ def replay(declared, printed, addresses):
             assert memory == expected, (instance.name, memory.hex(), expected.hex())
 
         for write in startup.writes:
-            assert write.is_after_copy == (startup.is_copied and " - " in write.stored), write
+            assert write.is_after_copy == (startup.is_copied and needs_code(write, rules)), write
 
 
 def check_rules(record, rules, addresses):
@@ -97,10 +102,10 @@ def recount_startups(declared, printed):
         if any(value.bits or value.base for items in instance.values.values() for value in items):
             today += size
 
-        startup = printed.startups[instance.name]
-        costs = [(write_bytes(declared.settings, instance, w), w.stored) for w in startup.writes]
+        startup, rules = printed.startups[instance.name], printed.rules[instance.record.name]
+        costs = [(write_bytes(declared.settings, instance, w), w) for w in startup.writes]
         if_zeroed = sum(cost for cost, _ in costs)
-        if_copied = size + sum(cost for cost, stored in costs if " - " in stored)
+        if_copied = size + sum(cost for cost, write in costs if needs_code(write, rules))
         assert startup.is_copied == (if_copied <= if_zeroed), instance.name
         assert startup.flash == min(if_copied, if_zeroed), instance.name
         copies += size * startup.is_copied
