@@ -110,3 +110,21 @@ test "every plan passes the check, even where the search can't try everything" (
   firmware = reader.read(samples.declarations(seed, 3, max_fields: 24, max_instances: 20))
   _ = check.verify(firmware, best_plan(firmware, budget).plan, budget)
 }
+
+test "a search that only samples still makes a change that fits the budget and saves flash" {
+  declarations = """
+    record R \{
+      f0: u32 = 1 reads 1 writes 0 sites 7; f1: u32 = 1 reads 2 writes 0 sites 2;
+      f2: u32 = 1 reads 2 writes 0 sites 3; f3: u32 = 1 reads 10 writes 0 sites 4;
+      f4: u32 = 1 reads 10 writes 0 sites 5; f5: u32 = 1 reads 10 writes 0 sites 5;
+      f6: u32 = 1 reads 5 writes 0 sites 8; f7: u32 = 1 reads 5 writes 0 sites 8;
+      f8: u32 = 1 reads 2 writes 0 sites 8; buffer: u8[28];
+    }
+    instance x0: R \{ f0 = 0; } instance x1: R \{ f1 = 2; } instance x2: R \{ f2 = 2; }
+    instance x3: R \{ f3 = 2; } instance x4: R \{ f4 = 2; } instance x5: R \{ f5 = 2; }
+    instance x6: R \{ f6 = 2; } instance x7: R \{ f7 = 2; } instance x8: R \{ f8 = 0; }
+    """
+
+  expect not best_plan(reader.read(declarations), 2).is_best
+  expect changed_fields(declarations, 2) == ["f1"]
+}
