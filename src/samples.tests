@@ -52,6 +52,29 @@ pub fn declarations(seed: u32, records: Size, max_fields: Size, max_instances: S
   text
 }
 
+// Records with too many fields and unlike instances for the search to try everything. Each instance
+// is on the edge of keeping its copy.
+pub fn crowded(seed: u32, records: Size) -> Text {
+  var rng = random.new(seed), text = ""
+  for record in 0..records {
+    field_count = 9 + rng.below(4)
+    text.add("record R{record} \{")
+    for at in 0..field_count {
+      reads = [1, 10, 100][rng.below(3)] * (1 + rng.below(9))
+      text.add(" f{at}: u32 = 1 reads {reads} writes 0 sites {1 + rng.below(4)};")
+    }
+
+    text.add(" buffer: u8[{4 + 4 * rng.below(3)}]; }\n")
+    for at in 0..12 + rng.below(12) {
+      text.add("instance x{record}_{at}: R{record} \{")
+      for field in 0..field_count { text.add(" f{field} = {[0, 1, 1, 1, 1, 2][rng.below(6)]};") }
+      text.add(" }\n")
+    }
+  }
+
+  text
+}
+
 fn overrides(edit rng: Rng, fields: [(Size, Size?)]) -> Text {
   var text = ""
   for at, (kind, length) in fields {

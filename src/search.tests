@@ -128,3 +128,23 @@ test "a search that only samples still makes a change that fits the budget and s
   expect not best_plan(reader.read(declarations), 2).is_best
   expect changed_fields(declarations, 2) == ["f1"]
 }
+
+test "no plan could save more by changing one more field within the budget" (
+  seed: u32,
+  is_one_record: Bool,
+) {
+  firmware = reader.read(samples.crowded(seed, if is_one_record { 1 } else { 2 }))
+  for budget in [10, 100, 1000] {
+    chosen = best_plan(firmware, budget).plan
+    _ = check.verify(firmware, chosen, budget)
+    flash = chosen.totals(firmware).flash_planned()
+    for r, record in firmware.records {
+      for f in 0..record.fields.size {
+        var changes = chosen.rules.map(rules => rules.map(rule => rule is not :original))
+        changes[r][f] = true
+        other = Plan(firmware, changes).totals(firmware)
+        expect other.cycles > budget or other.flash_planned() >= flash
+      }
+    }
+  }
+}
