@@ -23,8 +23,10 @@ pub fn best_plan(firmware: Firmware, budget: Size) -> Outcome {
   chosen = knapsack.choose(records.map(record => offers(record, budget)), budget)
 
   var changes = List<List<Bool>>(), forgone = List<List<Int>>()
+  var spare_cycles = budget - chosen.sum(offer => offer.cycles)
   for r, record in records {
-    picked = changes_for(record, chosen[r])
+    var picked = changes_for(record, chosen[r])
+    add_missed_changes(record, edit picked, edit spare_cycles)
     more = record.one_more(picked)
     changes.push(List.filled(firmware.records[r].fields.size, false))
     forgone.push(List.filled(firmware.records[r].fields.size, 0))
@@ -57,6 +59,20 @@ fn changes_for(record: Savings, offer: Offer) -> List<Bool> {
   }
 
   panic("each offer comes from one of the record's alternatives")
+}
+
+// Sampling can miss a change that pays. This makes such changes while they fit, the largest first.
+fn add_missed_changes(record: Savings, edit changes: [Bool], edit spare_cycles: Int) {
+  loop {
+    more = record.one_more(changes)
+    missed = List.filled_by(more.size, at => at).filter(at => {
+      not changes[at] and more[at] > 0 and record.candidates[at].overhead.cycles <= spare_cycles
+    })
+
+    best = missed.max_by(at => more[at]) else return
+    changes[best] = true
+    spare_cycles -= Int(record.candidates[best].overhead.cycles)
+  }
 }
 
 // A candidate that's over the whole budget becomes an item that saves nothing, so it's never taken.
