@@ -130,6 +130,14 @@ test "a field is pointed at if a default or an initial value names it, in that r
   }) == ["a", "b c"]
 }
 
+test "a comment ends with its line, however lines end" {
+  end = each("\n", "\r\n", "\r")
+  firmware = read("record R \{ a: u8 // The DMA engine reads this.{end}visible;{end}b: u8; }")
+  expect firmware.records[0].fields.map(field => field.is_visible) == [true, false]
+  expect read("{mixed} // One.{end}instance x: R;{end}").instances.size == 1
+  expect read("// One.{end}{end}  oops") fails scan.ParseError { line: 3, column: 3, .. }
+}
+
 test "mistakes in values" {
   expect mistake_in("record R \{ a: u8 = 256; }") == "256 isn't from 0 to 255"
   expect mistake_in("record R \{ a: u8 = -1; }") == "-1 isn't from 0 to 255"
