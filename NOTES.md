@@ -20,6 +20,7 @@
 - If an initial copy and startup writes take the same flash, the instance keeps its copy.
 - A changed pointer whose stored value depends on an address is written by the startup's code, even in an instance that keeps its copy.
 - A budget has to be given, in the file or by `--budget`.
+- Comments are C's. A line ends with LF, CR LF or CR.
 - Names can be used before they're declared. Choices, records, instances and externs share one set of names, in which `self`, the built-in types and anything that starts with `az_` are reserved.
 - `--header` is refused if two things would have one name in C, or if a name is a keyword or comes from the header's includes in C11. The report is still given. Names that a compiler adds beyond C11, such as `unix`, `gamma` or `_MATH_H`, aren't known.
 - An integer has to be in its type's range, so -1 isn't a `u8`. A decimal with a leading 0 is refused, since C would read it as octal.

@@ -26,9 +26,11 @@ type Meaning = choice(Size) | record(Size) | instance(Size) | extern(Size)
 pub fn read(text: Str) -> Firmware fails scan.ParseError {
   claim if succeeds { is_well_formed(result) }
 
-  file = syntax.parse(text)
+  // As in C compilers, a lone CR ends a line too, and so ends a comment.
+  source = text.replace("\r\n", "\n").replace("\r", "\n")
+  file = syntax.parse(source)
   var reader = Reader {}
-  reader.add_file(file) catch e { fail scan.new(text).error_at(e.at, e.message) }
+  reader.add_file(file) catch e { fail scan.new(source).error_at(e.at, e.message) }
   reader.firmware
 }
 
