@@ -144,6 +144,7 @@ test "mistakes in values" {
   expect mistake_in("record R \{ a: i8 = 0x80; }") == "128 isn't from -128 to 127"
   expect mistake_in("record R \{ a: bool = 1; }") == "expected true or false"
   expect mistake_in("record R \{ a: f32 = 1e39; }") == "expected a float that fits"
+  expect mistake_in("record R \{ a: f32 = 010; }") == "expected a number with no leading 0"
   expect mistake_in("record R \{ a: u32 = &self; }") == "a isn't a pointer"
   expect mistake_in("record R \{ a: ptr = &x; }") == "there's no instance or extern named x"
   expect mistake_in("record R \{ a: ptr = &x.b; } extern x;") == "the layout of x isn't known"
