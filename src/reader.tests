@@ -87,6 +87,17 @@ test "defaults of each kind" {
   expect default_of("f64 = -inf").bits == (-F64.infinity()).bits()
 }
 
+test "no type of field reads a whole number as another than C does" {
+  (kind, sign) = (each("u8", "i64", "ptr", "f32", "f64"), each("", "-", "+"))
+  (spelled, in_c) = each(("10", 10), ("010", 8), ("0010", 8), ("0x10", 16), ("0b10", 2))
+  value = default_of("{kind} = {sign}{spelled}") catch _ {
+    expect spelled != "10" or sign != ""
+    return
+  }
+
+  expect value == default_of("{kind} = {sign}{in_c}")
+}
+
 test "pointers" {
   expect default_of("ptr = null") == Value { bits: 0 }
   expect default_of("ptr = 0x4000_0000") == Value { bits: 0x4000_0000 }
