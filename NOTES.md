@@ -23,7 +23,8 @@
 - Comments are C's. A line ends with LF, CR LF or CR.
 - Names can be used before they're declared. Choices, records, instances and externs share one set of names, in which `self`, the built-in types and anything that starts with `az_` are reserved.
 - `--header` is refused if two things would have one name in C, or if a name is a keyword or comes from the header's includes in C11. The report is still given. Names that a compiler adds beyond C11, such as `unix`, `gamma` or `_MATH_H`, aren't known.
-- An integer has to be in its type's range, so -1 isn't a `u8`. A decimal with a leading 0 is refused, since C would read it as octal.
+- An integer has to be in its type's range, so -1 isn't a `u8`. A whole number with a leading 0 is refused, even for a float, since C would read it as octal.
+- A float is rounded to the nearest one, which may be 0, and is refused if it's too large. `-0` is the negative zero.
 - A choice field needs a default if none of its options is 0.
 - A pointer may be just past the end of an array.
 - The instances have to fit in 64 KiB if pointers have 2 bytes, and otherwise in 4 GiB. A count is at most 2^56, `sites` has 32 bits, and a cost has 16.

@@ -81,6 +81,7 @@ fn Reader.bits(self, field: Field, word: Word) -> u64 {
     :signed => integer_bits(word, integer_in(word), true, field.width)
     :boolean =>
       u64(["false", "true"].find(word.text) else fail mistake(word, "expected true or false"))
+    :float if is_octal_in_c(word.text) => fail mistake(word, "expected a number with no leading 0")
     :float =>
       float_bits(word.text, field.width) else fail mistake(word, "expected a float that fits")
     :choice(index) => {
@@ -88,6 +89,11 @@ fn Reader.bits(self, field: Field, word: Word) -> u64 {
       choice.codes.get(word.text) else fail mistake(word, "{choice.name} has no option {word.text}")
     }
   }
+}
+
+fn is_octal_in_c(text: Str) -> Bool {
+  digits = text.trim_prefix("-").trim_prefix("+")
+  digits.size > 1 and digits.starts_with("0") and digits.bytes.all(byte => byte.is_digit())
 }
 
 fn float_bits(text: Str, width: Width) -> u64? {
