@@ -155,29 +155,33 @@ fn checked_index(indexed: Indexed, length: Size?, may_be_past_end: Bool) -> Size
 
 type FieldName { record: Text, field: Text }
 
-// Returns each field that a default or an initial value takes the address of. A pointer to a whole
-// record names no field. A name that isn't declared is refused when its value is read.
+// Returns each field that a default or an initial value takes the address of.
 fn fields_pointed_at(file: syntax.File) -> Set<FieldName> {
-  var literals = List<(Text, Literal)>()  // Each with the record that `self` is.
+  records = Map.of(file.instances, each => (each.variable.name.text, each.record.text))
+  var named = Set<FieldName>()
   for record in file.records {
-    for field in record.fields {
-      if field.default is some(literal) { literals.push((record.name.text, literal)) }
-    }
+    named.extend(record.fields.filter_map(field => {
+      field_named(try field.default, record.name.text, records)
+    }))
   }
 
   for instance in file.instances {
+    own = instance.record.text
     for (_, initializer) in instance.values {
       match initializer {
-        :single(literal) => literals.push((instance.record.text, literal))
-        :list(items) => literals.extend(items.map(item => (instance.record.text, item)))
+        :single(literal) => if field_named(literal, own, records) is some(name) { named.add(name) }
+        :list(items) => named.extend(items.filter_map(item => field_named(item, own, records)))
       }
     }
   }
 
-  record_names = Map.of(file.instances, each => (each.variable.name.text, each.record.text))
-  Set.of(literals.filter_map(((own, literal)) => {
-    :address(target, some(inner)) = literal else return none
-    record = if target.name.text == "self" { own } else { try record_names.get(target.name.text) }
-    FieldName { record, field: inner.name.text }
-  }))
+  named
+}
+
+// `own` is the record that `self` is, and `records` has each instance's. An unknown instance names
+// no field here, and is refused when the value is read.
+fn field_named(literal: Literal, own: Str, records: Map<Text, Text>) -> FieldName? {
+  :address(target, some(inner)) = literal else return none
+  record: Str = if target.name.text == "self" { own } else { try records.get(target.name.text) }
+  FieldName { record, field: inner.name.text }
 }
