@@ -2,8 +2,8 @@
 // needn't agree on, such as signed arithmetic, a cast between a pointer and a narrower integer, or
 // a pointer that's made by arithmetic which the compiler can see.
 //
-// It takes two things from real compilers that C leaves to them: a cast to a signed type wraps, and
-// a pointer has the same bits as the integer that it's cast to.
+// It takes three things from real compilers that C leaves to them: a cast to a signed type wraps, a
+// pointer has the same bits as the integer that it's cast to, and they can't see through az_hide.
 part c_lemmas
 
 import ./accessors { Accessors, Step, Type, unsigned }
