@@ -21,6 +21,12 @@ proof fn declared_is_stored(rule: Rule, width: Width, value: Value, addresses: A
 
   claim rule.store_declared(width, value).linked(width, addresses)
     == rule.store(width, value.linked(width, addresses), addresses)
+
+  // Masking a term first doesn't change the low bits of a sum.
+  :relative(origin) = rule else return
+  (to, from, mask) = (addresses.of(value.base), addresses.of(origin.base), width.mask)
+  prove ((((value.bits -% origin.bits) & mask) +% to -% from) & mask)
+    == ((((to +% value.bits) & mask) -% ((from +% origin.bits) & mask)) & mask) by bits
 }
 
 proof fn item_after(
