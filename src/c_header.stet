@@ -47,7 +47,9 @@ pub fn generate(firmware: Firmware, plan: Plan) -> Text fails c_names.Clash {
   out.add("\nvoid allzero_startup(void);\n")
   for instance in firmware.instances { out.add("extern {variable(firmware, instance)};\n") }
   for at, record in firmware.records {
-    for member in members[at] { add_accessors(edit out, firmware, record, member) }
+    for member in members[at] {
+      if member.field.is_plain() { add_accessors(edit out, firmware, record, member) }
+    }
   }
 
   out.add("\n#ifdef ALLZERO_DEFINE\n")
@@ -123,6 +125,7 @@ fn type_name(firmware: Firmware, of: Type) -> Text {
     :float => float_type(of.width)
     :pointer => "void *"
     :choice(index) => firmware.choices[index].name
+    :record(index) => firmware.records[index].name
   }
 }
 
@@ -256,6 +259,7 @@ fn literal(firmware: Firmware, member: Member, stored: Stored, own: Str) -> Text
       some(base) => "(char *){base} + {stored.bits}"
       none => "(void *)(uintptr_t){hex(stored.bits, field.width)}u"
     }
+    :record(_) => panic("only a plain field is written")
   }
 }
 

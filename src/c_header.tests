@@ -124,3 +124,21 @@ test "a copy doesn't hold the distance from a number to an address either" {
     }
     """)
 }
+
+test "an inner record is a nested struct that's defined first, and has the only accessors" {
+  firmware = reader.read("record Task \{ id: u8; links: Link[2]; } record Link \{ next: ptr; }")
+  header = generate(firmware, Plan(firmware, [[false], [false, false]]))
+  expect header.contains("""
+    _Static_assert(offsetof(Link, next) == 0, "max_align");
+
+    typedef struct Task \{
+      uint8_t id;
+      Link links[2];
+    } Task;
+    _Static_assert(sizeof(Task) == 12, "max_align");
+    _Static_assert(offsetof(Task, id) == 0, "max_align");
+    _Static_assert(offsetof(Task, links) == 4, "max_align");
+    """)
+
+  expect header.contains("Link_get_next(") and not header.contains("Task_get_links")
+}

@@ -98,6 +98,7 @@ pub fn refuse_clashes(firmware: Firmware, members: [List<Member>]) fails Clash {
     file.declare(record.name, "a record")
     for member in members[at] {
       everywhere.refuse_if_taken(member.name, "a field of {record.name}")
+      if not member.field.is_plain() { continue }
       (getter, setter) = accessors(record, member.field)
       file.declare(getter, "the getter of {record.name}.{member.field.name}")
       file.declare(setter, "the setter of {record.name}.{member.field.name}")

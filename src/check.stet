@@ -86,7 +86,7 @@ fn refuse_overlaps(record: Record) {
   var end = 0
   for field in record.fields {
     is_overlapping = field.offset < end
-    end = field.offset + field.item_count() * field.width.bytes
+    end = field.offset + field.item_count() * field.item_size
     if is_overlapping or end > record.size { fail Fault.misplaced_field(record.name, field.name) }
   }
 }

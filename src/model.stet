@@ -30,13 +30,15 @@ pub fn Choice.option_name(self, code: u64) -> Text {
   panic("a declared value is one of its choice's options")
 }
 
-pub type Kind = unsigned | signed | boolean | float | pointer | choice(Size)
+pub type Kind = unsigned | signed | boolean | float | pointer | choice(Size) | record(Size)
 
-// An array's `width` and `default` are those of each item.
+// An array's `width` and `default` are those of each item. A field that holds a record has the
+// width of the widest value inside, which sets its alignment. Any other field is a *plain* one.
 pub data Field {
   name: Text,
   kind: Kind,
   width: Width,
+  item_size: Size,
   length: Size?,
   offset: Size,
   default: Value = Value { bits: 0 },
@@ -47,7 +49,10 @@ pub data Field {
 
 pub fn Field.item_count(self) -> Size { @length else 1 }
 
-pub data Record { name: Text, fields: List<Field>, size: Size }
+pub fn Field.is_plain(self) -> Bool { @kind is not :record(_) }
+
+// `position` is how many records are declared before it.
+pub data Record { name: Text, position: Size, fields: List<Field>, size: Size, widest: Width }
 
 // A field's initial value. An array may list its first items, and all the others are `rest`.
 pub data Initial { leading: List<Value> = [], rest: Value }
@@ -62,7 +67,8 @@ pub data Instance { name: Text, record: Size, length: Size?, values: List<Initia
 
 pub fn Instance.element_count(self) -> Size { @length else 1 }
 
-// The symbols are numbered from 0: first the instances, and then the externs.
+// Each record comes after those that it holds. The symbols are numbered from 0: first the
+// instances, and then the externs.
 pub data Firmware {
   target: Target = Target {},
   budget: Size? = none,

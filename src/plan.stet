@@ -34,6 +34,7 @@ pub fn changed_rule(field: Field) -> Rule {
     :unsigned | :signed | :pointer => :relative(field.default)
     // Subtracting floats would round, so a float's bits are flipped, like those of a choice.
     :boolean | :choice(_) | :float => :xor(field.default.bits)
+    :record(_) => panic("only a plain field has a default")
   }
 }
 
@@ -50,6 +51,7 @@ pub fn overhead(target: Target, field: Field) -> Overhead {
     :boolean | :choice(_) => target.choice
     :float => target.float
     :pointer => target.pointer
+    :record(_) => panic("only a plain field has access counts")
   }
 
   words = target.words_in(field.width)

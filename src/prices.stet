@@ -44,6 +44,7 @@ spec fn cost_of(target: Target, field: Field) -> Cost {
     :pointer => target.pointer
     :boolean | :choice(_) => target.choice
     :signed | :unsigned => target.number
+    :record(_) => Cost { cycles: 0, bytes: 0 }
   }
 }
 

@@ -1,6 +1,7 @@
 // Turns a file of declarations into Firmware, and refuses one that doesn't make sense.
-part values
+part nesting, values
 
+import graph
 import scan
 import ./encoding { Value, Width }
 import ./model { Choice, Field, Firmware, Initial, Instance, Kind, Record, Target }
@@ -42,7 +43,9 @@ fn Reader.add_file(edit self, file: syntax.File) {
   @add_settings(file.settings)
   for choice in file.choices { @add_choice(choice) }
   pointed_at = fields_pointed_at(file)
-  for record in file.records { @add_record(record, pointed_at) }
+  for position in @inner_first(file.records) {
+    @add_record(file.records[position], position, pointed_at)
+  }
 
   @add_instances(file.instances)
   for name in file.externs {
@@ -50,7 +53,9 @@ fn Reader.add_file(edit self, file: syntax.File) {
     @firmware.externs.push(name.text)
   }
 
-  for index, record in file.records { @add_defaults(index, record) }
+  for index in 0..@firmware.records.size {
+    @add_defaults(index, file.records[@firmware.records[index].position])
+  }
 
   for index, instance in file.instances {
     invariant every done in 0..index {
@@ -129,12 +134,12 @@ fn Reader.built_in_type(self, name: Str) -> (Kind, Width)? {
 }
 
 fn Reader.field_type(self, name: Word) -> (Kind, Width) {
-  if @names.get(name.text) is some(:choice(index)) {
-    return (:choice(index), @firmware.choices[index].width)
+  match @names.get(name.text) {
+    some(:choice(index)) => (:choice(index), @firmware.choices[index].width)
+    some(:record(index)) => (:record(index), @firmware.records[index].widest)
+    else => @built_in_type(name.text)
+      else fail mistake(name, "{name.text} isn't a type that a field can have")
   }
-
-  @built_in_type(name.text)
-    else fail mistake(name, "{name.text} isn't a type that a field can have")
 }
 
 // As in C, an option with no number has the one after the option before it.
@@ -169,11 +174,16 @@ fn integer_bits(word: Word, number: i128, is_signed: Bool, width: Width) -> u64 
 }
 
 // Lays the fields out as C does: in order, each aligned to its width, with padding at the end.
-fn Reader.add_record(edit self, declared: syntax.Record, pointed_at: Set<FieldName>) {
+fn Reader.add_record(
+  edit self,
+  declared: syntax.Record,
+  position: Size,
+  pointed_at: Set<FieldName>,
+) {
   claim if succeeds and has_sound_records(old @firmware) { has_sound_records(@firmware) }
 
   @declare(declared.name, :record(@firmware.records.size))
-  var fields = List<Field>(), indexes = Map<Text, Size>(), end: Size = 0, record_align = 1
+  var fields = List<Field>(), indexes = Map<Text, Size>(), end: Size = 0, widest = Width.one
   for field in declared.fields {
     invariant are_apart(fields, end)
     invariant every each in fields { is_sound_field(@firmware, each) }
@@ -184,14 +194,16 @@ fn Reader.add_record(edit self, declared: syntax.Record, pointed_at: Set<FieldNa
 
     indexes[field.name.text] = fields.size
     (kind, width) = @field_type(field.kind.name)
-    align = min(width.bytes, @firmware.target.max_align.bytes)
-    record_align = max(record_align, align)
-    offset = end.round_up(align)
-    end = @in_memory(field.name, offset + count_of(field.kind) * width.bytes)
+    if kind is :record(_) { refuse_default_or_counts(field) }
+    item_size = if kind is :record(inner) { @firmware.records[inner].size } else { width.bytes }
+    if width.bytes > widest.bytes { widest = width }
+    offset = @aligned(end, width)
+    end = @in_memory(field.name, offset + i128(count_of(field.kind)) * item_size)
     fields.push(Field {
       name: field.name.text,
       kind,
       width,
+      item_size,
       length: field.kind.index,
       offset,
       is_visible: field.is_visible or declared.is_visible,
@@ -203,9 +215,13 @@ fn Reader.add_record(edit self, declared: syntax.Record, pointed_at: Set<FieldNa
     })
   }
 
-  size = end.round_up(record_align)
-  @firmware.records.push(Record { name: declared.name.text, fields, size })
+  size = @aligned(end, widest)
+  @firmware.records.push(Record { name: declared.name.text, position, fields, size, widest })
   @field_indexes.push(indexes)
+}
+
+fn Reader.aligned(self, offset: Size, width: Width) -> Size {
+  offset.round_up(min(width.bytes, @firmware.target.max_align.bytes))
 }
 
 fn Reader.add_instances(edit self, instances: [syntax.Instance]) {
@@ -219,6 +235,10 @@ fn Reader.add_instances(edit self, instances: [syntax.Instance]) {
     @declare(name, :instance(@firmware.instances.size))
     some(:record(record)) = @names.get(declared.record.text)
       else fail mistake(declared.record, "there's no record named {declared.record.text}")
+
+    if @firmware.records[record].fields.any(field => not field.is_plain()) {
+      fail mistake(declared.record, "an instance can't hold inner records yet")
+    }
 
     size = i128(@firmware.records[record].size) * count_of(declared.variable)
     used = @in_memory(name, used + size)

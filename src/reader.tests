@@ -49,7 +49,7 @@ test "mistakes in settings and declarations" {
   expect mistake_in("choice C: u8 \{ a = 255, b }") == "256 isn't from 0 to 255"
   expect mistake_in("choice C: u8 \{ a, a }") == "a is declared twice"
   expect mistake_in("record R \{ a: u8; a: u8; }") == "a is declared twice"
-  expect mistake_in("record R \{ a: R; }") == "R isn't a type that a field can have"
+  expect mistake_in("record R \{ a: S; }") == "S isn't a type that a field can have"
   expect mistake_in("record R \{ a: u8[0]; }") == "an array can't be empty"
   expect mistake_in("{mixed} extern R;") == "R is declared twice"
   expect mistake_in("{mixed} instance x: R; instance x: R;") == "x is declared twice"
@@ -170,4 +170,34 @@ test "mistakes in values" {
   expect mistake_in("{mixed} instance x: R \{ a = [1]; }") == "a isn't an array"
   expect mistake_in("{mixed} instance x: R \{ c = [1, 2, 3, 4]; }")
     == "c has more values than items"
+}
+
+test "an inner record is laid out as a nested struct, wherever it's declared" {
+  outer = "record Outer \{ a: u8; inner: Inner[2]; b: u8; small: Small; }"
+  inner = "record Inner \{ wide: u64; small: Small; } record Small \{ a: u8; b: u16; }"
+  (align, expected) =
+    each((8, [0, 8, 40, 42, 48]), (4, [0, 4, 28, 30, 36]), (1, [0, 1, 23, 24, 27]))
+  records = read("set max_align = {align}; {each(outer + inner, inner + outer)}").records
+  expect records.map(record => record.name) == ["Small", "Inner", "Outer"]
+  expect records[2].fields.map(field => field.offset) + [records[2].size] == expected
+}
+
+test "mistakes in nesting" {
+  expect mistake_in("record R \{ a: R; }") == "R contains itself, through R.a"
+  expect mistake_in("record u8 \{ a: u8; }") == "u8 is a reserved name"
+  expect mistake_in("choice C: u8 \{ a } record C \{ a: C; }") == "C is declared twice"
+  expect mistake_in("record A \{ b: B; } record B \{ c: C[2]; } record C \{ n: u8; b: B; }")
+    == "B contains itself, through C.b"
+  expect read("record A \{ b: B; }\nrecord B \{ a: A; }") fails scan.ParseError {
+    line: 2,
+    column: 15,
+    ..,
+  }
+
+  expect mistake_in("{mixed} record S \{ r: R = 0; }")
+    == "r is a record, so it can't have a default"
+  expect mistake_in("{mixed} record S \{ r: R reads 0 writes 0 sites 0; }")
+    == "r is a record, so it can't have counts"
+  expect mistake_in("record A \{ b: B[0x100_0000_0000_0000]; } record B \{ a: u8[0x1_0000_0000]; }")
+    == "b doesn't fit in 4,294,967,296 bytes of memory"
 }

@@ -13,7 +13,10 @@ pub fn describe(firmware: Firmware, outcome: Outcome, budget: Size, compared: [I
 
   var out =
     "STORAGE RULES (arithmetic wraps at the field's width, and self is the record's address)\n"
-  for at in 0..firmware.records.size { add_rules(edit out, firmware, outcome, at) }
+  states = default_states(firmware, outcome.plan.rules)
+  for at in List.filled_by(states.size, at => at).sorted_by(at => firmware.records[at].position) {
+    add_rules(edit out, firmware, outcome, at, states[at])
+  }
 
   out.add("\nSTARTUP WRITES (after memory is zeroed)\n\n")
   for at, instance in firmware.instances {
@@ -33,40 +36,66 @@ pub fn describe(firmware: Firmware, outcome: Outcome, budget: Size, compared: [I
   out
 }
 
-fn add_rules(edit out: Text, firmware: Firmware, outcome: Outcome, index: Size) {
-  record = firmware.records[index]
-  var rows: List<List<Text>> = [["  field", "default", "cycles", "code", "stored as"]]
-  var not_zero = List<Text>(), has_self_pointer = false
-  for at, field in record.fields {
-    rule = outcome.plan.rules[index][at]
-    var row: List<Text> = [
-      "  {field.name}{brackets(field.length)}",
-      value_text(firmware, field, field.default),
-    ]
-    if rule is :original {
-      row.extend([
-        "",
-        "",
-        "unchanged: {why_unchanged(firmware, field, outcome.forgone[index][at])}",
-      ])
-      if not field.default.is_zero() { not_zero.push(field.name) }
-    } else {
-      added = plan.overhead(firmware.target, field)
-      row.extend(["{added.cycles}", "{added.code_bytes}", rule_text(firmware, field, rule)])
-      if field.default.base is :own { has_self_pointer = true }
+// How a record's defaults are stored, counting those of the records inside it.
+data DefaultState { not_zero: List<Text> = [], has_self_pointer: Bool = false }
+
+fn default_states(firmware: Firmware, rules: [List<Rule>]) -> List<DefaultState> {
+  var states = List<DefaultState>()
+  for r, record in firmware.records {
+    var state = DefaultState {}
+    for f, field in record.fields {
+      if field.kind is :record(inner) {
+        if not states[inner].not_zero.is_empty() { state.not_zero.push(field.name) }
+        if states[inner].has_self_pointer { state.has_self_pointer = true }
+      } else if rules[r][f] is :original {
+        if not field.default.is_zero() { state.not_zero.push(field.name) }
+      } else if field.default.base is :own {
+        state.has_self_pointer = true
+      }
     }
 
-    rows.push(row)
+    states.push(state)
+  }
+
+  states
+}
+
+fn add_rules(
+  edit out: Text,
+  firmware: Firmware,
+  outcome: Outcome,
+  index: Size,
+  state: DefaultState,
+) {
+  record = firmware.records[index]
+  var rows: List<List<Text>> = [["  field", "default", "cycles", "code", "stored as"]]
+  for at, field in record.fields {
+    rows.push(row(firmware, field, outcome.plan.rules[index][at], outcome.forgone[index][at]))
   }
 
   out.add("\n{record.name}, {record.size.with_noun("byte")}: the default state is all zero")
-  if not not_zero.is_empty() { out.add(" except for {not_zero.join(", ")}") }
+  if not state.not_zero.is_empty() { out.add(" except for {state.not_zero.join(", ")}") }
   out.add("\n{unicode.format_table(rows, [:left, :left, :right, :right])}")
-  if has_self_pointer {
+  if state.has_self_pointer {
     out.add(
       "  A byte-for-byte copy of this record would move its relative pointers, even null ones.\n"
     )
   }
+}
+
+fn row(firmware: Firmware, field: Field, rule: Rule, forgone: Int) -> List<Text> {
+  name = "  {field.name}{brackets(field.length)}"
+  if field.kind is :record(inner) {
+    return [name, "", "", "", "see {firmware.records[inner].name}"]
+  }
+
+  default = value_text(firmware, field, field.default)
+  if rule is :original {
+    return [name, default, "", "", "unchanged: {why_unchanged(firmware, field, forgone)}"]
+  }
+
+  added = plan.overhead(firmware.target, field)
+  [name, default, "{added.cycles}", "{added.code_bytes}", rule_text(firmware, field, rule)]
 }
 
 fn why_unchanged(firmware: Firmware, field: Field, forgone: Int) -> Text {
@@ -187,5 +216,6 @@ fn value_text(firmware: Firmware, field: Field, value: Value) -> Text {
     :float => float_text(value.bits, field.width)
     :pointer => if value.bits == 0 { "null" } else { hex(value.bits, field.width) }
     :choice(index) => firmware.choices[index].option_name(value.bits)
+    :record(_) => panic("only a plain field has a value")
   }
 }

@@ -80,3 +80,29 @@ test "an instance that keeps its copy has what's in it listed" {
       +0    a = 0x01, which loads as 1
     """)
 }
+
+test "records are listed as declared, each with what's inside it at any depth" {
+  declarations = """
+    record Task \{ timers: Timer[3]; count: Count; }
+    record Timer \{ link: Link; period: u16 = 9; }
+    record Link \{ next: ptr = &self reads 1 writes 0 sites 1; }
+    record Count \{ n: u8; }
+    instance links[9]: Link;
+    """
+
+  expect report_on(declarations, 2).contains("""
+    Task, 28 bytes: the default state is all zero except for timers
+      field      default  cycles  code  stored as
+      timers[3]                         see Timer
+      count                             see Count
+      A byte-for-byte copy of this record would move its relative pointers, even null ones.
+
+    Timer, 8 bytes: the default state is all zero except for period
+      field   default  cycles  code  stored as
+      link                           see Link
+      period  9                      unchanged: it has no access counts
+      A byte-for-byte copy of this record would move its relative pointers, even null ones.
+
+    Link, 4 bytes: the default state is all zero
+    """)
+}

@@ -88,6 +88,7 @@ fn Reader.bits(self, field: Field, word: Word) -> u64 {
       choice = @firmware.choices[index]
       choice.codes.get(word.text) else fail mistake(word, "{choice.name} has no option {word.text}")
     }
+    :record(_) => panic("only a plain field takes a value")
   }
 }
 
@@ -133,7 +134,7 @@ fn Reader.address(self, own_record: Size, target: Indexed, inner: Indexed?) -> V
 fn Reader.field_offset(self, record: Size, named: Indexed?) -> Size {
   indexed = named else return 0
   field = @firmware.records[record].fields[@field_index(record, indexed.name)]
-  field.offset + checked_index(indexed, field.length, may_be_past_end: true) * field.width.bytes
+  field.offset + checked_index(indexed, field.length, may_be_past_end: true) * field.item_size
 }
 
 fn Reader.field_index(self, record: Size, name: Word) -> Size {

@@ -30,16 +30,19 @@ pub spec fn are_apart(fields: [Field], size: Int) -> Bool {
   }
 }
 
-pub spec fn end_of(field: Field) -> Int { field.offset + field.item_count() * field.width.bytes }
+pub spec fn end_of(field: Field) -> Int { field.offset + field.item_count() * field.item_size }
 
 // A field is as wide as its type, and can hold its default.
 pub spec fn is_sound_field(firmware: Firmware, field: Field) -> Bool {
+  if field.is_plain() and field.item_size != field.width.bytes { return false }
   can_hold(field, field.default) and match field.kind {
     :unsigned | :signed => true
     :boolean => field.width is :one
     :float => field.width is :four | :eight
     :pointer => field.width == firmware.target.pointer_size
     :choice(index) => index < firmware.choices.size and field.width == firmware.choices[index].width
+    :record(index) =>
+      index < firmware.records.size and field.item_size == firmware.records[index].size
   }
 }
 

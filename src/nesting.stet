@@ -1,0 +1,42 @@
+// Reads what follows from one record holding another.
+part of reader
+
+// Returns the records' positions, with each after those of the records that it holds.
+fn Reader.inner_first(self, records: [syntax.Record]) -> List<Size> {
+  var positions = Map<Text, Size>()
+  for at, record in records {
+    // A record with another type's name is refused when it's declared.
+    name = record.name.text
+    if @built_in_type(name) is none and not @names.has(name) and not positions.has(name) {
+      positions[name] = at
+    }
+  }
+
+  holds = graph.Graph.of(records, (edges, record) => {
+    edges.add_all(record.fields.filter_map(field => positions.get(field.kind.name.text)))
+  })
+
+  order = holds.reverse_toposort() catch cycle {
+    (first, last) = (records[cycle.nodes[0]], records[cycle.nodes[cycle.nodes.size - 1]])
+    closing = last.fields.first_where(field => field.kind.name.text == first.name.text)
+      else panic("a cycle's last record holds its first")
+
+    fail mistake(
+      closing.kind.name,
+      "{first.name.text} contains itself, through {last.name.text}.{closing.name.text}",
+    )
+  }
+
+  order.map(at => Size(at))
+}
+
+fn refuse_default_or_counts(field: syntax.Field) {
+  name = field.name
+  if field.default is not none {
+    fail mistake(name, "{name.text} is a record, so it can't have a default")
+  }
+
+  if field.usage is not none {
+    fail mistake(name, "{name.text} is a record, so it can't have counts")
+  }
+}
