@@ -101,7 +101,8 @@ fn add_choice(edit out: Text, choice: Choice) {
 fn add_struct(edit out: Text, firmware: Firmware, record: Record, members: [Member]) {
   out.add("\ntypedef struct {record.name} \{\n")
   for member in members {
-    qualifier = if member.field.is_visible { " volatile" } else { "" }
+    // An inner record's own members are volatile. If it were too, its accessors wouldn't take it.
+    qualifier = if member.field.is_visible and member.field.is_plain() { " volatile" } else { "" }
     out.add("  {member_type(firmware, member)}{qualifier}")
     out.add(" {member.name}{brackets(member.field.length)};\n")
   }

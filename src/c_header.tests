@@ -142,3 +142,9 @@ test "an inner record is a nested struct that's defined first, and has the only 
 
   expect header.contains("Link_get_next(") and not header.contains("Task_get_links")
 }
+
+test "what's inside a visible field is volatile, and the field isn't, so the accessors take it" {
+  firmware = reader.read("record Dma \{ link: Link visible; } record Link \{ next: ptr; }")
+  header = generate(firmware, Plan(firmware, [[true], [true]]))
+  expect header.contains("  void * volatile next;\n") and header.contains("  Link link;\n")
+}

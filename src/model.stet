@@ -32,6 +32,8 @@ pub fn Choice.option_name(self, code: u64) -> Text {
 
 pub type Kind = unsigned | signed | boolean | float | pointer | choice(Size) | record(Size)
 
+pub data FieldId { record: Size, index: Size }
+
 // An array's `width` and `default` are those of each item. A field that holds a record has the
 // width of the widest value inside, which sets its alignment. Any other field is a *plain* one.
 pub data Field {
@@ -43,6 +45,7 @@ pub data Field {
   offset: Size,
   default: Value = Value { bits: 0 },
   is_visible: Bool,
+  visible_in: FieldId? = none,  // The outer field that makes it visible, if it isn't marked itself.
   is_pointed_at: Bool,  // Whether a declared pointer names it, and so gets around its accessors.
   usage: Usage?,
 }
@@ -77,6 +80,8 @@ pub data Firmware {
   instances: List<Instance> = [],
   externs: List<Text> = [],
 }
+
+pub fn Firmware.field(self, id: FieldId) -> read Field { @records[id.record].fields[id.index] }
 
 pub fn Firmware.size_of(self, instance: Instance) -> Size {
   @records[instance.record].size * instance.element_count()

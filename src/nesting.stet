@@ -40,3 +40,31 @@ fn refuse_default_or_counts(field: syntax.Field) {
     fail mistake(name, "{name.text} is a record, so it can't have counts")
   }
 }
+
+// Makes everything inside a visible field visible too, working from the outermost records inward.
+fn spread_visibility(edit records: [Record]) {
+  positions = records.map(record => record.position)
+
+  // For each record, the first marked field in the file that holds it at any depth.
+  var causes = List<FieldId?>.filled(records.size, none)
+  for r in reverse 0..records.size {
+    for index, edit field in records[r].fields {
+      var cause = causes[r]
+      if field.is_visible {
+        cause = first_declared(positions, cause, FieldId { record: r, index })
+      } else if cause is not none {
+        field.is_visible = true
+        field.visible_in = cause
+      }
+
+      if field.kind is :record(inner) and cause is some(id) {
+        causes[inner] = first_declared(positions, causes[inner], id)
+      }
+    }
+  }
+}
+
+fn first_declared(positions: [Size], known: FieldId?, id: FieldId) -> FieldId {
+  other = known else return id
+  if (positions[other.record], other.index) < (positions[id.record], id.index) { other } else { id }
+}

@@ -4,7 +4,7 @@ part nesting, values
 import graph
 import scan
 import ./encoding { Value, Width }
-import ./model { Choice, Field, Firmware, Initial, Instance, Kind, Record, Target }
+import ./model { Choice, Field, FieldId, Firmware, Initial, Instance, Kind, Record, Target }
 import ./syntax { Indexed, Literal, Word }
 import ./well_formed {
   are_apart, can_hold, can_start, has_sound_records, has_sound_values, is_sound_field,
@@ -47,6 +47,7 @@ fn Reader.add_file(edit self, file: syntax.File) {
     @add_record(file.records[position], position, pointed_at)
   }
 
+  spread_visibility(edit @firmware.records)
   @add_instances(file.instances)
   for name in file.externs {
     @declare(name, :extern(@firmware.externs.size))

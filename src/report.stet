@@ -31,7 +31,9 @@ pub fn describe(firmware: Firmware, outcome: Outcome, budget: Size, compared: [I
     out.add("{title(instance)}: {compared[at].with_noun("value")} as declared\n")
   }
 
-  visible = firmware.records.sum(record => record.fields.count(field => field.is_visible))
+  visible = firmware.records.sum(
+    record => record.fields.count(field => field.is_visible and field.is_plain())
+  )
   out.add("Passed, with {visible.with_noun("visible field")} in the original encoding.\n")
   out
 }
@@ -99,6 +101,10 @@ fn row(firmware: Firmware, field: Field, rule: Rule, forgone: Int) -> List<Text>
 }
 
 fn why_unchanged(firmware: Firmware, field: Field, forgone: Int) -> Text {
+  if field.visible_in is some(outer) {
+    return "visible in {firmware.records[outer.record].name}.{firmware.field(outer).name}"
+  }
+
   if plan.obstacle(field) is some(obstacle) { return obstacle.reason }
   if forgone <= 0 { return "changing it alone saves no flash" }
   cycles = plan.overhead(firmware.target, field).cycles

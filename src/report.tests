@@ -106,3 +106,31 @@ test "records are listed as declared, each with what's inside it at any depth" {
     Link, 4 bytes: the default state is all zero
     """)
 }
+
+// Returns the end of each row that's about a visible field, and then the report's last line.
+fn visible_rows(declarations: Str) -> List<Text> {
+  report_on(declarations, 0)
+    .lines()
+    .filter(line => line.contains("visible"))
+    .map(line => { Text(line.cut_text("unchanged: ").1 else line) })
+}
+
+test "a field that's visible from outside names the first marked field that holds it" {
+  link = "record Link \{ next: ptr; own: u8 visible; } record Timer \{ link: Link; }"
+  dma = "record Dma \{ n: u8; timer: Timer visible; link: Link visible; }"
+  shared = "record Shared visible \{ links: Link[2]; dma: Dma; }"
+  passed = "visible fields in the original encoding."
+  expect visible_rows(link + dma) == ["visible in Dma.timer", "visible", "Passed, with 2 {passed}"]
+  expect visible_rows(dma + shared + link)
+    == ["visible in Shared.dma", "visible in Dma.timer", "visible", "Passed, with 3 {passed}"]
+  expect visible_rows(shared + link + dma)
+    == ["visible in Shared.links", "visible", "visible in Shared.dma", "Passed, with 3 {passed}"]
+}
+
+test "a visible field doesn't make its neighbors visible, or the record that holds it" {
+  expect visible_rows("""
+    record A \{ a: u8; } record B \{ b: u8; } record Pair \{ a: A visible; b: B; }
+    record Top \{ pair: Pair; n: u8; }
+    """)
+    == ["visible in Pair.a", "Passed, with 1 visible field in the original encoding."]
+}
