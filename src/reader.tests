@@ -201,3 +201,52 @@ test "mistakes in nesting" {
   expect mistake_in("record A \{ b: B[0x100_0000_0000_0000]; } record B \{ a: u8[0x1_0000_0000]; }")
     == "b doesn't fit in 4,294,967,296 bytes of memory"
 }
+
+const parts = """
+  record Link \{ next: ptr = &self; prev: ptr = &self; }
+  record Timer \{ period: u16 = 9; link: Link; marks: u8[4]; }
+  """
+
+fn pointer_in_task(pointer: Str) -> Value {
+  read(
+    "{parts} record Task \{ p: ptr = {pointer}; timers: Timer[3]; }"
+  ).records[2].fields[0].default
+}
+
+test "a pointer takes a path, in which a missing index means the first element" {
+  expect ["timers", "timers.link", "timers[2].link.prev", "timers[1].marks[4]", "timers[3]"].map(
+    path => pointer_in_task("&self.{path}").bits
+  ) == [4, 8, 44, 36, 52]
+  expect pointer_in_task("&self.timers[3].link") fails scan.ParseError {
+    message: "timers has no item 3",
+    ..,
+  }
+
+  expect pointer_in_task("&self.timers.link[0]") fails scan.ParseError {
+    message: "link isn't an array",
+    ..,
+  }
+
+  expect pointer_in_task("&self.timers.next") fails scan.ParseError {
+    message: "Timer has no field next",
+    ..,
+  }
+
+  expect pointer_in_task("&self.timers.period.low") fails scan.ParseError {
+    message: "period isn't a record, so it has no field low",
+    ..,
+  }
+}
+
+test "only a pointer to a plain field holds it back" {
+  firmware = read("""
+    record Task \{ timer: Timer; a: ptr = &self.timer.link; b: ptr = &self.timer.link.prev; }
+    {parts}
+    """)
+
+  expect firmware.records
+      .flat_map(record => record.fields)
+      .filter(field => field.is_pointed_at)
+      .map(field => field.name)
+    == ["prev"]
+}

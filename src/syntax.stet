@@ -10,7 +10,7 @@ pub data Indexed { name: Word, index: Size? }
 
 pub type Literal =
   | word(Word)
-  | address(target: Indexed, field: Indexed?)  // `&target` or `&target.field`
+  | address(target: Indexed, path: List<Indexed>)  // `&target` or `&target.inner.field`
 
 pub type Initializer = single(Literal) | list(List<Literal>)
 
@@ -164,7 +164,13 @@ fn ends_list(edit s: Scanner, closer: Str) -> Bool {
 fn parse_literal(edit s: Scanner) -> Literal {
   if not s.eat_token("&") { return :word(parse_word(edit s)) }
   target = parse_indexed(edit s)
-  :address(target, if s.eat_token(".") { parse_indexed(edit s) } else { none })
+  :address(target, if s.eat_token(".") { parse_path(edit s) } else { [] })
+}
+
+fn parse_path(edit s: Scanner) -> List<Indexed> {
+  var path: List<Indexed> = [parse_indexed(edit s)]
+  while s.eat_token(".") { path.push(parse_indexed(edit s)) }
+  path
 }
 
 fn parse_indexed(edit s: Scanner) -> Indexed {

@@ -23,7 +23,7 @@ test "each kind of declaration" {
   fields = file.records[0].fields
   expect fields.map(field => field.is_visible) == [true, false, false]
   expect fields[1].usage == Usage { reads: 7, writes: 8, sites: 9 }
-  expect fields[1].default is some(:address(_, some(Indexed { index: some(2), .. })))
+  expect fields[1].default is some(:address(_, [Indexed { index: some(2), .. }]))
   expect fields[2].kind.index == 16 and fields[2].default is none
   expect file.instances.map(instance => instance.variable.index) == [none, 2]
   expect file.instances[1].values[0].1 is :list([_, _])

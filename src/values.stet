@@ -67,9 +67,9 @@ fn Reader.value(self, record: Size, field: Field, literal: Literal) -> Value {
 
   match literal {
     :word(word) => Value { bits: @bits(field, word) }
-    :address(target, inner) => {
+    :address(target, path) => {
       if field.kind is not :pointer { fail mistake(target.name, "{field.name} isn't a pointer") }
-      @address(record, target, inner)
+      @address(record, target, path)
     }
   }
 }
@@ -107,21 +107,21 @@ fn float_bits(text: Str, width: Width) -> u64? {
   }
 }
 
-fn Reader.address(self, own_record: Size, target: Indexed, inner: Indexed?) -> Value {
+fn Reader.address(self, own_record: Size, target: Indexed, path: [Indexed]) -> Value {
   if target.name.text == "self" {
     _ = checked_index(target, none, may_be_past_end: false)
-    return Value { base: :own, bits: u64(@field_offset(own_record, inner)) }
+    return Value { base: :own, bits: u64(@offset_in(own_record, path)) }
   }
 
   match @names.get(target.name.text) {
     some(:instance(index)) => {
       instance = @firmware.instances[index]
-      element = checked_index(target, instance.length, may_be_past_end: inner is none)
+      element = checked_index(target, instance.length, may_be_past_end: path.is_empty())
       start = element * @firmware.records[instance.record].size
-      Value { base: :symbol(index), bits: u64(start + @field_offset(instance.record, inner)) }
+      Value { base: :symbol(index), bits: u64(start + @offset_in(instance.record, path)) }
     }
     some(:extern(index)) => {
-      if target.index is not none or inner is not none {
+      if target.index is not none or not path.is_empty() {
         fail mistake(target.name, "the layout of {target.name.text} isn't known")
       }
 
@@ -131,10 +131,35 @@ fn Reader.address(self, own_record: Size, target: Indexed, inner: Indexed?) -> V
   }
 }
 
-fn Reader.field_offset(self, record: Size, named: Indexed?) -> Size {
-  indexed = named else return 0
-  field = @firmware.records[record].fields[@field_index(record, indexed.name)]
-  field.offset + checked_index(indexed, field.length, may_be_past_end: true) * field.item_size
+// In a pointer's path, a missing index means the first element.
+fn Reader.offset_in(self, record: Size, path: [Indexed]) -> Size {
+  var offset: Size = 0
+  for at, id in @fields_along(record, path) {
+    field = @firmware.field(id)
+    index = checked_index(path[at], field.length, may_be_past_end: at == path.size - 1)
+    offset += field.offset + index * field.item_size
+  }
+
+  offset
+}
+
+// Returns the field that each step of a path names.
+fn Reader.fields_along(self, outer: Size, path: [Indexed]) -> List<FieldId> {
+  var fields = List<FieldId>(), record = outer
+  for step in path {
+    if fields.last() is some(id) {
+      before = @firmware.field(id)
+      :record(inner) = before.kind else fail mistake(
+        step.name,
+        "{before.name} isn't a record, so it has no field {step.name.text}",
+      )
+      record = inner
+    }
+
+    fields.push(FieldId { record, index: @field_index(record, step.name) })
+  }
+
+  fields
 }
 
 fn Reader.field_index(self, record: Size, name: Word) -> Size {
@@ -156,9 +181,27 @@ fn checked_index(indexed: Indexed, length: Size?, may_be_past_end: Bool) -> Size
 
 type FieldName { record: Text, field: Text }
 
-// Returns each field that a default or an initial value takes the address of.
+// The record that each instance is, and that each record-typed field is.
+type RecordNames { of_instances: Map<Text, Text>, of_fields: Map<FieldName, Text> }
+
+fn RecordNames.new(file: syntax.File) -> RecordNames {
+  records = Set.of(file.records.map(record => record.name.text))
+  var of_fields = Map<FieldName, Text>()
+  for record in file.records {
+    for field in record.fields {
+      if not records.has(field.kind.name.text) { continue }
+      of_fields[FieldName { record: record.name.text, field: field.name.text }] =
+        field.kind.name.text
+    }
+  }
+
+  of_instances = Map.of(file.instances, each => (each.variable.name.text, each.record.text))
+  RecordNames { of_instances, of_fields }
+}
+
+// Returns each plain field that a default or an initial value takes the address of.
 fn fields_pointed_at(file: syntax.File) -> Set<FieldName> {
-  records = Map.of(file.instances, each => (each.variable.name.text, each.record.text))
+  records = RecordNames(file)
   var named = Set<FieldName>()
   for record in file.records {
     named.extend(record.fields.filter_map(field => {
@@ -179,10 +222,19 @@ fn fields_pointed_at(file: syntax.File) -> Set<FieldName> {
   named
 }
 
-// `own` is the record that `self` is, and `records` has each instance's. An unknown instance names
-// no field here, and is refused when the value is read.
-fn field_named(literal: Literal, own: Str, records: Map<Text, Text>) -> FieldName? {
-  :address(target, some(inner)) = literal else return none
-  record: Str = if target.name.text == "self" { own } else { try records.get(target.name.text) }
-  FieldName { record, field: inner.name.text }
+// `own` is the record that `self` is. A path that makes no sense is refused when the value is read.
+fn field_named(literal: Literal, own: Str, records: RecordNames) -> FieldName? {
+  :address(target, path) = literal else return none
+  var record: Str = if target.name.text == "self" {
+    own
+  } else {
+    try records.of_instances.get(target.name.text)
+  }
+
+  for step in path {
+    name = FieldName { record, field: step.name.text }
+    record = records.of_fields.get(name) else return name
+  }
+
+  none
 }
