@@ -60,7 +60,7 @@ pub fn generate(firmware: Firmware, plan: Plan) -> Text fails c_names.Clash {
   out.add("\nvoid allzero_startup(void) \{\n")
   for at, instance in firmware.instances {
     for write in plan.startups[at].writes_in_code() {
-      add_write(edit out, firmware, instance, members[instance.record][write.field], write)
+      add_write(edit out, firmware, instance, members[instance.record][write.field.index], write)
     }
   }
 
@@ -202,7 +202,7 @@ fn add_definition(
   for at in 0..instance.element_count() {
     element = if instance.length is none { "" } else { "[{at}]" }
     for write in writes {
-      member = members[write.field]
+      member = members[write.field.index]
       for position in 0..write.count() {
         item = if member.field.length is none { "" } else { "[{write.first + position}]" }
         value = literal(firmware, member, write.item(position), "&{instance.name}{element}")

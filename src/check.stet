@@ -57,7 +57,7 @@ pub fn verify(firmware: Firmware, plan: Plan, budget: Size) -> List<Int> fails F
       addresses = Addresses { own: symbols[at] + u64(element * record.size), symbols }
       if element > 0 { memory.fill(0) }
       for write in writes {
-        apply(edit memory, instance, record.fields[write.field], write, addresses)
+        apply(edit memory, instance, firmware.field(write.field), write, addresses)
       }
 
       for f, field in record.fields {

@@ -1,4 +1,5 @@
 import ./encoding { Stored }
+import ./model { FieldId }
 import ./reader
 import ./startup { Write }
 
@@ -36,7 +37,12 @@ test "a write that's right only for an array's first element is found" {
 
 test "a write into padding is found" {
   var (firmware, plan) = sample()
-  plan.startups[0].writes.push(Write { field: 0, first: 1, contents: :table([1]) })
+  plan.startups[0].writes.push(Write {
+    field: FieldId { record: 0, index: 0 },
+    first: 1,
+    contents: :table([1]),
+  })
+
   expect verify(firmware, plan, 30) fails :stray_write("x", "control")
 }
 
@@ -62,7 +68,7 @@ test "the code's writes are made after the copy, wherever they're listed" {
 
   // The right write comes later in the list, but it's in the copy, so this one replaces it.
   plan.startups[0].writes.insert(0, Write {
-    field: 1,
+    field: FieldId { record: 0, index: 1 },
     first: 0,
     contents: :repeat(1, Stored { bits: 1, minus: :own, is_distance: true }),
   })

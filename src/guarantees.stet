@@ -46,14 +46,14 @@ spec fn byte_after(fields: [Field], writes: [Write], addresses: Addresses, offse
 }
 
 spec fn reaches(fields: [Field], write: Write, offset: Int) -> Bool {
-  field = fields.get(write.field) else return false
+  field = fields.get(write.field.index) else return false
   start_of(field, write.first) <= offset < start_of(field, write.first + write.count())
 }
 
 spec fn written_byte(fields: [Field], write: Write, addresses: Addresses, offset: Int) -> Int {
   require reaches(fields, write, offset)
 
-  field = fields[write.field]
+  field = fields[write.field.index]
   distance = offset - start_of(field, write.first)
   stored = write.item(distance / field.width.bytes)
 
@@ -159,15 +159,15 @@ pub proof fn every_copied_item_is_a_constant(
   spec (item, rules) = (write.item(position), plan.rules[firmware.instances[at].record])
 
   claim item.minus is :nothing
-  claim item.plus is :nothing or rules.get(write.field) is some(:original)
+  claim item.plus is :nothing or rules.get(write.field.index) is some(:original)
 
   instance = firmware.instances[at]
   fields = firmware.records[instance.record].fields
   prove plan.startups[at].writes.has(write) and not item.is_distance
-  prove write.field < fields.size
-    and agrees(write, stored_fields(fields, rules, instance.values)[write.field])
-  prove item == rules[write.field].store_declared(
-    fields[write.field].width,
-    instance.values[write.field].item(write.first + position),
+  prove write.field.index < fields.size
+    and agrees(write, stored_fields(fields, rules, instance.values)[write.field.index])
+  prove item == rules[write.field.index].store_declared(
+    fields[write.field.index].width,
+    instance.values[write.field.index].item(write.first + position),
   )
 }

@@ -42,7 +42,7 @@ proof fn item_after(
   require are_apart(fields, size) and items.size == fields.size
   require every at, field in fields { items[at].size == field.item_count() }
   require every write in writes {
-    write.field < items.size and agrees(write, items[write.field])
+    write.field.index < items.size and agrees(write, items[write.field.index])
   }
 
   require f < fields.size and index < items[f].size and part < fields[f].width.bytes
@@ -50,14 +50,14 @@ proof fn item_after(
   spec item = items[f][index]
 
   require addresses.knows(item.plus) and addresses.knows(item.minus)
-  require item.is_zero() or any write in writes { write.field == f and write.covers(index) }
+  require item.is_zero() or any write in writes { write.field.index == f and write.covers(index) }
 
   claim byte_after(fields, writes, addresses, start_of(fields[f], index) + part)
     == byte_of(item.linked(fields[f].width, addresses), part)
 
   write = writes.last() else return
   only_its_own_item(fields, size, write, f, index, part)
-  if not (write.field == f and write.covers(index)) {
+  if not (write.field.index == f and write.covers(index)) {
     item_after(fields, size, writes[..writes.size - 1], items, addresses, f, index, part)
   }
 }
@@ -70,14 +70,14 @@ proof fn only_its_own_item(
   index: Size,
   part: Size,
 ) {
-  require are_apart(fields, size) and write.field < fields.size and f < fields.size
-  require write.first + write.count() <= fields[write.field].item_count()
+  require are_apart(fields, size) and write.field.index < fields.size and f < fields.size
+  require write.first + write.count() <= fields[write.field.index].item_count()
   require index < fields[f].item_count() and part < fields[f].width.bytes
 
   spec offset = start_of(fields[f], index) + part
   spec distance = offset - start_of(fields[f], write.first)
 
-  claim reaches(fields, write, offset) == (write.field == f and write.covers(index))
+  claim reaches(fields, write, offset) == (write.field.index == f and write.covers(index))
   claim if write.covers(index) {
     distance / fields[f].width.bytes == index - write.first
       and distance % fields[f].width.bytes == part

@@ -82,7 +82,7 @@ pub fn Plan.new(firmware: Firmware, changes: [List<Bool>]) -> Plan {
       }
     }
 
-    startups.push(startup.plan(firmware, instance, rules[instance.record]))
+    startups.push(startup.plan(firmware, instance, rules))
   }
 
   Plan { rules, startups }

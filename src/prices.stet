@@ -92,8 +92,8 @@ pub spec fn instance_planned(firmware: Firmware, instance: Instance, startup: St
 // A write is a store for each word, inside a loop over the elements and one over the items, where
 // there are several of either. A table's items take flash too.
 pub spec fn write_flash(firmware: Firmware, instance: Instance, write: Write) -> Int {
-  record = firmware.records.get(instance.record) else return 0
-  field = record.fields.get(write.field) else return 0
+  record = firmware.records.get(write.field.record) else return 0
+  field = record.fields.get(write.field.index) else return 0
   target = firmware.target
   (item_count, table_bytes) = match write.contents {
     :repeat(count, _) => (count, 0)

@@ -137,12 +137,12 @@ fn add_startup(edit out: Text, firmware: Firmware, instance: Instance, startup: 
   out.add("{startup.flash.with_noun("byte")} of flash")
   out.add(if instance.length is none { "\n" } else { ", to write in each element\n" })
   for write in startup.writes {
-    field = firmware.records[instance.record].fields[write.field]
+    field = firmware.field(write.field)
     offset = field.offset + write.first * field.width.bytes
     out.add("  +{"{offset}".pad_end(4)} {field.name}{items_text(field, write)} = ")
     match write.contents {
       :repeat(_, stored) => {
-        declared = value_text(firmware, field, instance.values[write.field].item(write.first))
+        declared = value_text(firmware, field, instance.values[write.field.index].item(write.first))
         out.add("{stored_text(firmware, field.width, stored)}, which loads as {declared}")
       }
       :table(items) => out.add("[{items.map(bits => hex(bits, field.width)).join(", ")}]")

@@ -1,10 +1,12 @@
-// How much flash one record saves, for any set of changes to its fields.
+// How much flash is saved, for any set of changes to the fields.
 //
 // A change only pays in an instance that can drop its initial copy, and that depends on the other
 // changes. But once it's fixed which instances drop theirs, the changes' savings simply add up. So
-// the search tries such sets of instances, and solves a knapsack for each.
+// the search tries such sets of instances, and solves a knapsack for each. Records are searched
+// apart, unless one instance's copy depends on fields of both.
+import graph
 import ./encoding { Rule }
-import ./model { Firmware, Instance }
+import ./model { FieldId, Firmware, Instance }
 import ./plan { Overhead }
 import ./startup
 
@@ -20,86 +22,136 @@ pub fn Saving.with_changes(self, changes: [Bool]) -> Int {
   total
 }
 
-fn Saving.add(edit self, other: Saving) {
-  @base += other.base
-  for at, edit amount in @by_candidate { amount += other.by_candidate[at] }
+// The same for one instance, which depends on few of the fields. So it lists only the amounts that
+// aren't 0, in order, each with its field or its candidate's position.
+data Share<K> { base: Int, amounts: List<(K, Int)> }
+
+fn Share.least(self) -> Int { @base + @amounts.sum(((_, amount)) => min(amount, 0)) }
+
+fn Share.most(self) -> Int { @base + @amounts.sum(((_, amount)) => max(amount, 0)) }
+
+fn with_changes(share: Share<Size>, changes: [Bool]) -> Int {
+  share.base + share.amounts.sum(((at, amount)) => if changes[at] { amount } else { 0 })
 }
 
-fn Saving.least(self) -> Int { @base + @by_candidate.sum(amount => min(amount, 0)) }
-
-fn Saving.most(self) -> Int { @base + @by_candidate.sum(amount => max(amount, 0)) }
+fn Saving.add(edit self, share: Share<Size>) {
+  @base += share.base
+  for (at, amount) in share.amounts { @by_candidate[at] += amount }
+}
 
 // A field whose storage may change.
-pub data Candidate { field: Size, overhead: Overhead }
+pub data Candidate { field: FieldId, overhead: Overhead }
 
+// What a group of records saves, whatever changes in the other groups.
 pub type Savings {
-  pub readonly candidates: List<Candidate>,
+  pub readonly candidates: List<Candidate> = [],
   // What's saved if only the instances that always do better without a copy drop theirs.
-  certain: Saving,
+  certain: Saving = Saving { base: 0, by_candidate: [] },
   // What each of the others would save by dropping its copy. Equal ones are added together.
-  undecided: List<Saving>,
+  undecided: List<Share<Size>> = [],
 }
 
-// `instances` has the positions of the record's instances.
-pub fn Savings.new(firmware: Firmware, record: Size, instances: [Size]) -> Savings {
-  var candidates = List<Candidate>()
-  for at, field in firmware.records[record].fields {
-    if plan.obstacle(field) is none {
-      candidates.push(Candidate { field: at, overhead: plan.overhead(firmware.target, field) })
-    }
-  }
-
-  var certain = Saving { base: 0, by_candidate: candidates.map(c => -c.overhead.code_bytes) }
-  var counts = Map<Saving, Int>()
-  for at in instances {
-    (if_copied, by_zeroing) = instance_savings(firmware, firmware.instances[at], candidates)
-    certain.add(if_copied)
+pub fn by_group(firmware: Firmware) -> List<Savings> {
+  unchanged = firmware.records.map(record => record.fields.map(_ => Rule.original))
+  changed = firmware.records.map(record => record.fields.map(field => plan.changed_rule(field)))
+  var certain = List<(Size, Share<FieldId>)>(), counts = Map<Share<FieldId>, Int>()
+  for instance in firmware.instances {
+    (if_copied, by_zeroing) = instance_savings(firmware, instance, unchanged, changed)
+    certain.push((instance.record, if_copied))
     if by_zeroing.least() >= 0 {
-      certain.add(by_zeroing)
+      certain.push((instance.record, by_zeroing))
     } else if by_zeroing.most() > 0 {
       counts.increment(by_zeroing)
     }
   }
 
-  undecided = counts.map((saving, count) => Saving {
-    base: saving.base * count,
-    by_candidate: saving.by_candidate.map(amount => amount * count),
-  })
+  group_of = groups_of_records(firmware.records.size, counts.keys())
+  var groups = List<Savings>(), positions = Map<FieldId, Size>()
+  for r, record in firmware.records {
+    if group_of[r] == groups.size { groups.push(Savings {}) }
+    edit group = groups[group_of[r]]
+    for index, field in record.fields {
+      if plan.obstacle(field) is not none { continue }
+      (id, overhead) = (FieldId { record: r, index }, plan.overhead(firmware.target, field))
+      positions[id] = group.candidates.size
+      group.candidates.push(Candidate { field: id, overhead })
+      group.certain.by_candidate.push(-overhead.code_bytes)
+    }
+  }
 
-  Savings { candidates, certain, undecided }
+  for (record, share) in certain {
+    groups[group_of[record]].certain.base += share.base
+    for (id, amount) in share.amounts {
+      groups[group_of[id.record]].certain.by_candidate[position(positions, id)] += amount
+    }
+  }
+
+  for share, count in counts {
+    groups[group_of[first_record(share)]].undecided.push(Share {
+      base: share.base * count,
+      amounts: share.amounts.map(((id, amount)) => (position(positions, id), amount * count)),
+    })
+  }
+
+  groups
+}
+
+fn position(positions: Map<FieldId, Size>, id: FieldId) -> Size {
+  positions.get(id) else panic("only a candidate changes what an instance saves")
+}
+
+// An undecided instance depends on at least one field.
+fn first_record(undecided: Share<FieldId>) -> Size { undecided.amounts[0].0.record }
+
+// Returns each record's group. They're numbered in the order of their first records.
+fn groups_of_records(record_count: Size, undecided: [Share<FieldId>]) -> List<Size> {
+  var joined = graph.UnionFind()
+  for share in undecided {
+    for (id, _) in share.amounts { _ = joined.union(first_record(share), id.record) }
+  }
+
+  var numbers = Map<Size, Size>()
+  joined.labels(record_count).map(root => numbers.get_or_insert(root, numbers.size))
 }
 
 // Returns what an instance saves if it has a copy, and how much more it saves if it has none.
 fn instance_savings(
   firmware: Firmware,
   instance: Instance,
-  candidates: [Candidate],
-) -> (Saving, Saving) {
-  fields = firmware.records[instance.record].fields
-  size = firmware.size_of(instance)
-  unchanged = List.filled_by(fields.size, at => field_flash(firmware, instance, at, :original))
-  var if_copied = Saving { base: startup.flash_today(firmware, instance) - size, by_candidate: [] }
-  var by_zeroing = Saving { base: size - unchanged.sum(flash => flash.if_zeroed), by_candidate: [] }
-  for candidate in candidates {
-    at = candidate.field
-    changed = field_flash(firmware, instance, at, plan.changed_rule(fields[at]))
-    if_copied.by_candidate.push(-changed.if_copied)
-    by_zeroing.by_candidate.push(unchanged[at].if_zeroed - changed.if_zeroed + changed.if_copied)
+  unchanged: [List<Rule>],
+  changed: [List<Rule>],
+) -> (Share<FieldId>, Share<FieldId>) {
+  var if_copied = Map<FieldId, Int>(), by_zeroing = Map<FieldId, Int>(), all_writes = 0
+  for write in startup.writes_for(firmware, instance, unchanged) {
+    bytes = startup.code_bytes(firmware, instance, write)
+    all_writes += bytes
+    by_zeroing.get_or_insert(write.field, 0) += bytes
   }
 
-  (if_copied, by_zeroing)
+  // A write that needs code costs the same with a copy and without.
+  for write in startup.writes_for(firmware, instance, changed) {
+    edit amounts = if write.needs_code() { if_copied } else { by_zeroing }
+    amounts.get_or_insert(write.field, 0) -= startup.code_bytes(firmware, instance, write)
+  }
+
+  size = firmware.size_of(instance)
+  (
+    share_of(startup.flash_today(firmware, instance) - size, if_copied),
+    share_of(size - all_writes, by_zeroing),
+  )
 }
 
-fn field_flash(firmware: Firmware, instance: Instance, field: Size, rule: Rule) -> startup.Flash {
-  startup.flash_of(firmware, instance, startup.field_writes(firmware, instance, field, rule))
+fn share_of(base: Int, amounts: Map<FieldId, Int>) -> Share<FieldId> {
+  listed = amounts.filter_map((id, amount) => if amount == 0 { none } else { (id, amount) })
+  Share { base, amounts: listed.sorted() }
 }
 
 // Returns how much more each candidate would save, if it were changed as well as `changes`.
 pub fn Savings.one_more(self, changes: [Bool]) -> List<Int> {
   var more = copy @certain.by_candidate
-  for saving in @undecided {
-    now = saving.with_changes(changes)
-    for at, amount in saving.by_candidate { more[at] += max(now + amount, 0) - max(now, 0) }
+  for share in @undecided {
+    now = with_changes(share, changes)
+    for (at, amount) in share.amounts { more[at] += max(now + amount, 0) - max(now, 0) }
   }
 
   more
@@ -120,13 +172,13 @@ pub fn Savings.alternatives(self) -> List<Saving> {
     all_sets(@undecided.size)
   } else {
     changes = if @is_exhaustive() { all_sets(@candidates.size) } else { @promising_changes() }
-    Set.of(changes.map(set => @undecided.map(saving => saving.with_changes(set) > 0))).keys()
+    Set.of(changes.map(set => @undecided.map(share => with_changes(share, set) > 0))).keys()
   }
 
   sets.map(set => {
     var total = copy @certain
-    for at, saving in @undecided {
-      if set[at] { total.add(saving) }
+    for at, share in @undecided {
+      if set[at] { total.add(share) }
     }
 
     total
@@ -141,8 +193,8 @@ fn all_sets(size: Size) -> List<List<Bool>> {
 // cycles first. These are roughly what ever larger budgets would buy.
 fn Savings.promising_changes(self) -> List<List<Bool>> {
   var hoped = copy @certain.by_candidate
-  for saving in @undecided {
-    for at, amount in saving.by_candidate { hoped[at] += max(amount, 0) }
+  for share in @undecided {
+    for (at, amount) in share.amounts { hoped[at] += max(amount, 0) }
   }
 
   var order = List.filled_by(hoped.size, at => at).filter(at => hoped[at] > 0)

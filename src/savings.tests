@@ -5,14 +5,14 @@ import ./samples
 // Returns what a whole plan with these changes to its one record really saves.
 fn really_saved(firmware: Firmware, savings: Savings, changes: [Bool]) -> Int {
   var by_field = List.filled(firmware.records[0].fields.size, false)
-  for at, candidate in savings.candidates { by_field[candidate.field] = changes[at] }
+  for at, candidate in savings.candidates { by_field[candidate.field.index] = changes[at] }
   totals = Plan(firmware, [by_field]).totals(firmware)
   totals.flash_today - totals.flash_planned()
 }
 
 test "the savings are those of a real plan" (seed: u32, bits: u16) {
   firmware = reader.read(samples.declarations(seed, 1, max_fields: 16, max_instances: 16))
-  savings = Savings(firmware, 0, List.filled_by(firmware.instances.size, at => at))
+  savings = by_group(firmware)[0]
   changes = List.filled_by(savings.candidates.size, at => (bits >> at) & 1 == 1)
   saved = really_saved(firmware, savings, changes)
 
@@ -35,6 +35,6 @@ test "instances that are alike are decided together" {
     """)
 
   // With copies, each change only adds its code. Without, it also removes three stores of 8 bytes.
-  expect Savings(firmware, 0, [0, 1, 2]).alternatives()
+  expect by_group(firmware)[0].alternatives()
     == [Saving { base: 0, by_candidate: [-4, -4] }, Saving { base: -24, by_candidate: [20, 20] }]
 }

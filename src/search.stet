@@ -17,68 +17,66 @@ pub fn best_plan(firmware: Firmware, budget: Size) -> Outcome {
   claim plan.leaves_visible_fields(firmware, result.plan)
   claim if is_well_formed(firmware) { plan.is_sound(firmware, result.plan) }
 
-  var instances = List.filled(firmware.records.size, List<Size>())
-  for at, instance in firmware.instances { instances[instance.record].push(at) }
-  records = List.filled_by(instances.size, at => Savings(firmware, at, instances[at]))
-  chosen = knapsack.choose(records.map(record => offers(record, budget)), budget)
+  groups = savings.by_group(firmware)
+  chosen = knapsack.choose(groups.map(group => offers(group, budget)), budget)
 
-  var changes = List<List<Bool>>(), forgone = List<List<Int>>()
+  var changes = firmware.records.map(record => List.filled(record.fields.size, false))
+  var forgone = firmware.records.map(record => List.filled(record.fields.size, 0))
   var spare_cycles = budget - chosen.sum(offer => offer.cycles)
-  for r, record in records {
-    var picked = changes_for(record, chosen[r])
-    add_missed_changes(record, edit picked, edit spare_cycles)
-    more = record.one_more(picked)
-    changes.push(List.filled(firmware.records[r].fields.size, false))
-    forgone.push(List.filled(firmware.records[r].fields.size, 0))
-    for at, candidate in record.candidates {
-      changes[r][candidate.field] = picked[at]
-      if not picked[at] { forgone[r][candidate.field] = more[at] }
+  for g, group in groups {
+    var picked = changes_for(group, chosen[g])
+    add_missed_changes(group, edit picked, edit spare_cycles)
+    more = group.one_more(picked)
+    for at, candidate in group.candidates {
+      id = candidate.field
+      changes[id.record][id.index] = picked[at]
+      if not picked[at] { forgone[id.record][id.index] = more[at] }
     }
   }
 
-  is_best = records.all(record => record.is_exhaustive())
+  is_best = groups.all(group => group.is_exhaustive())
   Outcome { plan: Plan(firmware, changes), is_best, forgone }
 }
 
-// Returns the frontier of what a record can save for each number of cycles.
-fn offers(record: Savings, budget: Size) -> List<Offer> {
+// Returns the frontier of what a group can save for each number of cycles.
+fn offers(group: Savings, budget: Size) -> List<Offer> {
   var frontier = List<Offer>()
-  for saving in record.alternatives() {
-    subsets = knapsack.subsets(items(record, saving, budget), budget)
+  for saving in group.alternatives() {
+    subsets = knapsack.subsets(items(group, saving, budget), budget)
     frontier = knapsack.merge(frontier, subsets, Offer { cycles: 0, saved: saving.base }, budget)
   }
 
   frontier
 }
 
-// Returns the changes behind one of a record's offers.
-fn changes_for(record: Savings, offer: Offer) -> List<Bool> {
-  for saving in record.alternatives() {
-    changes = knapsack.best_subset(items(record, saving, offer.cycles), offer.cycles)
+// Returns the changes behind one of a group's offers.
+fn changes_for(group: Savings, offer: Offer) -> List<Bool> {
+  for saving in group.alternatives() {
+    changes = knapsack.best_subset(items(group, saving, offer.cycles), offer.cycles)
     if saving.with_changes(changes) == offer.saved { return changes }
   }
 
-  panic("each offer comes from one of the record's alternatives")
+  panic("each offer comes from one of the group's alternatives")
 }
 
 // Sampling can miss a change that pays. This makes such changes while they fit, the largest first.
-fn add_missed_changes(record: Savings, edit changes: [Bool], edit spare_cycles: Int) {
+fn add_missed_changes(group: Savings, edit changes: [Bool], edit spare_cycles: Int) {
   loop {
-    more = record.one_more(changes)
+    more = group.one_more(changes)
     missed = List.filled_by(more.size, at => at).filter(at => {
-      not changes[at] and more[at] > 0 and record.candidates[at].overhead.cycles <= spare_cycles
+      not changes[at] and more[at] > 0 and group.candidates[at].overhead.cycles <= spare_cycles
     })
 
     best = missed.max_by(at => more[at]) else return
     changes[best] = true
-    spare_cycles -= Int(record.candidates[best].overhead.cycles)
+    spare_cycles -= Int(group.candidates[best].overhead.cycles)
   }
 }
 
 // A candidate that's over the whole budget becomes an item that saves nothing, so it's never taken.
-fn items(record: Savings, saving: Saving, budget: Size) -> List<Offer> {
-  List.filled_by(record.candidates.size, at => {
-    cycles = record.candidates[at].overhead.cycles
+fn items(group: Savings, saving: Saving, budget: Size) -> List<Offer> {
+  List.filled_by(group.candidates.size, at => {
+    cycles = group.candidates[at].overhead.cycles
     if cycles > budget { return Offer { cycles: 0, saved: 0 } }
     Offer { cycles: Size(cycles), saved: saving.by_candidate[at] }
   })

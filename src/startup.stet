@@ -1,11 +1,11 @@
 // Finds the writes that take an instance from zeroed memory to its initial state.
 import ./encoding { Rule, Stored }
-import ./model { Field, Firmware, Initial, Instance, Target }
+import ./model { Field, FieldId, Firmware, Initial, Instance }
 import ./prices
 import ./well_formed { can_start, has_sound_values, suits }
 
 // Sets some items of one field, starting at `first`, in every element of an instance.
-pub data Write { field: Size, first: Size, contents: Contents }
+pub data Write { field: FieldId, first: Size, contents: Contents }
 
 pub type Contents = repeat(count: Size, Stored) | table(List<u64>)
 
@@ -27,15 +27,15 @@ pub fn Write.item(self, position: Size) -> Stored {
 pub spec fn Write.covers(self, index: Int) -> Bool { @first <= index < @first + @count() }
 
 // Whether the writes are all to this field, and turn zeroed items into these in any order.
-spec fn produce(writes: [Write], field: Int, items: [Stored]) -> Bool {
+spec fn produce(writes: [Write], field: FieldId, items: [Stored]) -> Bool {
   every write in writes { write.field == field and agrees(write, items) }
-    and is_covered(writes, field, items)
+    and is_covered(writes, field.index, items)
 }
 
 // The same for a whole record, with the items of each field.
 pub spec fn produce_all(writes: [Write], items: [[Stored]]) -> Bool {
   every write in writes {
-    write.field < items.size and agrees(write, items[write.field])
+    write.field.index < items.size and agrees(write, items[write.field.index])
   } and every field in 0..items.size { is_covered(writes, field, items[field]) }
 }
 
@@ -46,7 +46,7 @@ pub spec fn agrees(write: Write, items: [Stored]) -> Bool {
 
 pub spec fn is_covered(writes: [Write], field: Int, items: [Stored]) -> Bool {
   every at, item in items {
-    item.is_zero() or any write in writes { write.field == field and write.covers(at) }
+    item.is_zero() or any write in writes { write.field.index == field and write.covers(at) }
   }
 }
 
@@ -92,27 +92,19 @@ pub fn Startup.writes_in_code(self) -> List<Write> {
 }
 
 // The flash that some writes take in an instance that's zeroed, and in one that's copied.
-pub data Flash { if_zeroed: Int, if_copied: Int }
+data Flash { if_zeroed: Int, if_copied: Int }
 
-// `rules` has a rule for each field of the instance's record.
-pub fn plan(firmware: Firmware, instance: Instance, rules: [Rule]) -> Startup {
+// `rules` has a rule for each field of each record.
+pub fn plan(firmware: Firmware, instance: Instance, rules: [List<Rule>]) -> Startup {
   spec fields = firmware.records[instance.record].fields
   proved require instance.record < firmware.records.size
 
   claim result.flash == prices.instance_planned(firmware, instance, result)
-  claim if fit(fields, rules, instance.values) {
-    produce_all(result.writes, stored_fields(fields, rules, instance.values))
+  claim if fit(fields, rules[instance.record], instance.values) {
+    produce_all(result.writes, stored_fields(fields, rules[instance.record], instance.values))
   }
 
-  var writes = List<Write>()
-  for field, rule in rules {
-    invariant if fit(fields, rules, instance.values) {
-      produce_all(writes, stored_fields(fields, rules, instance.values)[..field])
-    }
-
-    writes.append(field_writes(firmware, instance, field, rule))
-  }
-
+  writes = writes_for(firmware, instance, rules)
   flash = flash_of(firmware, instance, writes)
   with_copy = firmware.size_of(instance) + flash.if_copied
   Startup {
@@ -140,7 +132,7 @@ pub fn flash_today(firmware: Firmware, instance: Instance) -> Size {
   0
 }
 
-pub fn flash_of(firmware: Firmware, instance: Instance, writes: [Write]) -> Flash {
+fn flash_of(firmware: Firmware, instance: Instance, writes: [Write]) -> Flash {
   claim result.if_zeroed == writes.sum(write => prices.write_flash(firmware, instance, write))
   claim result.if_copied == writes.sum(write => if write.needs_code() {
     prices.write_flash(firmware, instance, write)
@@ -150,8 +142,7 @@ pub fn flash_of(firmware: Firmware, instance: Instance, writes: [Write]) -> Flas
 
   var flash = Flash { if_zeroed: 0, if_copied: 0 }
   for write in writes {
-    field = firmware.records[instance.record].fields[write.field]
-    bytes = code_bytes(firmware.target, field, write, instance.element_count())
+    bytes = code_bytes(firmware, instance, write)
     flash.if_zeroed += bytes
     if write.needs_code() { flash.if_copied += bytes }
   }
@@ -159,35 +150,42 @@ pub fn flash_of(firmware: Firmware, instance: Instance, writes: [Write]) -> Flas
   flash
 }
 
-fn code_bytes(target: Target, field: Field, write: Write, element_count: Size) -> Int {
-  loops = Int(write.count() > 1) + Int(element_count > 1)
+pub fn code_bytes(firmware: Firmware, instance: Instance, write: Write) -> Int {
+  (target, field) = (firmware.target, firmware.field(write.field))
+  loops = Int(write.count() > 1) + Int(instance.element_count() > 1)
   table_bytes = if write.contents is :table(items) { items.size * field.width.bytes } else { 0 }
   target.words_in(field.width) * target.store_bytes + loops * target.loop_bytes + table_bytes
 }
 
-pub fn field_writes(
-  firmware: Firmware,
-  instance: Instance,
-  index: Size,
-  rule: Rule,
-) -> List<Write> {
-  spec declared = firmware.records[instance.record].fields[index]
-  claim if suits(declared, rule) and can_start(declared, instance.values[index]) {
-    produce(result, index, stored_items(declared, rule, instance.values[index]))
+pub fn writes_for(firmware: Firmware, instance: Instance, rules: [List<Rule>]) -> List<Write> {
+  var writes = List<Write>()
+  for index, rule in rules[instance.record] {
+    writes.append(
+      field_writes(firmware, instance, FieldId { record: instance.record, index }, rule)
+    )
   }
 
-  field = firmware.records[instance.record].fields[index]
-  initial = instance.values[index]
+  writes
+}
+
+fn field_writes(firmware: Firmware, instance: Instance, id: FieldId, rule: Rule) -> List<Write> {
+  spec declared = firmware.field(id)
+  claim if suits(declared, rule) and can_start(declared, instance.values[id.index]) {
+    produce(result, id, stored_items(declared, rule, instance.values[id.index]))
+  }
+
+  field = firmware.field(id)
+  initial = instance.values[id.index]
   leading = initial.leading.map(value => rule.store_declared(field.width, value))
   rest = rule.store_declared(field.width, initial.rest)
-  item_writes(index, leading, rest, field.item_count(), writes => {
+  item_writes(id, leading, rest, field.item_count(), writes => {
     flash_of(firmware, instance, writes).if_zeroed
   })
 }
 
 // Returns writes for `count` items, which are `leading` and then copies of `rest`.
 fn item_writes(
-  field: Size,
+  field: FieldId,
   leading: [Stored],
   rest: Stored,
   count: Size,
@@ -207,7 +205,7 @@ fn item_writes(
 }
 
 // Returns a write for each run of equal items that aren't zero.
-fn runs(field: Size, items: [Stored]) -> List<Write> {
+fn runs(field: FieldId, items: [Stored]) -> List<Write> {
   claim produce(result, field, items)
 
   var writes = List<Write>(), first: Size = 0
@@ -227,7 +225,7 @@ fn runs(field: Size, items: [Stored]) -> List<Write> {
 }
 
 // Returns one write for all of the items that aren't zero, unless one of them is an address.
-fn table(field: Size, items: [Stored]) -> Write? {
+fn table(field: FieldId, items: [Stored]) -> Write? {
   claim if result is some(write) { produce([write], field, items) }
 
   if not items.all(item => item.is_number()) { return none }

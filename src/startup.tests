@@ -4,11 +4,11 @@ import ./reader
 // Plans an instance whose first field has the rule. The record's buffer makes a copy costly.
 fn start(field: Str, instance: Str, rule: Rule = :original, buffer: Size = 200) -> Startup {
   firmware = reader.read("record R \{ f: {field}; buffer: u8[{buffer}]; } instance {instance}")
-  plan(firmware, firmware.instances[0], [rule, :original])
+  plan(firmware, firmware.instances[0], [[rule, :original]])
 }
 
 fn repeat(first: Size, count: Size, bits: u64) -> Write {
-  Write { field: 0, first, contents: :repeat(count, Stored { bits }) }
+  Write { field: FieldId { record: 0, index: 0 }, first, contents: :repeat(count, Stored { bits }) }
 }
 
 test "a default needs a write only in its original encoding" {
@@ -29,7 +29,8 @@ test "an array is written by runs or by a table, whichever is smaller" {
   expect sparse.flash == 8 + 16 + 16
 
   dense = start("u8[50]", "x: R \{ f = [0, 1, 2, 0, 3, 0]; }")
-  expect dense.writes == [Write { field: 0, first: 1, contents: :table([1, 2, 0, 3]) }]
+  expect dense.writes
+    == [Write { field: FieldId { record: 0, index: 0 }, first: 1, contents: :table([1, 2, 0, 3]) }]
   expect dense.flash == 16 + 4
 }
 
@@ -50,9 +51,9 @@ test "a copy can't hold the distance between two addresses" {
     """)
 
   rules = [Rule.relative(Value { base: :own, bits: 0 }), :original, :original]
-  startup = plan(firmware, firmware.instances[0], rules)
+  startup = plan(firmware, firmware.instances[0], [rules])
   expect startup.is_copied and startup.flash == 8 + 8
-  expect startup.writes_in_code().map(write => write.field) == [0]
+  expect startup.writes_in_code().map(write => write.field.index) == [0]
 }
 
 test "today an instance takes flash unless it's all zero" {
