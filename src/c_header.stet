@@ -54,13 +54,13 @@ pub fn generate(firmware: Firmware, plan: Plan) -> Text fails c_names.Clash {
 
   out.add("\n#ifdef ALLZERO_DEFINE\n")
   for at, instance in firmware.instances {
-    add_definition(edit out, firmware, instance, members[instance.record], plan.startups[at])
+    add_definition(edit out, firmware, instance, members, plan.startups[at])
   }
 
   out.add("\nvoid allzero_startup(void) \{\n")
   for at, instance in firmware.instances {
     for write in plan.startups[at].writes_in_code() {
-      add_write(edit out, firmware, instance, members[instance.record][write.field.index], write)
+      add_write(edit out, firmware, instance, members[write.field.record][write.field.index], write)
     }
   }
 
@@ -185,6 +185,42 @@ fn distance(firmware: Firmware, width: Width, origin: Value) -> Text {
   sum(firmware, width, Stored { bits: origin.bits, plus: origin.base }, "self")
 }
 
+// The way from an instance's element to a record that's inside it, or is the element itself.
+data Route {
+  element: Text,
+  members: Text = "",
+  offset: Size = 0,
+  loop_offsets: Text = "",  // What each loop on the way adds to the offset.
+}
+
+fn Route.address(self) -> Text { "&{@element}{@members}" }
+
+// With a loop's counter, it goes to the element that's so many after `index`.
+fn Route.enter(edit self, field: Field, index: Size, counter: Str? = none) {
+  @members.add(".{field.name}")
+  @offset += field.offset_of(index)
+  if counter is some(name) {
+    @members.add("[{index} + {name}]")
+    @loop_offsets.add(" + {name} * {field.item_size}")
+  } else if field.length is not none {
+    @members.add("[{index}]")
+  }
+}
+
+// Returns a route to each record that a write reaches in one element.
+fn routes(firmware: Firmware, element: Str, write: Write) -> List<Route> {
+  var reached: List<Route> = [Route { element }]
+  for span in reverse write.within {
+    reached = reached.flat_map(outer => List.filled_by(span.count, at => {
+      var route = copy outer
+      route.enter(firmware.field(span.field), span.first + at)
+      route
+    }))
+  }
+
+  reached
+}
+
 fn variable(firmware: Firmware, instance: Instance) -> Text {
   "{firmware.records[instance.record].name} {instance.name}{brackets(instance.length)}"
 }
@@ -193,7 +229,7 @@ fn add_definition(
   edit out: Text,
   firmware: Firmware,
   instance: Instance,
-  members: [Member],
+  members: [List<Member>],
   startup: Startup,
 ) {
   if not startup.is_copied { return out.add("{variable(firmware, instance)};\n") }
@@ -202,11 +238,13 @@ fn add_definition(
   for at in 0..instance.element_count() {
     element = if instance.length is none { "" } else { "[{at}]" }
     for write in writes {
-      member = members[write.field.index]
-      for position in 0..write.count() {
-        item = if member.field.length is none { "" } else { "[{write.first + position}]" }
-        value = literal(firmware, member, write.item(position), "&{instance.name}{element}")
-        out.add("  {element}.{member.name}{item} = {value},\n")
+      member = members[write.field.record][write.field.index]
+      for route in routes(firmware, "{instance.name}{element}", write) {
+        for position in 0..write.count() {
+          item = if member.field.length is none { "" } else { "[{write.first + position}]" }
+          value = literal(firmware, member, write.item(position), route)
+          out.add("  {element}{route.members}.{member.name}{item} = {value},\n")
+        }
       }
     }
   }
@@ -215,13 +253,23 @@ fn add_definition(
 }
 
 fn add_write(edit out: Text, firmware: Firmware, instance: Instance, member: Member, write: Write) {
-  var loops = "", record = copy instance.name
+  var loops = "", route = Route { element: instance.name }
   if instance.length is some(length) {
     loops.add("for (size_t az_e = 0; az_e < {length}; az_e++) ")
-    record.add("[az_e]")
+    route.element.add("[az_e]")
   }
 
-  var place = "{record}.{member.name}"
+  // No option can be hidden by one of these counters, since an option can't start with a digit.
+  for depth, span in reverse write.within {
+    counter: Text? = if span.count > 1 { "az_{depth}" } else { none }
+    if counter is some(name) {
+      loops.add("for (size_t {name} = 0; {name} < {span.count}; {name}++) ")
+    }
+
+    route.enter(firmware.field(span.field), span.first, counter)
+  }
+
+  var place = "{route.element}{route.members}.{member.name}"
   if write.count() > 1 or write.contents is :table(_) {
     loops.add("for (size_t az_i = 0; az_i < {write.count()}; az_i++) ")
     place.add("[{write.first} + az_i]")
@@ -231,10 +279,10 @@ fn add_write(edit out: Text, firmware: Firmware, instance: Instance, member: Mem
 
   match write.contents {
     :repeat(_, stored) => {
-      out.add("  {loops}{place} = {literal(firmware, member, stored, "&{record}")};\n")
+      out.add("  {loops}{place} = {literal(firmware, member, stored, route)};\n")
     }
     :table(items) => {
-      values = items.map(bits => literal(firmware, member, Stored { bits }, "")).join(", ")
+      values = items.map(bits => literal(firmware, member, Stored { bits }, route)).join(", ")
       out.add(
         "  \{\n    static {member_type(firmware, member)} const az_table[] = \{ {values} };\n"
       )
@@ -243,10 +291,10 @@ fn add_write(edit out: Text, firmware: Firmware, instance: Instance, member: Mem
   }
 }
 
-// Returns an expression of the member's type. `own` is a pointer to the member's record.
-fn literal(firmware: Firmware, member: Member, stored: Stored, own: Str) -> Text {
+// Returns an expression of the member's type. `route` leads to the member's record.
+fn literal(firmware: Firmware, member: Member, stored: Stored, route: Route) -> Text {
   field = member.field
-  if member.rule is not :original { return sum(firmware, field.width, stored, own) }
+  if member.rule is not :original { return sum(firmware, field.width, stored, route.address()) }
   match field.kind {
     :unsigned => "{stored.bits}u"
     :signed => signed_literal(stored.bits, field.width)
@@ -256,9 +304,14 @@ fn literal(firmware: Firmware, member: Member, stored: Stored, own: Str) -> Text
       choice = firmware.choices[index]
       c_names.option(choice, choice.option_name(stored.bits))
     }
-    :pointer => match pointer_to(firmware, stored.plus, own) {
-      some(base) => "(char *){base} + {stored.bits}"
-      none => "(void *)(uintptr_t){hex(stored.bits, field.width)}u"
+    :pointer => match stored.plus {
+      :nothing => "(void *)(uintptr_t){hex(stored.bits, field.width)}u"
+      :symbol(index) => "(char *)&{firmware.symbol_name(index)} + {stored.bits}"
+      // It starts from the whole element, since C doesn't let a pointer leave an inner record.
+      :own => {
+        offset = route.offset + signed(stored.bits, :eight)
+        "(char *)&{route.element} + {offset}{route.loop_offsets}"
+      }
     }
     :record(_) => panic("only a plain field is written")
   }

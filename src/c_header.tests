@@ -148,3 +148,23 @@ test "what's inside a visible field is volatile, and the field isn't, so the acc
   header = generate(firmware, Plan(firmware, [[true], [true]]))
   expect header.contains("  void * volatile next;\n") and header.contains("  Link link;\n")
 }
+
+test "the startup and a copy both reach inner records, each of which is its own self" {
+  firmware = reader.read("""
+    record Link \{ next: ptr = &self; prev: ptr = &self reads 0 writes 0 sites 0; }
+    record Task \{ buffer: u8[40]; links: Link[3]; } record Pair \{ links: Link[2]; }
+    instance pool[2]: Task; instance pair: Pair;
+    """)
+
+  expect generate(firmware, Plan(firmware, [[false, true], [false, false], [false]])).contains("""
+    Task pool[2];
+    Pair pair = \{
+      .links[0].next = (char *)&pair + 0,
+      .links[1].next = (char *)&pair + 8,
+    };
+
+    void allzero_startup(void) \{
+      for (size_t az_e = 0; az_e < 2; az_e++) for (size_t az_0 = 0; az_0 < 3; az_0++) pool[az_e].links[0 + az_0].next = (char *)&pool[az_e] + 40 + az_0 * 8;
+    }
+    """)
+}

@@ -4,7 +4,7 @@ import ./encoding { Addresses, Rule, Width }
 import ./model { Field, Firmware, Initial, Instance, Record }
 import ./plan { Plan, is_sound }
 import ./prices
-import ./startup { Write }
+import ./startup { Span, Write }
 
 // Any of these is a bug in the planner.
 pub type Fault =
@@ -57,22 +57,12 @@ pub fn verify(firmware: Firmware, plan: Plan, budget: Size) -> List<Int> fails F
       addresses = Addresses { own: symbols[at] + u64(element * record.size), symbols }
       if element > 0 { memory.fill(0) }
       for write in writes {
-        apply(edit memory, instance, firmware.field(write.field), write, addresses)
+        apply(edit memory, firmware, instance, write, write.within, addresses)
       }
 
-      for f, field in record.fields {
-        if not loads_as_declared(
-          memory,
-          field,
-          plan.rules[instance.record][f],
-          instance.values[f],
-          addresses,
-        ) {
-          fail :wrong_value(instance.name, field.name)
-        }
-
-        compared += field.item_count()
-      }
+      compared += compare(
+        memory, firmware, plan, instance, instance.record, instance.values, addresses,
+      )
     }
 
     counts.push(compared)
@@ -102,7 +92,44 @@ fn sample_addresses(firmware: Firmware) -> List<u64> {
   addresses + List.filled_by(firmware.externs.size, at => u64(0x0800_c001 + 4 * at))
 }
 
-fn apply(edit memory: [u8], instance: Instance, field: Field, write: Write, addresses: Addresses) {
+// `memory` is one record, and `within` is the rest of the way from there to the write's field.
+fn apply(
+  edit memory: [u8],
+  firmware: Firmware,
+  instance: Instance,
+  write: Write,
+  within: [Span],
+  addresses: Addresses,
+) {
+  span = within.last()
+    else return apply_items(edit memory, instance, firmware.field(write.field), write, addresses)
+
+  field = firmware.field(span.field)
+  if span.first + span.count > field.item_count() {
+    fail Fault.stray_write(instance.name, field.name)
+  }
+
+  for index in span.first..span.first + span.count {
+    start = field.offset + index * field.item_size
+    edit element = memory[start..start + field.item_size]
+    apply(
+      edit element,
+      firmware,
+      instance,
+      write,
+      within[..within.size - 1],
+      addresses.inside(start),
+    )
+  }
+}
+
+fn apply_items(
+  edit memory: [u8],
+  instance: Instance,
+  field: Field,
+  write: Write,
+  addresses: Addresses,
+) {
   if write.first + write.count() > field.item_count() {
     fail Fault.stray_write(instance.name, field.name)
   }
@@ -117,6 +144,42 @@ fn apply(edit memory: [u8], instance: Instance, field: Field, write: Write, addr
       :eight => memory.store_le64(at, bits)
     }
   }
+}
+
+// Loads each value in one record's memory, at any depth, and returns how many there are.
+fn compare(
+  memory: [u8],
+  firmware: Firmware,
+  plan: Plan,
+  instance: Instance,
+  record: Size,
+  values: [Initial],
+  addresses: Addresses,
+) -> Int fails Fault {
+  var compared = 0
+  for f, field in firmware.records[record].fields {
+    if field.kind is :record(inner) {
+      for index in 0..field.item_count() {
+        start = field.offset + index * field.item_size
+        (element, declared) = (memory[start..start + field.item_size], values[f].element(index))
+        compared += compare(
+          element,
+          firmware,
+          plan,
+          instance,
+          inner,
+          declared,
+          addresses.inside(start),
+        )
+      }
+    } else if loads_as_declared(memory, field, plan.rules[record][f], values[f], addresses) {
+      compared += field.item_count()
+    } else {
+      fail :wrong_value(instance.name, field.name)
+    }
+  }
+
+  compared
 }
 
 fn loads_as_declared(

@@ -88,3 +88,17 @@ test "a plan that costs too much is found" {
   firmware.target.number.bytes = 100
   expect verify(firmware, plan, 30) fails :more_flash
 }
+
+test "every inner value is compared, and a write to too few or too many elements is found" {
+  firmware = reader.read("""
+    record Link \{ next: ptr = &self; marks: u8[2]; } record Task \{ id: u8; links: Link[3]; }
+    instance pool[2]: Task;
+    """)
+
+  var plan = Plan(firmware, [[false, false], [false, false]])
+  expect verify(firmware, plan, 0) == [20]
+  plan.startups[0].writes[0].within[0].count = 2
+  expect verify(firmware, plan, 0) fails :wrong_value("pool", "next")
+  plan.startups[0].writes[0].within[0].count = 4
+  expect verify(firmware, plan, 0) fails :stray_write("pool", "links")
+}

@@ -10,7 +10,7 @@ pub table Width | bytes: Int | mask: u64 {
   eight         | 8          | 0xffff_ffff_ffff_ffff
 }
 
-// An address that only the linker knows. `own` is that of the record which holds the value.
+// An address that only the linker knows. `own` is that of the record which declares the field.
 pub type Base = nothing | own | symbol(Size)
 
 // One way in which the linker may have placed things.
@@ -22,6 +22,11 @@ pub fn Addresses.of(self, base: Base) -> u64 {
     :own => @own
     :symbol(index) => @symbols[index]
   }
+}
+
+// The same addresses, as an inner record at this offset sees them.
+pub fn Addresses.inside(self, offset: Size) -> Addresses {
+  Addresses { ..self, own: @own +% u64(offset) }
 }
 
 pub spec fn Addresses.knows(self, base: Base) -> Bool {

@@ -54,13 +54,27 @@ pub data Field {
 
 pub fn Field.item_count(self) -> Size { @length else 1 }
 
+pub fn Field.offset_of(self, index: Size) -> Size { @offset + index * @item_size }
+
 pub fn Field.is_plain(self) -> Bool { @kind is not :record(_) }
 
 // `position` is how many records are declared before it.
 pub data Record { name: Text, position: Size, fields: List<Field>, size: Size, widest: Width }
 
-// A field's initial value. An array may list its first items, and all the others are `rest`.
-pub data Initial { leading: List<Value> = [], rest: Value }
+// A field's initial value. A plain array may list its first items, and all the others are `rest`.
+// A field that holds records has `runs` in their place.
+pub data Initial {
+  leading: List<Value> = [],
+  rest: Value = Value { bits: 0 },
+  runs: List<Run> = [],
+}
+
+// Inner records that start with the same values, from the end of the run before up to `end`.
+pub data Run { end: Size, values: Frozen<List<Initial>> }
+
+pub fn Initial.element(self, index: Size) -> [Initial] {
+  @runs[@runs.partition_point(run => run.end <= index)].values.value
+}
 
 pub fn Initial.item(self, index: Size) -> Value {
   if index < @leading.size { @leading[index] } else { @rest }

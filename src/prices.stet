@@ -89,8 +89,8 @@ pub spec fn instance_planned(firmware: Firmware, instance: Instance, startup: St
   })
 }
 
-// A write is a store for each word, inside a loop over the elements and one over the items, where
-// there are several of either. A table's items take flash too.
+// A write is a store for each word, inside a loop over the instance's elements, one over those of
+// each inner array and one over the items, where there are several. A table's items take flash too.
 pub spec fn write_flash(firmware: Firmware, instance: Instance, write: Write) -> Int {
   record = firmware.records.get(write.field.record) else return 0
   field = record.fields.get(write.field.index) else return 0
@@ -102,5 +102,6 @@ pub spec fn write_flash(firmware: Firmware, instance: Instance, write: Write) ->
 
   element_loop = if (instance.length else 1) > 1 { target.loop_bytes } else { 0 }
   item_loop = if item_count > 1 { target.loop_bytes } else { 0 }
-  words(target, field) * target.store_bytes + element_loop + item_loop + table_bytes
+  inner_loops = write.within.count(span => span.count > 1) * target.loop_bytes
+  words(target, field) * target.store_bytes + element_loop + inner_loops + item_loop + table_bytes
 }

@@ -4,7 +4,7 @@ part nesting, values
 import graph
 import scan
 import ./encoding { Value, Width }
-import ./model { Choice, Field, FieldId, Firmware, Initial, Instance, Kind, Record, Target }
+import ./model { Choice, Field, FieldId, Firmware, Initial, Instance, Kind, Record, Run, Target }
 import ./syntax { Indexed, Literal, Word }
 import ./well_formed {
   are_apart, can_hold, can_start, has_sound_records, has_sound_values, is_sound_field,
@@ -58,12 +58,13 @@ fn Reader.add_file(edit self, file: syntax.File) {
     @add_defaults(index, file.records[@firmware.records[index].position])
   }
 
+  defaults = default_values(@firmware.records)
   for index, instance in file.instances {
     invariant every done in 0..index {
       has_sound_values(@firmware.records, @firmware.instances[done])
     }
 
-    @add_values(index, instance)
+    @add_values(index, instance, defaults)
   }
 }
 
@@ -236,10 +237,6 @@ fn Reader.add_instances(edit self, instances: [syntax.Instance]) {
     @declare(name, :instance(@firmware.instances.size))
     some(:record(record)) = @names.get(declared.record.text)
       else fail mistake(declared.record, "there's no record named {declared.record.text}")
-
-    if @firmware.records[record].fields.any(field => not field.is_plain()) {
-      fail mistake(declared.record, "an instance can't hold inner records yet")
-    }
 
     size = i128(@firmware.records[record].size) * count_of(declared.variable)
     used = @in_memory(name, used + size)

@@ -1,11 +1,11 @@
 // Describes a plan for a person: its storage rules, startup writes, costs and check.
 import unicode
 import ./encoding { Base, Rule, Stored, Value, Width }
-import ./model { Field, Firmware, Instance }
+import ./model { Field, Firmware, Initial, Instance }
 import ./plan
 import ./search { Outcome }
 import ./spelling { brackets, float_text, hex, signed }
-import ./startup { Startup, Write }
+import ./startup { Startup }
 
 // `compared` has how many values the check compared in each instance.
 pub fn describe(firmware: Firmware, outcome: Outcome, budget: Size, compared: [Int]) -> Text {
@@ -138,11 +138,17 @@ fn add_startup(edit out: Text, firmware: Firmware, instance: Instance, startup: 
   out.add(if instance.length is none { "\n" } else { ", to write in each element\n" })
   for write in startup.writes {
     field = firmware.field(write.field)
-    offset = field.offset + write.first * field.width.bytes
-    out.add("  +{"{offset}".pad_end(4)} {field.name}{items_text(field, write)} = ")
+    out.add("  +{"{write.offset(firmware)}".pad_end(4)} ")
+    var values: [Initial] = instance.values
+    for span in reverse write.within {
+      out.add("{items_text(firmware.field(span.field), span.first, span.count)}.")
+      values = values[span.field.index].element(span.first)
+    }
+
+    out.add("{items_text(field, write.first, write.count())} = ")
     match write.contents {
       :repeat(_, stored) => {
-        declared = value_text(firmware, field, instance.values[write.field.index].item(write.first))
+        declared = value_text(firmware, field, values[write.field.index].item(write.first))
         out.add("{stored_text(firmware, field.width, stored)}, which loads as {declared}")
       }
       :table(items) => out.add("[{items.map(bits => hex(bits, field.width)).join(", ")}]")
@@ -154,10 +160,10 @@ fn add_startup(edit out: Text, firmware: Firmware, instance: Instance, startup: 
   }
 }
 
-fn items_text(field: Field, write: Write) -> Text {
-  if field.length is none { return "" }
-  if write.count() == 1 { return "[{write.first}]" }
-  "[{write.first} to {write.first + write.count() - 1}]"
+fn items_text(field: Field, first: Size, count: Size) -> Text {
+  if field.length is none { return field.name }
+  if count == 1 { return "{field.name}[{first}]" }
+  "{field.name}[{first} to {first + count - 1}]"
 }
 
 fn add_cost(edit out: Text, firmware: Firmware, outcome: Outcome, budget: Size) {

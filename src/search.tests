@@ -148,3 +148,25 @@ test "no plan could save more by changing one more field within the budget" (
     }
   }
 }
+
+test "an inner field is charged once, and its savings add up wherever its record is" {
+  declarations = """
+    record Limit \{ low: u32 = 1 reads 5 writes 0 sites 3; }
+    record A \{ limit: Limit; buffer: u8[64]; } record B \{ limit: Limit; buffer: u8[64]; }
+    instance a: A;
+    """
+
+  expect changed_fields(declarations, 5) == []
+  expect changed_fields("{declarations} instance b: B;", 5) == ["low"]
+}
+
+test "changes to different records that pay only together are made together, or not at all" {
+  declarations = """
+    record A \{ a: u32 = 1 reads 1 writes 0 sites 1; } record B \{ b: u32 = 2 reads 1 writes 0 sites 1; }
+    record Pair \{ first: A; second: B; }
+    instance x: Pair; instance y: Pair;
+    """
+
+  expect changed_fields(declarations, 1) == []
+  expect changed_fields(declarations, 2) == ["a", "b"]
+}

@@ -1,11 +1,15 @@
 // Finds the writes that take an instance from zeroed memory to its initial state.
 import ./encoding { Rule, Stored }
-import ./model { Field, FieldId, Firmware, Initial, Instance }
+import ./model { Field, FieldId, Firmware, Initial, Instance, Record }
 import ./prices
 import ./well_formed { can_start, has_sound_values, suits }
 
-// Sets some items of one field, starting at `first`, in every element of an instance.
-pub data Write { field: FieldId, first: Size, contents: Contents }
+// Sets some items of one plain field, starting at `first`, in every element of an instance. If the
+// field is in an inner record, `within` has the elements on the way to it, the innermost first.
+pub data Write { field: FieldId, first: Size, contents: Contents, within: List<Span> = [] }
+
+// Some neighboring elements of a field that holds records.
+pub data Span { field: FieldId, first: Size, count: Size }
 
 pub type Contents = repeat(count: Size, Stored) | table(List<u64>)
 
@@ -22,6 +26,15 @@ pub fn Write.item(self, position: Size) -> Stored {
     :repeat(_, stored) => stored
     :table(items) => Stored { bits: items[position] }
   }
+}
+
+// Returns the same write, made in each of these elements.
+fn Write.over(self, span: Span) -> Write { Write { ..self, within: @within + [span] } }
+
+// Returns where its first item is, from the start of the instance's element.
+pub fn Write.offset(self, firmware: Firmware) -> Int {
+  firmware.field(@field).offset_of(@first)
+    + @within.sum(span => firmware.field(span.field).offset_of(span.first))
 }
 
 pub spec fn Write.covers(self, index: Int) -> Bool { @first <= index < @first + @count() }
@@ -104,7 +117,8 @@ pub fn plan(firmware: Firmware, instance: Instance, rules: [List<Rule>]) -> Star
     produce_all(result.writes, stored_fields(fields, rules[instance.record], instance.values))
   }
 
-  writes = writes_for(firmware, instance, rules)
+  var writes = writes_for(firmware, instance, rules)
+  writes.sort_by_int(write => write.offset(firmware))
   flash = flash_of(firmware, instance, writes)
   with_copy = firmware.size_of(instance) + flash.if_copied
   Startup {
@@ -120,16 +134,30 @@ pub fn flash_today(firmware: Firmware, instance: Instance) -> Size {
     result == prices.instance_today(firmware, instance)
   }
 
-  fields = firmware.records[instance.record].fields
-  for index, initial in instance.values {
-    has_rest = initial.leading.size < fields[index].item_count()
-    if initial.leading.any(value => not value.is_zero())
-        or (has_rest and not initial.rest.is_zero()) {
-      return firmware.size_of(instance)
+  if is_all_zero(firmware.records, instance.record, instance.values) {
+    0
+  } else {
+    firmware.size_of(instance)
+  }
+}
+
+fn is_all_zero(records: [Record], record: Size, values: [Initial]) -> Bool {
+  for index, initial in values {
+    field = records[record].fields[index]
+    if field.kind is :record(inner) {
+      for run in initial.runs {
+        if not is_all_zero(records, inner, run.values.value) { return false }
+      }
+    } else {
+      has_rest = initial.leading.size < field.item_count()
+      if initial.leading.any(value => not value.is_zero())
+          or (has_rest and not initial.rest.is_zero()) {
+        return false
+      }
     }
   }
 
-  0
+  true
 }
 
 fn flash_of(firmware: Firmware, instance: Instance, writes: [Write]) -> Flash {
@@ -152,30 +180,58 @@ fn flash_of(firmware: Firmware, instance: Instance, writes: [Write]) -> Flash {
 
 pub fn code_bytes(firmware: Firmware, instance: Instance, write: Write) -> Int {
   (target, field) = (firmware.target, firmware.field(write.field))
-  loops = Int(write.count() > 1) + Int(instance.element_count() > 1)
+  loops = Int(write.count() > 1)
+    + write.within.count(span => span.count > 1)
+    + Int(instance.element_count() > 1)
   table_bytes = if write.contents is :table(items) { items.size * field.width.bytes } else { 0 }
   target.words_in(field.width) * target.store_bytes + loops * target.loop_bytes + table_bytes
 }
 
 pub fn writes_for(firmware: Firmware, instance: Instance, rules: [List<Rule>]) -> List<Write> {
+  record_writes(firmware, instance, rules, instance.record, instance.values)
+}
+
+// Returns the writes for one record, which is the instance's element or is somewhere inside it.
+fn record_writes(
+  firmware: Firmware,
+  instance: Instance,
+  rules: [List<Rule>],
+  record: Size,
+  values: [Initial],
+) -> List<Write> {
   var writes = List<Write>()
-  for index, rule in rules[instance.record] {
-    writes.append(
-      field_writes(firmware, instance, FieldId { record: instance.record, index }, rule)
-    )
+  for index, field in firmware.records[record].fields {
+    id = FieldId { record, index }
+    if field.kind is :record(inner) {
+      var first: Size = 0
+      for run in values[index].runs {
+        for write in record_writes(firmware, instance, rules, inner, run.values.value) {
+          writes.push(write.over(Span { field: id, first, count: run.end - first }))
+        }
+
+        first = run.end
+      }
+    } else {
+      writes.append(field_writes(firmware, instance, id, rules[record][index], values[index]))
+    }
   }
 
   writes
 }
 
-fn field_writes(firmware: Firmware, instance: Instance, id: FieldId, rule: Rule) -> List<Write> {
+fn field_writes(
+  firmware: Firmware,
+  instance: Instance,
+  id: FieldId,
+  rule: Rule,
+  initial: Initial,
+) -> List<Write> {
   spec declared = firmware.field(id)
-  claim if suits(declared, rule) and can_start(declared, instance.values[id.index]) {
-    produce(result, id, stored_items(declared, rule, instance.values[id.index]))
+  claim if suits(declared, rule) and can_start(declared, initial) {
+    produce(result, id, stored_items(declared, rule, initial))
   }
 
   field = firmware.field(id)
-  initial = instance.values[id.index]
   leading = initial.leading.map(value => rule.store_declared(field.width, value))
   rest = rule.store_declared(field.width, initial.rest)
   item_writes(id, leading, rest, field.item_count(), writes => {

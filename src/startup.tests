@@ -67,3 +67,17 @@ test "today an instance takes flash unless it's all zero" {
 
   expect firmware.instances.map(instance => flash_today(firmware, instance)) == [24, 0, 8, 8]
 }
+
+test "a write takes one more loop for each inner array that it runs over" {
+  firmware = reader.read("""
+    record Cell \{ n: u8 = 1; buffer: u8[99]; }
+    record Row \{ one: Cell[1]; cells: Cell[3]; }
+    record Grid \{ rows: Row[2]; }
+    instance row: Row; instance grids[2]: Grid;
+    """)
+
+  rules = firmware.records.map(record => record.fields.map(_ => Rule.original))
+  expect firmware.instances.map(instance => plan(firmware, instance, rules).flash)
+    == [8 + 16, 24 + 32]
+  expect firmware.instances.map(instance => flash_today(firmware, instance)) == [400, 1600]
+}

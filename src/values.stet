@@ -17,7 +17,27 @@ fn Reader.add_defaults(edit self, record: Size, declared: syntax.Record) {
   }
 }
 
-fn Reader.add_values(edit self, index: Size, declared: syntax.Instance) {
+// Returns the values of each record where nothing is set. Its holders share them, however deep.
+fn default_values(records: [Record]) -> List<Frozen<List<Initial>>> {
+  var defaults = List<Frozen<List<Initial>>>()
+  for record in records {
+    values = record.fields.map(field => {
+      :record(inner) = field.kind else return Initial { rest: field.default }
+      Initial { runs: [Run { end: field.item_count(), values: defaults[inner] }] }
+    })
+
+    defaults.push(Frozen.of(values))
+  }
+
+  defaults
+}
+
+fn Reader.add_values(
+  edit self,
+  index: Size,
+  declared: syntax.Instance,
+  defaults: [Frozen<List<Initial>>],
+) {
   proved require has_sound_records(@firmware)
 
   claim @firmware.instances.size == (old @firmware.instances).size
@@ -31,11 +51,15 @@ fn Reader.add_values(edit self, index: Size, declared: syntax.Instance) {
 
   record = @firmware.instances[index].record
   fields = @firmware.records[record].fields
-  var values = fields.map(field => Initial { rest: field.default }), seen = Set<Size>()
+  var values = copy defaults[record].value, seen = Set<Size>()
   for (name, initializer) in declared.values {
     at = @field_index(record, name)
     if seen.has(at) { fail mistake(name, "{name.text} is set twice") }
     seen.add(at)
+    if not fields[at].is_plain() {
+      fail mistake(name, "{name.text} is a record, so it can't be given a value as a whole")
+    }
+
     match initializer {
       :single(literal) => values[at].rest = @instance_value(index, fields[at], literal)
       :list(items) => {
