@@ -33,7 +33,8 @@ pub spec fn Addresses.knows(self, base: Base) -> Bool {
   if base is :symbol(index) { index < @symbols.size } else { true }
 }
 
-// A declared value. With a base it's a pointer, and `bits` is its offset from that base.
+// A declared value. With a base it's a pointer, and `bits` is its offset from that base. That
+// wraps around at 64 bits, for a pointer to something before its own record.
 pub data Value { base: Base = :nothing, bits: u64 }
 
 pub fn Value.is_zero(self) -> Bool { @base is :nothing and @bits == 0 }

@@ -1,5 +1,5 @@
 // Turns a file of declarations into Firmware, and refuses one that doesn't make sense.
-part nesting, values
+part assignments, nesting, values
 
 import graph
 import scan
@@ -20,6 +20,7 @@ type Reader {
   firmware: Firmware = Firmware {},
   names: Map<Text, Meaning> = Map(),
   field_indexes: List<Map<Text, Size>> = [],
+  has_nesting: Bool = false,
 }
 
 type Meaning = choice(Size) | record(Size) | instance(Size) | extern(Size)
@@ -196,7 +197,11 @@ fn Reader.add_record(
 
     indexes[field.name.text] = fields.size
     (kind, width) = @field_type(field.kind.name)
-    if kind is :record(_) { refuse_default_or_counts(field) }
+    if kind is :record(_) {
+      refuse_default_or_counts(field)
+      @has_nesting = true
+    }
+
     item_size = if kind is :record(inner) { @firmware.records[inner].size } else { width.bytes }
     if width.bytes > widest.bytes { widest = width }
     offset = @aligned(end, width)

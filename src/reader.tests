@@ -250,3 +250,71 @@ test "only a pointer to a plain field holds it back" {
       .map(field => field.name)
     == ["prev"]
 }
+
+fn task_with(assignments: Str) -> Firmware {
+  read("{parts} record Task \{ id: u8; timers: Timer[4]; } instance x: Task \{ {assignments} }")
+}
+
+// Returns what `value` finds in each timer.
+fn in_timers(assignments: Str, value: fn([Initial]) -> Value) -> List<Int> {
+  timers = task_with(assignments).instances[0].values[1]
+  List.filled_by(4, at => Int.wrap(value(timers.element(at)).bits))
+}
+
+test "a path sets one element, or every element if it has no index" {
+  expect in_timers("timers[2].period = 5; timers[0].period = 6;", timer => timer[0].rest)
+    == [6, 9, 5, 9]
+  expect in_timers("timers[1].marks = 1; timers.period = 5;", timer => timer[0].rest)
+    == [5, 5, 5, 5]
+  expect in_timers("timers[1].marks = [1, 2]; timers.period = 5;", timer => timer[2].item(1))
+    == [0, 2, 0, 0]
+}
+
+test "in an instance's values self is the whole instance, and in a default it's the inner record" {
+  expect in_timers("timers.link.next = &{each("self", "x")}.timers[1].link;", timer => {
+    timer[1].element(0)[0].rest
+  }) == [16, 0, -16, -32]
+
+  expect in_timers("timers.link.next = &self;", timer => timer[1].element(0)[1].rest)
+    == [0, 0, 0, 0]
+}
+
+test "the items that a list leaves out keep a default that's relative to their own record" {
+  firmware = read("""
+    record Inner \{ p: ptr[2] = &self; } record Outer \{ n: u32; inner: Inner; }
+    instance x: Outer \{ inner.p = [&self]; }
+    """)
+
+  pointers = firmware.instances[0].values[1].element(0)[0]
+  expect [0, 1].map(at => Int.wrap(pointers.item(at).bits)) == [-4, 0]
+}
+
+fn mistake_in_task(assignments: Str) -> Text {
+  _ = task_with(assignments) catch e { return e.message }
+  "no mistake"
+}
+
+test "mistakes in paths" {
+  expect mistake_in_task(each("timers = 1;", "timers[1] = [1];"))
+    == "timers is a record, so it can't be given a value as a whole"
+  expect mistake_in_task("timers.speed = 1;") == "Timer has no field speed"
+  expect mistake_in_task("timers[4].period = 1;") == "timers has no item 4"
+  expect mistake_in_task("timers.link[0].next = null;") == "link isn't an array"
+  expect mistake_in_task("timers.marks[0] = 1;") == "marks takes a value or a list, and no index"
+  expect mistake_in_task("id.low = 1;") == "id isn't a record, so it has no field low"
+}
+
+test "two paths can't set the same item, and the later one is blamed" {
+  (first, second) = each(("", ""), ("", "[3]"), ("[3]", ""), ("[3]", "[3]"))
+  expect task_with("timers{first}.marks = [1];\ntimers{second}.marks = 1;") fails scan.ParseError {
+    message: "marks is set twice",
+    line: 3,
+    ..,
+  }
+}
+
+test "paths that cross set the same item just if every step overlaps" {
+  grid = "record C \{ n: u8; } record R \{ c: C[2]; } record G \{ r: R[2]; } instance g: G"
+  expect mistake_in("{grid} \{ r[0].c.n = 1; r.c[1].n = 2; }") == "n is set twice"
+  expect mistake_in("{grid} \{ r[0].c.n = 1; r[1].c[1].n = 2; }") == "no mistake"
+}

@@ -201,7 +201,8 @@ fn cost_row(label: Str, today: Int, planned: Int) -> List<Text> {
 fn title(instance: Instance) -> Text { "{instance.name}{brackets(instance.length)}" }
 
 fn stored_text(firmware: Firmware, width: Width, stored: Stored) -> Text {
-  var text = hex(stored.bits, width)
+  is_negative = signed(stored.bits, :eight) < 0
+  var text = hex(if is_negative { stored.bits & width.mask } else { stored.bits }, width)
   if stored.plus is not :nothing { text.add(" + {base_text(firmware, stored.plus)}") }
   if stored.minus is not :nothing { text.add(" - {base_text(firmware, stored.minus)}") }
   text
@@ -218,7 +219,9 @@ fn base_text(firmware: Firmware, base: Base) -> Text {
 fn value_text(firmware: Firmware, field: Field, value: Value) -> Text {
   if value.base is not :nothing {
     base = base_text(firmware, value.base)
-    return if value.bits == 0 { base } else { "{base} + {value.bits}" }
+    offset = signed(value.bits, :eight)
+    if offset < 0 { return "{base} - {-offset}" }
+    return if offset == 0 { base } else { "{base} + {offset}" }
   }
 
   match field.kind {

@@ -134,3 +134,49 @@ test "a visible field doesn't make its neighbors visible, or the record that hol
     """)
     == ["visible in Pair.a", "Passed, with 1 visible field in the original encoding."]
 }
+
+// Returns the lines about the startup, for a plan with a budget to spare.
+fn writes_in(declarations: Str) -> List<Text> {
+  report_on(declarations, 99)
+    .lines()
+    .filter(line => line.starts_with("  +"))
+    .map(line => Text(line.trim()))
+}
+
+test "a changed field that's given its default needs no write, however that's spelled" {
+  (default, given) = each(
+    ("&self", "&self.link"),
+    ("&self", "&x.link"),
+    ("&x.link", "&x.link"),
+    ("&x.link", "&self.link"),
+  )
+
+  expect writes_in("""
+    record Link \{ next: ptr = {default} reads 0 writes 0 sites 0; }
+    record Task \{ buffer: u8[64]; link: Link; }
+    instance x: Task \{ link.next = {given}; } instance y: Task;
+    """)
+    == []
+}
+
+test "with no nesting, self is still written where the default names the instance" {
+  expect writes_in("""
+    record R \{ next: ptr = &x reads 0 writes 0 sites 0; buffer: u8[64]; }
+    instance x: R \{ next = &self; } instance y: R;
+    """)
+    == ["+0    next = 0x00000000 + self - &x, which loads as self"]
+}
+
+test "a pointer to the instance is listed from each inner record, and the writes by offset" {
+  expect writes_in("""
+    set pointer_size = 2;
+    record Part \{ owner: ptr; n: u16 = 1; } record Whole \{ parts: Part[2]; buffer: u8[64]; }
+    instance x: Whole \{ parts.owner = &self; parts[1].n = 2; }
+    """)
+    == [
+      "+0    parts[0].owner = 0x0000 + self, which loads as self",
+      "+2    parts[0].n = 0x0001, which loads as 1",
+      "+4    parts[1].owner = 0xfffc + self, which loads as self - 4",
+      "+6    parts[1].n = 0x0002, which loads as 2",
+    ]
+}

@@ -20,7 +20,7 @@ pub data Usage { reads: Size, writes: Size, sites: u32 }
 pub data Field { name: Word, kind: Indexed, default: Literal?, is_visible: Bool, usage: Usage? }
 pub data Record { name: Word, is_visible: Bool, fields: List<Field> }
 pub data Choice { name: Word, kind: Word, options: List<(Word, Word?)> }
-pub data Instance { variable: Indexed, record: Word, values: List<(Word, Initializer)> }
+pub data Instance { variable: Indexed, record: Word, values: List<(List<Indexed>, Initializer)> }
 
 pub data File {
   settings: List<(Word, Size)> = [],
@@ -136,9 +136,9 @@ fn parse_instance(edit s: Scanner) -> Instance {
   }
 
   while not s.eat_token("}") {
-    field = parse_name(edit s)
+    path = parse_path(edit s)
     s.expect_token("=")
-    instance.values.push((field, parse_initializer(edit s)))
+    instance.values.push((path, parse_initializer(edit s)))
     s.expect_token(";")
   }
 

@@ -17,21 +17,6 @@ fn Reader.add_defaults(edit self, record: Size, declared: syntax.Record) {
   }
 }
 
-// Returns the values of each record where nothing is set. Its holders share them, however deep.
-fn default_values(records: [Record]) -> List<Frozen<List<Initial>>> {
-  var defaults = List<Frozen<List<Initial>>>()
-  for record in records {
-    values = record.fields.map(field => {
-      :record(inner) = field.kind else return Initial { rest: field.default }
-      Initial { runs: [Run { end: field.item_count(), values: defaults[inner] }] }
-    })
-
-    defaults.push(Frozen.of(values))
-  }
-
-  defaults
-}
-
 fn Reader.add_values(
   edit self,
   index: Size,
@@ -49,40 +34,73 @@ fn Reader.add_values(
     at == index or identical(@firmware.instances[at], other)
   }
 
-  record = @firmware.instances[index].record
-  fields = @firmware.records[record].fields
-  var values = copy defaults[record].value, seen = Set<Size>()
-  for (name, initializer) in declared.values {
-    at = @field_index(record, name)
-    if seen.has(at) { fail mistake(name, "{name.text} is set twice") }
-    seen.add(at)
-    if not fields[at].is_plain() {
-      fail mistake(name, "{name.text} is a record, so it can't be given a value as a whole")
-    }
-
-    match initializer {
-      :single(literal) => values[at].rest = @instance_value(index, fields[at], literal)
-      :list(items) => {
-        length = fields[at].length else fail mistake(name, "{name.text} isn't an array")
-        if items.size > length { fail mistake(name, "{name.text} has more values than items") }
-        values[at].leading = items.map(item => @instance_value(index, fields[at], item))
-      }
-    }
+  var assignments = List<Frozen<Assignment>>(), seen = Set<List<Step>>()
+  for (path, initializer) in declared.values {
+    steps = @steps(@firmware.instances[index].record, path)
+    name = path[path.size - 1].name
+    if seen.has(steps) { fail set_twice(name) }
+    seen.add(steps)
+    given = @given(index, @firmware.field(steps[steps.size - 1].field), name, initializer)
+    assignments.push(Frozen.of(Assignment { steps, name, given }))
   }
 
+  layouts = Layouts { records: @firmware.records, defaults }
+  values = layouts.values(@firmware.instances[index].record, assignments, depth: 0, offset: 0)
   @firmware.instances[index].values = values
 }
 
-// An instance that points at itself by name has a self-pointer, just as if it had said `self`.
+// Reads the path on the left of an `=`.
+fn Reader.steps(self, record: Size, path: [Indexed]) -> List<Step> {
+  fields = @fields_along(record, path)
+  steps = List.filled_by(path.size, at => {
+    index = checked_index(path[at], @firmware.field(fields[at]).length, may_be_past_end: false)
+    Step { field: fields[at], index: if path[at].index is none { none } else { index } }
+  })
+
+  (last, name) = (steps[steps.size - 1], path[path.size - 1].name)
+  if not @firmware.field(last.field).is_plain() {
+    fail mistake(name, "{name.text} is a record, so it can't be given a value as a whole")
+  }
+
+  if last.index is not none {
+    fail mistake(name, "{name.text} takes a value or a list, and no index")
+  }
+
+  steps
+}
+
+fn Reader.given(
+  self,
+  index: Size,
+  field: Field,
+  name: Word,
+  initializer: syntax.Initializer,
+) -> Given {
+  match initializer {
+    :single(literal) => :single(@instance_value(index, field, literal))
+    :list(items) => {
+      length = field.length else fail mistake(name, "{name.text} isn't an array")
+      if items.size > length { fail mistake(name, "{name.text} has more values than items") }
+      :list(items.map(item => @instance_value(index, field, item)))
+    }
+  }
+}
+
+// A single instance's own name and `self` are one address. Where the field's default uses one of
+// them, a value is respelled to match, so that it's known for the default.
 fn Reader.instance_value(self, index: Size, field: Field, literal: Literal) -> Value {
   claim if succeeds { can_hold(field, result) }
 
   instance = @firmware.instances[index]
   value = @value(instance.record, field, literal)
-  if field.default.base is :own and value.base == :symbol(index) and instance.element_count() == 1 {
+  if instance.element_count() > 1 { return value }
+  if field.default.base is :own and value.base == :symbol(index) {
     return Value { base: :own, bits: value.bits }
   }
 
+  // Declarations with no nesting keep the write that they've always had for this.
+  by_name = Value { base: :symbol(index), bits: value.bits }
+  if @has_nesting and value.base is :own and field.default == by_name { return by_name }
   value
 }
 
