@@ -180,3 +180,27 @@ test "a pointer to the instance is listed from each inner record, and the writes
       "+6    parts[1].n = 0x0002, which loads as 2",
     ]
 }
+
+fn writes_in_grid(assignments: Str) -> List<Text> {
+  writes_in("""
+    record Cell \{ n: u8; items: u8[3]; p: ptr; buffer: u8[92]; }
+    record Row \{ cells: Cell[3]; spare: Cell; } record Grid \{ rows: Row[3]; }
+    instance x: Grid \{ {assignments} }
+    """)
+    .map(line => Text(line.cut_text(" = ").0[6..]))
+}
+
+test "neighboring elements share a field's writes, whatever their other fields hold" {
+  expect writes_in_grid("rows.cells.n = 1; rows[1].cells[1].items = [0, 2]; rows[1].spare.n = 1;")
+    == ["rows[0 to 2].cells[0 to 2].n", "rows[1].cells[1].items[1]", "rows[1].spare.n"]
+  expect writes_in_grid("rows[1].spare.n = 1; rows[0].spare.n = 1;") == ["rows[0 to 1].spare.n"]
+  expect writes_in_grid("rows[0].spare.p = &self.rows[1]; rows[1].spare.p = &self.rows[2];")
+    == ["rows[0 to 1].spare.p"]
+}
+
+test "elements don't share if they're apart, or if any of the field's writes differs" {
+  expect writes_in_grid("rows[0].spare.n = 1; rows[2].spare.n = 1;")
+    == ["rows[0].spare.n", "rows[2].spare.n"]
+  expect writes_in_grid("rows.cells[0].n = 1; rows[2].cells[2].n = 2;")
+    == ["rows[0 to 1].cells[0].n", "rows[2].cells[0].n", "rows[2].cells[2].n"]
+}

@@ -2,6 +2,7 @@
 import ./encoding { Rule, Stored }
 import ./model { Field, FieldId, Firmware, Initial, Instance, Record }
 import ./prices
+import ./sharing
 import ./well_formed { can_start, has_sound_values, suits }
 
 // Sets some items of one plain field, starting at `first`, in every element of an instance. If the
@@ -27,9 +28,6 @@ pub fn Write.item(self, position: Size) -> Stored {
     :table(items) => Stored { bits: items[position] }
   }
 }
-
-// Returns the same write, made in each of these elements.
-fn Write.over(self, span: Span) -> Write { Write { ..self, within: @within + [span] } }
 
 // Returns where its first item is, from the start of the instance's element.
 pub fn Write.offset(self, firmware: Firmware) -> Int {
@@ -203,14 +201,9 @@ fn record_writes(
   for index, field in firmware.records[record].fields {
     id = FieldId { record, index }
     if field.kind is :record(inner) {
-      var first: Size = 0
-      for run in values[index].runs {
-        for write in record_writes(firmware, instance, rules, inner, run.values.value) {
-          writes.push(write.over(Span { field: id, first, count: run.end - first }))
-        }
-
-        first = run.end
-      }
+      runs = values[index].runs
+      by_run = runs.map(run => record_writes(firmware, instance, rules, inner, run.values.value))
+      writes.append(sharing.array_writes(id, runs, by_run))
     } else {
       writes.append(field_writes(firmware, instance, id, rules[record][index], values[index]))
     }
