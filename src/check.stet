@@ -1,7 +1,7 @@
 // Checks a plan against the declarations, by carrying out its startup in zeroed memory. It runs
 // before anything is printed. It uses the planner's totals, which are proved against prices.stet.
 import ./encoding { Addresses, Rule, Width }
-import ./model { Field, Firmware, Initial, Instance, Record }
+import ./model { Field, Firmware, Initial, Record }
 import ./plan { Plan, is_sound }
 import ./prices
 import ./startup { Span, Write }
@@ -52,17 +52,13 @@ pub fn verify(firmware: Firmware, plan: Plan, budget: Size) -> List<Int> fails F
 
     // These are the two lists that the header carries out, in the order that they take effect.
     writes = plan.startups[at].writes_in_copy() + plan.startups[at].writes_in_code()
+    replay = Replay { firmware, rules: plan.rules, instance: instance.name }
     var memory = List.filled(record.size, u8(0)), compared = 0
     for element in 0..instance.element_count() {
       addresses = Addresses { own: symbols[at] + u64(element * record.size), symbols }
       if element > 0 { memory.fill(0) }
-      for write in writes {
-        apply(edit memory, firmware, instance, write, write.within, addresses)
-      }
-
-      compared += compare(
-        memory, firmware, plan, instance, instance.record, instance.values, addresses,
-      )
+      for write in writes { replay.apply(edit memory, write, write.within, addresses) }
+      compared += replay.compare(memory, instance.record, instance.values, addresses)
     }
 
     counts.push(compared)
@@ -92,46 +88,40 @@ fn sample_addresses(firmware: Firmware) -> List<u64> {
   addresses + List.filled_by(firmware.externs.size, at => u64(0x0800_c001 + 4 * at))
 }
 
+// Carries out one instance's startup. The inline functions keep a record with no nesting free of
+// calls.
+type Replay { firmware: read Firmware, rules: [List<Rule>], instance: Str }
+
 // `memory` is one record, and `within` is the rest of the way from there to the write's field.
-fn apply(
+inline fn Replay.apply(
+  self,
   edit memory: [u8],
-  firmware: Firmware,
-  instance: Instance,
   write: Write,
   within: [Span],
   addresses: Addresses,
 ) {
-  span = within.last()
-    else return apply_items(edit memory, instance, firmware.field(write.field), write, addresses)
-
-  field = firmware.field(span.field)
-  if span.first + span.count > field.item_count() {
-    fail Fault.stray_write(instance.name, field.name)
-  }
-
-  for index in span.first..span.first + span.count {
-    start = field.offset + index * field.item_size
-    edit element = memory[start..start + field.item_size]
-    apply(
-      edit element,
-      firmware,
-      instance,
-      write,
-      within[..within.size - 1],
-      addresses.inside(start),
-    )
+  if within.is_empty() {
+    @apply_items(edit memory, write, addresses)
+  } else {
+    @apply_inside(edit memory, write, within, addresses)
   }
 }
 
-fn apply_items(
-  edit memory: [u8],
-  instance: Instance,
-  field: Field,
-  write: Write,
-  addresses: Addresses,
-) {
+fn Replay.apply_inside(self, edit memory: [u8], write: Write, within: [Span], addresses: Addresses)
+    fails Fault {
+  (span, rest) = (within[within.size - 1], within[..within.size - 1])
+  field = @firmware.field(span.field)
+  if span.first + span.count > field.item_count() { fail :stray_write(@instance, field.name) }
+  for index in span.first..span.first + span.count {
+    start = field.offset + index * field.item_size
+    @apply(edit memory[start..start + field.item_size], write, rest, addresses.inside(start))
+  }
+}
+
+inline fn Replay.apply_items(self, edit memory: [u8], write: Write, addresses: Addresses) {
+  field = @firmware.field(write.field)
   if write.first + write.count() > field.item_count() {
-    fail Fault.stray_write(instance.name, field.name)
+    fail Fault.stray_write(@instance, field.name)
   }
 
   for position in 0..write.count() {
@@ -147,42 +137,46 @@ fn apply_items(
 }
 
 // Loads each value in one record's memory, at any depth, and returns how many there are.
-fn compare(
+inline fn Replay.compare(
+  self,
   memory: [u8],
-  firmware: Firmware,
-  plan: Plan,
-  instance: Instance,
   record: Size,
   values: [Initial],
   addresses: Addresses,
-) -> Int fails Fault {
+) -> Int {
   var compared = 0
-  for f, field in firmware.records[record].fields {
+  for f, field in @firmware.records[record].fields {
     if field.kind is :record(inner) {
-      for index in 0..field.item_count() {
-        start = field.offset + index * field.item_size
-        (element, declared) = (memory[start..start + field.item_size], values[f].element(index))
-        compared += compare(
-          element,
-          firmware,
-          plan,
-          instance,
-          inner,
-          declared,
-          addresses.inside(start),
-        )
-      }
-    } else if loads_as_declared(memory, field, plan.rules[record][f], values[f], addresses) {
+      compared += @compare_inside(memory, field, inner, values[f], addresses)
+    } else if loads_as_declared(memory, field, @rules[record][f], values[f], addresses) {
       compared += field.item_count()
     } else {
-      fail :wrong_value(instance.name, field.name)
+      fail Fault.wrong_value(@instance, field.name)
     }
   }
 
   compared
 }
 
-fn loads_as_declared(
+fn Replay.compare_inside(
+  self,
+  memory: [u8],
+  field: Field,
+  inner: Size,
+  initial: Initial,
+  addresses: Addresses,
+) -> Int fails Fault {
+  var compared = 0
+  for index in 0..field.item_count() {
+    start = field.offset + index * field.item_size
+    element = memory[start..start + field.item_size]
+    compared += @compare(element, inner, initial.element(index), addresses.inside(start))
+  }
+
+  compared
+}
+
+inline fn loads_as_declared(
   memory: [u8],
   field: Field,
   rule: Rule,
