@@ -75,6 +75,47 @@ pub fn crowded(seed: u32, records: Size) -> Text {
   text
 }
 
+// Records that hold the ones after them, each with two plain fields and up to `max_instances`
+// instances. They're small, so many instances are on the edge of keeping their copies.
+pub fn nested(seed: u32, records: Size, max_instances: Size) -> Text {
+  var rng = random.new(seed)
+  var text = "set store_bytes = {2 + rng.below(8)}; set loop_bytes = {rng.below(8)};"
+  var held = List<List<Size>>.filled(records, [])
+  for record in reverse 0..records {
+    text.add(
+      "\nrecord R{record} \{ n: u16 = 1 {counts(edit rng)}; p: ptr = &self {counts(edit rng)};"
+    )
+    for at in 0..min(records - 1 - record, 2) {
+      held[record].push(record + 1 + rng.below(records - 1 - record))
+      mark = if rng.below(12) == 0 { " visible" } else { "" }
+      text.add(" r{at}: R{held[record][at]}[{2 + rng.below(2)}]{mark};")
+    }
+
+    text.add(" buffer: u8[{1 + rng.below(8)}]; }")
+  }
+
+  for record in 0..records {
+    for at in 0..rng.below(max_instances + 1) {
+      text.add("\ninstance x{record}_{at}{["", "", "[2]"][rng.below(3)]}: R{record} \{")
+      text.add(" {path(edit rng, held, record)}n = {rng.below(3)};")
+      text.add(
+        " {path(edit rng, held, record)}p = {["null", "&self", "&x{record}_0"][rng.below(3)]}; }"
+      )
+    }
+  }
+
+  text
+}
+
+fn counts(edit rng: Rng) -> Text { "reads {rng.below(30)} writes 0 sites {1 + rng.below(3)}" }
+
+// Returns the steps to a record inside this one, or none. `held` has the records that each holds.
+fn path(edit rng: Rng, held: [List<Size>], record: Size) -> Text {
+  at = rng.below(held[record].size + 1)
+  inner = held[record].get(at) else return ""
+  "r{at}{["", "[0]", "[1]"][rng.below(3)]}.{path(edit rng, held, inner)}"
+}
+
 fn overrides(edit rng: Rng, fields: [(Size, Size?)]) -> Text {
   var text = ""
   for at, (kind, length) in fields {

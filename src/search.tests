@@ -74,11 +74,15 @@ test "the largest counts and costs don't overflow" {
 // the budget, with the fewest cycles that give it.
 fn plain_best(firmware: Firmware, budget: Size) -> (Int, i128) {
   var results = List<(Int, i128)>()
-  for set in 0..1 << firmware.records.sum(record => record.fields.size) {
-    var bits = set, changes = List<List<Bool>>()
-    for record in firmware.records {
-      changes.push(List.filled_by(record.fields.size, at => (bits >> at) & 1 == 1))
-      bits >>= record.fields.size
+  for set in 0
+      ..1 << firmware.records.sum(record => record.fields.count(field => field.is_plain())) {
+    var bits = set, changes = firmware.records.map(record => record.fields.map(_ => false))
+    for r, record in firmware.records {
+      for f, field in record.fields {
+        if not field.is_plain() { continue }
+        changes[r][f] = bits & 1 == 1
+        bits >>= 1
+      }
     }
 
     totals = Plan(firmware, changes).totals(firmware)
@@ -97,6 +101,15 @@ test "no other set of changes does better" (seed: u32, budget: u8, is_one_record
     }
   )
 
+  outcome = best_plan(firmware, budget)
+  totals = outcome.plan.totals(firmware)
+  expect outcome.is_best
+  expect (totals.flash_planned(), totals.cycles) == plain_best(firmware, budget)
+}
+
+test "no other set of changes does better where records hold records" (seed: u32, budget: u8) {
+  set_time_limit(120s)
+  firmware = reader.read(samples.nested(seed, 3, max_instances: 5))
   outcome = best_plan(firmware, budget)
   totals = outcome.plan.totals(firmware)
   expect outcome.is_best
@@ -129,11 +142,7 @@ test "a search that only samples still makes a change that fits the budget and s
   expect changed_fields(declarations, 2) == ["f1"]
 }
 
-test "no plan could save more by changing one more field within the budget" (
-  seed: u32,
-  is_one_record: Bool,
-) {
-  firmware = reader.read(samples.crowded(seed, if is_one_record { 1 } else { 2 }))
+fn expect_no_single_change_is_better(firmware: Firmware) {
   for budget in [10, 100, 1000] {
     chosen = best_plan(firmware, budget).plan
     _ = check.verify(firmware, chosen, budget)
@@ -149,24 +158,34 @@ test "no plan could save more by changing one more field within the budget" (
   }
 }
 
-test "an inner field is charged once, and its savings add up wherever its record is" {
-  declarations = """
-    record Limit \{ low: u32 = 1 reads 5 writes 0 sites 3; }
-    record A \{ limit: Limit; buffer: u8[64]; } record B \{ limit: Limit; buffer: u8[64]; }
-    instance a: A;
-    """
-
-  expect changed_fields(declarations, 5) == []
-  expect changed_fields("{declarations} instance b: B;", 5) == ["low"]
+test "no plan could save more by changing one more field within the budget" (
+  seed: u32,
+  is_one_record: Bool,
+) {
+  expect_no_single_change_is_better(
+    reader.read(samples.crowded(seed, if is_one_record { 1 } else { 2 }))
+  )
 }
 
-test "changes to different records that pay only together are made together, or not at all" {
-  declarations = """
-    record A \{ a: u32 = 1 reads 1 writes 0 sites 1; } record B \{ b: u32 = 2 reads 1 writes 0 sites 1; }
-    record Pair \{ first: A; second: B; }
-    instance x: Pair; instance y: Pair;
-    """
+test "nor could one where records hold records" (seed: u32) {
+  set_time_limit(120s)
+  expect_no_single_change_is_better(reader.read(samples.nested(seed, 5, max_instances: 5)))
+}
 
-  expect changed_fields(declarations, 1) == []
-  expect changed_fields(declarations, 2) == ["a", "b"]
+// Ten records that each hold a Link, with one instance apiece.
+fn linked_records(buffer_size: Size) -> Firmware {
+  var text = "record Link \{ next: ptr = &self reads 1 writes 0 sites 1; }"
+  for at in 0..10 {
+    text.add(
+      " record R{at} \{ link: Link; n: u32 = 1 reads 1 writes 0 sites 1; b: u8[{buffer_size}]; }"
+    )
+    text.add(" instance x{at}: R{at};")
+  }
+
+  reader.read(text)
+}
+
+test "a shared inner record only makes the search sample if the copies depend on it" {
+  expect best_plan(linked_records(buffer_size: 64), 5).is_best
+  expect not best_plan(linked_records(buffer_size: 4), 5).is_best
 }
