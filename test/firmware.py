@@ -24,9 +24,9 @@ def width_of(kind, pointer_size):
     return {"bool": 1, "ptr": pointer_size}.get(kind) or int(kind[1:]) // 8
 
 
-def values_for(field):
+def values_for(field, near=None):
     """Returns some values, each as it's declared and as its bits, which may be added to a base.
-    A pointer's target is the field that it names."""
+    A pointer's target is the field that it names. `near` is a path from whichever record is self."""
     count = 256**field.width
 
     def value(text, bits, base=None, target=None):
@@ -37,16 +37,16 @@ def values_for(field):
     if field.kind in CHOICES:
         return [value(name, code) for name, code in CHOICES[field.kind][1].items()]
     if field.kind == "ptr":
-        near, far, other = field.near, field.far, f"{field.far_record.name}_0"
-        end = near.offset + (near.length or 0) * near.width
+        near, far, other = near or field.near, field.far, f"{field.far_record.name}_0"
+        end = near.offset + (near.field.length or 0) * near.field.size
         return [
             value("null", 0),
             value("0x4000", 0x4000),
             value("&handler", 0, "handler"),
             value("&self", 0, "self"),
-            value(f"&self.{near.name}", near.offset, "self", near),
-            value(f"&self.{near.name}{brackets(near.length)}", end, "self", near),
-            value(f"&{other}.{far.name}", far.offset, other, far),
+            value(f"&self.{near.text}", near.offset, "self", near.field),
+            value(f"&self.{near.text}{brackets(near.field.length)}", end, "self", near.field),
+            value(f"&{other}.{far.text}", far.offset, other, far.field),
         ]
     if field.kind[0] == "f":
         layout = "<f" if field.width == 4 else "<d"
@@ -62,52 +62,125 @@ def brackets(length):
     return f"[{length}]" if length else ""
 
 
-def make_record(rng, name, settings, earlier):
-    record, end = Item(name=name, fields=[]), 0
-    for index in range(rng.randint(1, 12)):
+def pointer_path(rng, record):
+    """Returns a path for a pointer, which may end at an inner record. Its last step has no index."""
+    field = rng.choice(record.fields)
+    if not field.inner or rng.random() < 0.5:
+        return Item(text=field.name, offset=field.offset, field=field)
+    index, rest = rng.choice([None, *range(field.length or 0)]), pointer_path(rng, field.inner)
+    offset = field.offset + (index or 0) * field.size + rest.offset
+    return Item(text=f"{step_text(field, index)}.{rest.text}", offset=offset, field=rest.field)
+
+
+def step_text(field, index):
+    return field.name if index is None else f"{field.name}[{index}]"
+
+
+def make_visible(field):
+    field.is_visible = True
+    for inside in field.inner.fields if field.inner else []:
+        make_visible(inside)
+
+
+def make_field(rng, name, settings, may_hold):
+    if may_hold and rng.random() < 0.4:
+        inner, length = rng.choice(may_hold), rng.choice([None, 1, 2, 3])
+        field = Item(kind=inner.name, inner=inner, width=inner.widest, size=inner.size)
+        field.is_marked = rng.random() < 0.05
+    else:
         kind, length = rng.choice(KINDS), rng.choice([None, None, None, 1, 3, 20])
         width = width_of(kind, settings["pointer_size"])
-        end += -end % min(width, settings["max_align"])
-        field = Item(name=f"f{index}", kind=kind, width=width, length=length, offset=end)
-        field.is_visible = rng.random() < 0.15
+        field = Item(kind=kind, inner=None, width=width, size=width)
+        field.is_marked = rng.random() < 0.15
+    field.name, field.length, field.is_visible = name, length, False
+    if field.is_marked:
+        make_visible(field)
+    return field
+
+
+def make_record(rng, name, settings, earlier, is_nested):
+    record, end = Item(name=name, fields=[]), 0
+    may_hold = [other for other in earlier if is_nested and other.size <= 150]
+    for index in range(rng.randint(1, 4 if is_nested else 12)):
+        field = make_field(rng, f"f{index}", settings, may_hold)
+        field.offset = end + -end % min(field.width, settings["max_align"])
         record.fields.append(field)
-        end += width * (length or 1)
-    widest = max(field.width for field in record.fields)
-    record.size = end + -end % min(widest, settings["max_align"])
+        end = field.offset + field.size * (field.length or 1)
+    record.widest = max(field.width for field in record.fields)
+    record.size = end + -end % min(record.widest, settings["max_align"])
+    record.plain_fields = [field for field in record.fields if not field.inner]
 
     record.text = f"record {name} {{\n"
     for field in record.fields:
+        record.text += f"  {field.name}: {field.kind}{brackets(field.length)}"
+        if field.inner:
+            record.text += f"{' visible' * field.is_marked};\n"
+            continue
         # If it's a pointer, it may name a field of its own record or of the one before.
-        field.near = rng.choice(record.fields)
+        field.near = pointer_path(rng, record)
         field.far_record = rng.choice([record, *earlier[-1:]])
-        field.far = rng.choice(field.far_record.fields)
+        field.far = pointer_path(rng, field.far_record)
         field.default = rng.choice(values_for(field))
         field.reads, field.writes = rng.randrange(50), rng.randrange(5)
         field.sites = rng.choice([1, 1, 1, 2, 3])
         record.text += (
-            f"  {field.name}: {field.kind}{brackets(field.length)} = {field.default.text}"
-            f"{' visible' * field.is_visible}"
+            f" = {field.default.text}{' visible' * field.is_marked}"
             f" reads {field.reads} writes {field.writes} sites {field.sites};\n"
         )
     record.text += "}\n"
     return record
 
 
-def make_instance(rng, name, record):
-    instance = Item(name=name, record=record, length=rng.choice([None, None, 1, 3]), values={})
-    instance.text = f"instance {name}{brackets(instance.length)}: {record.name} {{"
-    override_rate = rng.choice([0, 0.2, 0.8])
+def slots_of(record, steps=(), start=0):
+    """Yields each plain field in each place where it is, with its default items. Its record is
+    `start` bytes into the element, and in its items self is that whole element."""
     for field in record.fields:
-        items = instance.values[field.name] = [field.default] * (field.length or 1)
+        if field.inner:
+            for index in range(field.length or 1):
+                step = (field, index if field.length else None)
+                offset = start + field.offset + index * field.size
+                yield from slots_of(field.inner, (*steps, step), offset)
+        else:
+            value = Item(**vars(field.default))
+            value.bits += start * (value.base == "self")
+            items = [value] * (field.length or 1)
+            yield Item(steps=steps, record=record, start=start, field=field, items=items)
+
+
+def patterns(rng, slots, depth=0):
+    """Splits the slots of one field into sets that a path can name, and yields each with its path."""
+    if depth == len(slots[0].steps):
+        yield slots[0].field.name, slots
+        return
+    field = slots[0].steps[depth][0]
+    for index in range(field.length) if field.length and rng.random() < 0.5 else [None]:
+        named = [slot for slot in slots if index in (None, slot.steps[depth][1])]
+        for rest, found in patterns(rng, named, depth + 1):
+            yield f"{step_text(field, index)}.{rest}", found
+
+
+def make_instance(rng, name, record):
+    instance = Item(name=name, record=record, length=rng.choice([None, None, 1, 3]))
+    instance.text = f"instance {name}{brackets(instance.length)}: {record.name} {{"
+    instance.slots, by_field = list(slots_of(record)), {}
+    for slot in instance.slots:
+        names = (*(field.name for field, _ in slot.steps), slot.field.name)
+        by_field.setdefault(names, []).append(slot)
+
+    override_rate = rng.choice([0, 0.2, 0.8])
+    for path, slots in [each for slots in by_field.values() for each in patterns(rng, slots)]:
         if rng.random() >= override_rate:
             continue
+        field = slots[0].field
+        values = values_for(field, pointer_path(rng, record) if slots[0].steps else None)
         if field.length and rng.random() < 0.7:
-            listed = rng.choices(values_for(field), k=rng.randint(1, field.length))
-            items[: len(listed)] = listed
-            instance.text += f" {field.name} = [{', '.join(item.text for item in listed)}];"
+            listed = rng.choices(values, k=rng.randint(1, field.length))
+            instance.text += f" {path} = [{', '.join(item.text for item in listed)}];"
         else:
-            items[:] = [rng.choice(values_for(field))] * len(items)
-            instance.text += f" {field.name} = {items[0].text};"
+            listed = [rng.choice(values)] * (field.length or 1)
+            instance.text += f" {path} = {listed[0].text};"
+        for slot in slots:
+            slot.items[: len(listed)] = listed
     instance.text += " }\n"
     return instance
 
@@ -117,7 +190,7 @@ def choice_text(name, kind, codes):
     return f"choice {name}: {kind} {{ {options} }}\n"
 
 
-def generate(rng, pointer_size, record_count=3, max_align=None):
+def generate(rng, pointer_size, record_count=3, max_align=None, is_nested=False):
     settings = {
         "pointer_size": pointer_size,
         "max_align": max_align or rng.choice([1, 2, 4, 8]),
@@ -126,12 +199,14 @@ def generate(rng, pointer_size, record_count=3, max_align=None):
     }
     records = []
     for index in range(record_count):
-        records.append(make_record(rng, f"R{index}", settings, records))
+        records.append(make_record(rng, f"R{index}", settings, records, is_nested))
     instances = [
         make_instance(rng, f"{record.name}_{index}", record)
         for record in records
         for index in range(rng.randint(1, 5))
     ]
+    if is_nested:
+        rng.shuffle(records)
     text = (
         "".join(f"set {name} = {value};\n" for name, value in settings.items())
         + "".join(choice_text(name, *choice) for name, choice in CHOICES.items())

@@ -57,31 +57,38 @@ def initial_state_checks(instance, rules, addresses):
         name = instance.name + (f"[{element}]" if instance.length else "")
         own = addresses[instance.name] + element * record.size
         yield expect_bytes(name, report.stored_by_rules(instance, rules, addresses, own))
-        for field in record.fields:
-            for index, value in enumerate(instance.values[field.name]):
+        for slot in instance.slots:
+            field, place = slot.field, name + steps_text(slot)
+            for index, value in enumerate(slot.items):
                 argument, item = (f", {index}", f"[{index}]") if field.length else ("", "")
-                reads = [f"{record.name}_get_{field.name}(&{name}{argument})"]
-                reads += [f"{name}.{field.name}{item}"] * field.is_visible
+                reads = [f"{slot.record.name}_get_{field.name}(&{place}{argument})"]
+                reads += [f"{place}.{field.name}{item}"] * field.is_visible
                 for read in reads:
                     bits = bits_of(value, field, addresses, own)
                     yield f'expect(BITS({read}) == {bits}, "{read}", " starts wrong\\n");'
 
 
-def item_for(record, field, rule, addresses):
-    """Returns C that defines an Item for the field's last item, in the record's first instance."""
-    name, own, last = f"{record.name}_{field.name}", f"{record.name}_0", (field.length or 1) - 1
-    arguments = f"({record.name} *)&{own}" + (f", {last}" if field.length else "")
+def steps_text(slot):
+    return "".join(f".{firmware.step_text(*step)}" for step in slot.steps)
+
+
+def item_for(name, instance, slot, rule, addresses):
+    """Returns C that defines an Item for the slot's last item, in the instance's first element."""
+    record, field, last = slot.record, slot.field, (slot.field.length or 1) - 1
+    place = instance.name + ("[0]" if instance.length else "") + steps_text(slot)
+    arguments = f"&{place}" + (f", {last}" if field.length else "")
     get = f"{record.name}_get_{field.name}({arguments})"
+    offset = slot.start + field.offset + last * field.width
+    default = bits_of(field.default, field, addresses, addresses[instance.name] + slot.start)
     return f"""
         static uint64_t get_{name}(void) {{ return BITS({get}); }}
         static void set_{name}(uint64_t bits) {{
           {record.name}_set_{field.name}({arguments}, AS({get}, bits));
         }}
         static const Item {name} = {{
-          "{name}", &{own}, {record.size}, {field.offset + last * field.width}, {field.width},
+          "{name}", &{instance.name}, {instance.record.size}, {offset}, {field.width},
           {1 if field.kind == "bool" else 256**field.width - 1}ull,
-          {bits_of(field.default, field, addresses, addresses[own])}, {int(rule.is_changed)},
-          get_{name}, set_{name},
+          {default}, {int(rule.is_changed)}, get_{name}, set_{name},
         }};
     """
 
@@ -99,14 +106,19 @@ def checks(declared, printed, addresses):
         if not printed.startups[instance.name].is_copied:
             size = instance.record.size * (instance.length or 1)
             before.append(expect_bytes(instance.name, bytes(size)))
-        after += initial_state_checks(instance, printed.rules[instance.record.name], addresses)
-    for record in declared.records:
-        for field in record.fields:
-            items.append(item_for(record, field, printed.rules[record.name][field.name], addresses))
-            item, own = f"&{record.name}_{field.name}", addresses[f"{record.name}_0"]
-            tries.append(f"try_item({item});")
+        after += initial_state_checks(instance, printed.rules, addresses)
+    for instance in declared.instances:
+        if not instance.name.endswith("_0"):
+            continue
+        # Each plain field is tried in the last place where this record has it.
+        for slot in {id(slot.field): slot for slot in instance.slots}.values():
+            name, field = f"item{len(items)}_{slot.record.name}_{slot.field.name}", slot.field
+            rule = printed.rules[slot.record.name][field.name]
+            items.append(item_for(name, instance, slot, rule, addresses))
+            tries.append(f"try_item(&{name});")
             for value in firmware.values_for(field):
-                tries.append(f"try_value({item}, {bits_of(value, field, addresses, own)});")
+                bits = bits_of(value, field, addresses, addresses[instance.name] + slot.start)
+                tries.append(f"try_value(&{name}, {bits});")
     main = ["int main(void) {", *before, "allzero_startup();", *after, *tries, "return 0; }"]
     return "\n".join(['#include "harness.h"', *option_checks(), *items, *main])
 
@@ -114,17 +126,18 @@ def checks(declared, printed, addresses):
 def expect_reported_code(header, printed):
     """The startup has to make just the writes that the report paid for."""
     body = header.split("void allzero_startup(void) {")[1]
-    assert re.findall(r"(\w+)(?:\[az_e\])?\.(f\d+)", body) == [
-        (name, write.field)
+    places = re.findall(r"(\w+)(?:\[az_e\])?(\.f\d+[^=;]*) = ", body)
+    assert [(name, re.findall(r"\.(f\d+)", path)) for name, path in places] == [
+        (name, [field for field, _ in write.steps])
         for name, startup in printed.startups.items()
         for write in startup.writes
         if write.is_after_copy or not startup.is_copied
     ]
 
 
-def try_header(seed, pointer_size, max_align, optimization):
-    rng, name = random.Random(seed), f"pointer{pointer_size}-align{max_align}{optimization}"
-    declared = firmware.generate(rng, pointer_size, record_count=12, max_align=max_align)
+def try_header(seed, pointer_size, max_align, optimization, is_nested):
+    rng, name = random.Random(seed), f"pointer{pointer_size}-align{max_align}{optimization}-{seed}"
+    declared = firmware.generate(rng, pointer_size, 12, max_align, is_nested)
     printed, header = report.read(declared), declared.run("--header")
     expect_reported_code(header, printed)
     addresses, script = place(rng, declared)
@@ -153,6 +166,7 @@ os.mkdir("libc")
 with open("libc/math.h", "w") as file:
     file.write('#define INFINITY __builtin_inff()\n#define NAN __builtin_nanf("")\n')
 
-targets = itertools.product([2, 4, 8], [1, 2, 4, 8], ["-O0", "-O2"])
+settings = list(itertools.product([2, 4, 8], [1, 2, 4, 8], ["-O0", "-O2"]))
+targets = [(*each, is_nested) for is_nested in [False, True] for each in settings]
 with ThreadPoolExecutor(4) as pool:
     list(pool.map(lambda case: try_header(case[0], *case[1]), enumerate(targets)))

@@ -1,6 +1,7 @@
 #!/usr/bin/env python3
 """Carries out the printed report as a reader would, on random declarations, and compares the result
 with what was declared. Then it works out the report's costs again, from the README's rules."""
+import itertools
 import random
 import re
 
@@ -8,42 +9,83 @@ import firmware
 import report
 
 
-def field_of(record, write):
-    return next(field for field in record.fields if field.name == write.field)
+def follow(record, write):
+    """Returns the record that declares a write's field, the field, and each place of that record."""
+    starts = [0]
+    for name, indexes in write.steps:
+        field = next(field for field in record.fields if field.name == name)
+        if field.inner:
+            starts = [at + field.offset + index * field.size for at in starts for index in indexes]
+            record = field.inner
+    return record, field, starts
 
 
-def needs_code(write, rules):
+def needs_code(instance, write, rules):
     """A copy can't hold a changed field's value if that depends on an address."""
-    return rules[write.field].is_changed and bool(re.search("&|self", write.stored))
+    record, field, _ = follow(instance.record, write)
+    return rules[record.name][field.name].is_changed and bool(re.search("&|self", write.stored))
 
 
 def run_writes(writes, record, addresses, own):
     memory = bytearray(record.size)
     for write in sorted(writes, key=lambda write: write.is_after_copy):
-        items = report.evaluate(write.stored, addresses, self=own)
-        if not write.is_table:
-            items = [items] * write.count
-        data = b"".join(report.as_bytes(item, field_of(record, write).width) for item in items)
-        memory[write.offset : write.offset + len(data)] = data
+        _, field, starts = follow(record, write)
+        offset = field.offset + write.steps[-1][1][0] * field.width
+        assert write.offset == starts[0] + offset, write
+        for start in starts:
+            items = report.evaluate(write.stored, addresses, self=own + start)
+            if not write.is_table:
+                items = [items] * write.count
+            data = b"".join(report.as_bytes(item, field.width) for item in items)
+            memory[start + offset : start + offset + len(data)] = data
     return memory
 
 
 def replay(declared, printed, addresses):
     for instance in declared.instances:
         record, startup = instance.record, printed.startups[instance.name]
-        rules = printed.rules[record.name]
         for element in range(instance.length or 1):
             own = addresses[instance.name] + element * record.size
             memory = run_writes(startup.writes, record, addresses, own)
-            expected = report.stored_by_rules(instance, rules, addresses, own)
+            expected = report.stored_by_rules(instance, printed.rules, addresses, own)
             assert memory == expected, (instance.name, memory.hex(), expected.hex())
 
+        offsets = [write.offset for write in startup.writes]
+        assert offsets == sorted(offsets), instance.name
         for write in startup.writes:
-            assert write.is_after_copy == (startup.is_copied and needs_code(write, rules)), write
+            is_in_code = needs_code(instance, write, printed.rules)
+            assert write.is_after_copy == (startup.is_copied and is_in_code), write
+            if write.loaded and re.search("&|self", write.loaded):
+                check_loaded(instance, write, addresses)
+        check_sharing([(tuple(write.steps), write.stored) for write in startup.writes])
+
+
+def check_loaded(instance, write, addresses):
+    """What a pointer is said to load as is what was declared, with self as the field's own record."""
+    _, field, starts = follow(instance.record, write)
+    own = addresses[instance.name]
+    for slot in instance.slots:
+        if slot.field is field and slot.start in starts:
+            loaded = report.evaluate(write.loaded, addresses, self=own + slot.start)
+            assert loaded == report.linked(slot.items[write.steps[-1][1][0]], addresses, own), write
+
+
+def check_sharing(writes):
+    """Two neighboring elements share a field's writes just if those read the same."""
+    by_field = {}
+    for steps, stored in writes:
+        if len(steps) > 1:
+            by_span = by_field.setdefault(tuple(name for name, _ in steps), {})
+            by_span.setdefault(steps[0][1], []).append((steps[1:], stored))
+    for by_span in by_field.values():
+        for (span, inner), (next_span, next_inner) in itertools.pairwise(by_span.items()):
+            assert span.stop < next_span.start or span.stop == next_span.start and inner != next_inner
+        for inner in by_span.values():
+            check_sharing(inner)
 
 
 def check_rules(record, rules, addresses):
-    for field in record.fields:
+    for field in record.plain_fields:
         rule = rules[field.name]
         assert not (rule.is_changed and field.is_visible), field
         if rule.is_changed:
@@ -55,9 +97,9 @@ def check_rules(record, rules, addresses):
 
 def check_targets(declared, printed):
     """Code that follows a declared pointer to a field finds it in its original encoding."""
-    fields = [(record, field) for record in declared.records for field in record.fields]
+    fields = [(record, field) for record in declared.records for field in record.plain_fields]
     values = [field.default for _, field in fields] + [
-        value for each in declared.instances for items in each.values.values() for value in items
+        value for each in declared.instances for slot in each.slots for value in slot.items
     ]
     for record, field in fields:
         if printed.rules[record.name][field.name].is_changed:
@@ -70,8 +112,8 @@ def words(settings, field):
 
 
 def write_bytes(settings, instance, write):
-    field = field_of(instance.record, write)
-    loops = (write.count > 1) + ((instance.length or 1) > 1)
+    _, field, _ = follow(instance.record, write)
+    loops = sum(len(indexes) > 1 for _, indexes in write.steps) + ((instance.length or 1) > 1)
     table = write.count * field.width if write.is_table else 0
     return words(settings, field) * settings["store_bytes"] + loops * settings["loop_bytes"] + table
 
@@ -99,13 +141,13 @@ def recount_startups(declared, printed):
     today = copies = code = 0
     for instance in declared.instances:
         size = instance.record.size * (instance.length or 1)
-        if any(value.bits or value.base for items in instance.values.values() for value in items):
+        if any(value.bits or value.base for slot in instance.slots for value in slot.items):
             today += size
 
-        startup, rules = printed.startups[instance.name], printed.rules[instance.record.name]
+        startup, rules = printed.startups[instance.name], printed.rules
         costs = [(write_bytes(declared.settings, instance, w), w) for w in startup.writes]
         if_zeroed = sum(cost for cost, _ in costs)
-        if_copied = size + sum(cost for cost, write in costs if needs_code(write, rules))
+        if_copied = size + sum(cost for cost, write in costs if needs_code(instance, write, rules))
         assert startup.is_copied == (if_copied <= if_zeroed), instance.name
         assert startup.flash == min(if_copied, if_zeroed), instance.name
         copies += size * startup.is_copied
@@ -124,11 +166,13 @@ def recount(declared, printed):
     assert numbers == [*table, today - planned, cycles, budget], printed.cost
 
 
-seen = set()
-for seed in range(200):
+seen, inner_loops = set(), set()
+for seed in range(400):
     print("seed", seed)
     rng = random.Random(seed)
-    declared = firmware.generate(rng, pointer_size=rng.choice([2, 4, 8]))
+    is_nested = seed >= 200
+    pointer_size, record_count = rng.choice([2, 4, 8]), 6 if is_nested else 3
+    declared = firmware.generate(rng, pointer_size, record_count, is_nested=is_nested)
     printed = report.read(declared)
     addresses = {name: rng.getrandbits(64) for name in [*printed.startups, "handler"]}
     replay(declared, printed, addresses)
@@ -138,6 +182,8 @@ for seed in range(200):
     recount(declared, printed)
     for startup in printed.startups.values():
         seen |= {(startup.is_copied, w.is_after_copy, w.is_table) for w in startup.writes}
+        inner_loops |= {sum(len(span) > 1 for _, span in w.steps[:-1]) for w in startup.writes}
 
 # Tables and single values, with and without a copy, and a value that's written after one.
 assert len(seen) == 5, seen
+assert inner_loops >= {0, 1, 2, 3}, inner_loops

@@ -21,21 +21,28 @@ def sections(text, heading):
 
 def read_rule(row):
     *cells, rule = re.split(r"  +", row.strip())
-    if rule.startswith("unchanged"):
+    if rule.startswith(("unchanged", "see ")):
         return Item(is_changed=False, stored="value")
     stored = rule.split(":")[0]
     return Item(is_changed=True, stored=stored, cycles=int(cells[2]), code=int(cells[3]))
 
 
+def read_step(text):
+    name, first, last = re.fullmatch(r"(\w+)(?:\[(\d+)(?: to (\d+))?\])?", text).groups()
+    return name, range(int(first or 0), int(last or first or 0) + 1)
+
+
 def read_write(line):
-    offset, field, first, last, stored = re.match(
-        r"  \+(\d+) +(\w+)(?:\[(\d+)(?: to (\d+))?\])? = (\[.*\]|[^,]*)", line
+    offset, path, stored, loaded = re.match(
+        r"  \+(\d+) +([^=]+) = (\[.*\]|[^,]*)(?:, which loads as ([^,]*))?", line
     ).groups()
+    steps = [read_step(step) for step in path.split(".")]
     return Item(
         offset=int(offset),
-        field=field,
-        count=int(last) - int(first) + 1 if last else 1,
+        steps=steps,
+        count=len(steps[-1][1]),
         stored=stored,
+        loaded=loaded,
         is_table=stored.startswith("["),
         is_after_copy=line.endswith(", after the copy"),
     )
@@ -79,10 +86,11 @@ def linked(value, addresses, own):
 def stored_by_rules(instance, rules, addresses, own):
     """Returns the bytes of an element whose declared values are each stored by their rule."""
     memory = bytearray(instance.record.size)
-    for field in instance.record.fields:
-        for index, value in enumerate(instance.values[field.name]):
+    for slot in instance.slots:
+        field, rule = slot.field, rules[slot.record.name][slot.field.name]
+        for index, value in enumerate(slot.items):
             bits = linked(value, addresses, own)
-            stored = evaluate(rules[field.name].stored, addresses, self=own, value=bits, bits=bits)
-            at = field.offset + index * field.width
+            stored = evaluate(rule.stored, addresses, self=own + slot.start, value=bits, bits=bits)
+            at = slot.start + field.offset + index * field.width
             memory[at : at + field.width] = as_bytes(stored, field.width)
     return memory
