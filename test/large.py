@@ -30,3 +30,30 @@ report = run("""
     instance image: Image;
 """)
 assert "image: nothing to write" in report and "268,435,456 values as declared" in report
+
+assert "\nPassed" in firmware.generate(random.Random(0), 4, record_count=2000, is_nested=True).run()
+
+# The outermost record is declared first, and a path goes all the way down.
+depth = 20_000
+chain = "".join(f"record R{index} {{ r: R{index + 1}; }}\n" for index in range(depth))
+report = run(f"""
+    set budget = 0; {chain} record R{depth} {{ n: u8; buffer: u8[99]; }}
+    instance x: R0 {{ {"r." * depth}n = 2; }}
+""")
+assert f" {'r.' * depth}n = 0x02," in report and "x: 100 values as declared" in report
+
+# Each record holds the next one twice, so there are 2^31 ways down to the visible field.
+halves = "".join(f"record R{index} {{ a: R{index + 1}; b: R{index + 1}; }}\n" for index in range(31))
+report = run(f"""
+    set budget = 0; record Dma visible {{ all: R0; }} {halves} record R31 {{ n: u8; }}
+    instance x: R11;
+""")
+assert "visible in Dma.all" in report and "x: 1,048,576 values as declared" in report
+
+report = run("""
+    set budget = 2;
+    record Pixel { level: u8 = 0xff reads 1 writes 1 sites 1; is_lit: bool; }
+    record Image { pixels: Pixel[0x100_0000]; }
+    instance image: Image { pixels.is_lit = true; pixels[0xff_ffff].level = 0; }
+""")
+assert "image: 24 bytes of flash" in report and "33,554,432 values as declared" in report
