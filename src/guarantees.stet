@@ -4,10 +4,13 @@ part memory_lemmas
 import ./accessors { Accessors }
 import ./c_meaning { Machine, accessors_follow_rule, get, set }
 import ./encoding { Addresses, Rule, Stored, Value, Width }
-import ./model { Field, Firmware, Initial }
+import ./model { Field, Firmware, Initial, Record }
+import ./places { Item, Place, is_place, item_at, run_at }
 import ./plan { Plan, is_sound }
-import ./startup { Startup, Write, agrees, fit, produce_all, stored_fields }
-import ./well_formed { are_apart, end_of }
+import ./startup { Startup, Write, is_right, needs_write, produce_all, stored_item }
+import ./well_formed {
+  are_apart, can_hold, can_start_record, end_of, has_sound_records, is_visible_throughout,
+}
 
 // The header's setter stores any value by the field's rule, and its getter then returns that value.
 pub proof fn every_value_survives_its_accessors(
@@ -38,31 +41,108 @@ pub proof fn every_value_survives_its_accessors(
   accessors_follow_rule(field, rule, stored, machine, addresses)
 }
 
+// Nothing that's inside a visible field, at any depth, is changed.
+pub proof fn everything_inside_a_visible_field_keeps_its_encoding(
+  firmware: Firmware,
+  plan: Plan,
+  record: Size,
+  values: [Initial],
+  place: Place,
+) {
+  require is_sound(firmware, plan) and record < firmware.records.size
+  require firmware.records[record].fields.get(place.outer_field()) is some(outer)
+    and outer.is_visible
+
+  claim if item_at(firmware.records, record, values, place) is some(item) {
+    plan.rules[item.record][item.field] is :original
+  }
+
+  visible_inside(firmware.records, record, values, place)
+}
+
 // The byte at `offset` in a record that was zeroed, and then got these writes in this order.
-spec fn byte_after(fields: [Field], writes: [Write], addresses: Addresses, offset: Int) -> Int {
+spec fn byte_after(records: [Record], writes: [Write], addresses: Addresses, offset: Int) -> Int {
   write = writes.last() else return 0
-  if reaches(fields, write, offset) { return written_byte(fields, write, addresses, offset) }
-  byte_after(fields, writes[..writes.size - 1], addresses, offset)
+  if hit(records, write, offset) is some(byte) { return written_byte(write, byte, addresses) }
+  byte_after(records, writes[..writes.size - 1], addresses, offset)
 }
 
-spec fn reaches(fields: [Field], write: Write, offset: Int) -> Bool {
-  field = fields.get(write.field.index) else return false
-  start_of(field, write.first) <= offset < start_of(field, write.first + write.count())
+// Byte `part` of a write's item at `position`, in the inner record that's at the offset `start`.
+spec data Hit { start: Int, position: Int, part: Int, width: Width }
+
+// Returns which of the write's bytes goes to this offset, if any does.
+spec fn hit(records: [Record], write: Write, offset: Int) -> Hit? {
+  decreases write.within.size
+
+  id = write.within.last()?.field else write.field
+  field = try (try records.get(id.record)).fields.get(id.index)
+  if write.within.last() is some(span) {
+    index = try index_at(field, offset)
+    if not (span.first <= index < span.end()) { return none }
+    inner = try hit(records, write.inside(), offset - start_of(field, index))
+    return Hit { ..inner, start: start_of(field, index) + inner.start }
+  }
+
+  index = try index_at(field, offset)
+  if not write.covers(index) { return none }
+  Hit {
+    start: 0,
+    position: index - write.first,
+    part: offset - start_of(field, index),
+    width: field.width,
+  }
 }
 
-spec fn written_byte(fields: [Field], write: Write, addresses: Addresses, offset: Int) -> Int {
-  require reaches(fields, write, offset)
+// Which of a field's items a byte would be in, if the field went on for ever.
+spec fn index_at(field: Field, offset: Int) -> Int? {
+  opaque
 
-  field = fields[write.field.index]
-  distance = offset - start_of(field, write.first)
-  stored = write.item(distance / field.width.bytes)
+  claim if result is some(index) {
+    0 <= index and start_of(field, index) <= offset < start_of(field, index) + field.item_size
+  }
 
-  // No byte has this value, so nothing can be proved of a symbol that has no address.
+  claim (result is none) == (offset < field.offset or field.item_size == 0)
+
+  if offset < field.offset or field.item_size == 0 { return none }
+  (offset - field.offset) / field.item_size
+}
+
+spec fn written_byte(write: Write, byte: Hit, addresses: Addresses) -> Int {
+  // No byte has the value -1, so nothing can be proved of a symbol that has no address.
+  if not (0 <= byte.position < write.count() and 0 <= byte.part < 8) { return -1 }
+  stored = write.item(byte.position)
   if not addresses.knows(stored.plus) or not addresses.knows(stored.minus) { return -1 }
-  byte_of(stored.linked(field.width, addresses), distance % field.width.bytes)
+  byte_of(stored.linked(byte.width, seen_from(byte.start, addresses)), byte.part)
 }
 
-spec fn start_of(field: Field, index: Int) -> Int { field.offset + index * field.width.bytes }
+// The addresses as the inner record at this offset sees them.
+spec fn seen_from(start: Int, addresses: Addresses) -> Addresses {
+  Addresses { own: u64((addresses.own + start).floor_mod(1 << 64)), symbols: addresses.symbols }
+}
+
+spec fn start_of(field: Field, index: Int) -> Int { field.offset + index * field.item_size }
+
+// Where an item's first byte is, from the start of the outermost record.
+spec fn offset_of(records: [Record], item: Item) -> Int {
+  require item.record < records.size and item.field < records[item.record].fields.size
+
+  item.start + start_of(records[item.record].fields[item.field], item.index)
+}
+
+// Whether a byte belongs to a plain field, at any depth. The others are padding, or are outside.
+spec fn is_in_a_field(records: [Record], record: Size, offset: Int) -> Bool {
+  decreases record
+
+  record < records.size and any field in records[record].fields {
+    index_at(field, offset) is some(index)
+      and index < field.item_count()
+      and if field.kind is :record(inner) {
+        inner < record and is_in_a_field(records, inner, offset - start_of(field, index))
+      } else {
+        true
+      }
+  }
+}
 
 // Nothing here depends on the order of a value's bytes.
 spec fn byte_of(bits: u64, part: Int) -> Int {
@@ -76,49 +156,70 @@ spec fn in_order(startup: Startup) -> [Write] {
   startup.writes_in_copy() + startup.writes_in_code()
 }
 
+// Each place that an instance's record declares has a value, so the next rule leaves none out.
+pub proof fn every_place_has_a_value(firmware: Firmware, plan: Plan, at: Size, place: Place) {
+  require is_sound(firmware, plan) and at < firmware.instances.size
+
+  spec instance = firmware.instances[at]
+
+  claim if is_place(firmware.records, instance.record, place) {
+    item_at(firmware.records, instance.record, instance.values, place) is not none
+  }
+
+  has_an_item(firmware.records, instance.record, instance.values, place)
+}
+
 // Wherever the linker puts things, each byte of each item starts as if its declared value had been
-// stored by its rule. `addresses.own` is any address, so this covers each element of an array.
+// stored by its field's one rule, with the record that declares the field as self. `addresses.own`
+// is any address, so this covers each element of an array.
 pub proof fn every_item_starts_as_declared(
   firmware: Firmware,
   plan: Plan,
   addresses: Addresses,
   at: Size,
-  f: Size,
-  index: Size,
+  place: Place,
+  item: Item,
   part: Size,
 ) {
   require is_sound(firmware, plan) and at < firmware.instances.size
 
-  spec instance = firmware.instances[at]
-  spec fields = firmware.records[instance.record].fields
+  spec (records, instance) = (firmware.records, firmware.instances[at])
 
-  require f < fields.size and index < fields[f].item_count() and part < fields[f].width.bytes
+  require item_at(records, instance.record, instance.values, place) == item
 
-  spec (field, rule, value) =
-    (fields[f], plan.rules[instance.record][f], instance.values[f].item(index))
+  spec (width, rule) =
+    (records[item.record].fields[item.field].width, plan.rules[item.record][item.field])
 
-  require addresses.knows(value.base)
-    and if rule is :relative(origin) { addresses.knows(origin.base) }
+  require part < width.bytes and addresses.knows(item.value.base)
+  require if rule is :relative(origin) { addresses.knows(origin.base) }
 
-  claim byte_after(fields, in_order(plan.startups[at]), addresses, start_of(field, index) + part)
-    == byte_of(rule.store(field.width, value.linked(field.width, addresses), addresses), part)
+  spec inner = seen_from(item.start, addresses)
 
-  items = stored_fields(fields, plan.rules[instance.record], instance.values)
-  split_loses_nothing(plan.startups[at], items)
+  claim byte_after(records, in_order(plan.startups[at]), addresses, offset_of(records, item) + part)
+    == byte_of(rule.store(width, item.value.linked(width, inner), inner), part)
+
+  is_inside(firmware, instance.record, instance.values, place, item)
+  stored = rule.store_declared(width, item.value)
+  prove stored_item(records, plan.rules, item) == stored
+  split_loses_nothing(plan.startups[at], records, plan.rules, instance.record, instance.values)
+  prove stored.is_zero()
+    or needs_write(place, records, plan.rules, instance.record, instance.values)
   item_after(
-    fields,
-    firmware.records[instance.record].size,
+    firmware,
+    plan.rules,
+    instance.record,
+    instance.values,
     in_order(plan.startups[at]),
-    items,
     addresses,
-    f,
-    index,
+    place,
+    item,
+    stored,
     part,
   )
-  declared_is_stored(rule, field.width, value, addresses)
+  declared_is_stored(rule, width, item.value, inner)
 }
 
-// No write reaches padding, or goes outside its record.
+// No write reaches padding, at any depth, or goes outside its record.
 pub proof fn every_other_byte_stays_zero(
   firmware: Firmware,
   plan: Plan,
@@ -128,20 +229,20 @@ pub proof fn every_other_byte_stays_zero(
 ) {
   require is_sound(firmware, plan) and at < firmware.instances.size
 
-  spec instance = firmware.instances[at]
-  spec record = firmware.records[instance.record]
+  spec (records, instance) = (firmware.records, firmware.instances[at])
 
-  require offset >= record.size
-    or every field in record.fields { not (field.offset <= offset < end_of(field)) }
+  require offset >= records[instance.record].size
+    or not is_in_a_field(records, instance.record, offset)
 
-  claim every write in in_order(plan.startups[at]) { not reaches(record.fields, write, offset) }
-  claim byte_after(record.fields, in_order(plan.startups[at]), addresses, offset) == 0
+  claim every write in in_order(plan.startups[at]) { hit(records, write, offset) is none }
+  claim byte_after(records, in_order(plan.startups[at]), addresses, offset) == 0
 
-  split_loses_nothing(
-    plan.startups[at],
-    stored_fields(record.fields, plan.rules[instance.record], instance.values),
-  )
-  untouched(record.fields, in_order(plan.startups[at]), addresses, offset)
+  split_loses_nothing(plan.startups[at], records, plan.rules, instance.record, instance.values)
+  prove every write in in_order(plan.startups[at]) { hit(records, write, offset) is none } by {
+    hits_only_fields(firmware, plan.rules, instance.record, instance.values, write, offset)
+  }
+
+  untouched(records, in_order(plan.startups[at]), addresses, offset)
 }
 
 // An initial copy holds only what C11 takes as a constant: a number, or an address in a member
@@ -156,18 +257,20 @@ pub proof fn every_copied_item_is_a_constant(
   require is_sound(firmware, plan) and at < firmware.instances.size
   require plan.startups[at].writes_in_copy().has(write) and position < write.count()
 
-  spec (item, rules) = (write.item(position), plan.rules[firmware.instances[at].record])
-
-  claim item.minus is :nothing
-  claim item.plus is :nothing or rules.get(write.field.index) is some(:original)
+  claim is_constant(write, position, plan.rules)
 
   instance = firmware.instances[at]
-  fields = firmware.records[instance.record].fields
-  prove plan.startups[at].writes.has(write) and not item.is_distance
-  prove write.field.index < fields.size
-    and agrees(write, stored_fields(fields, rules, instance.values)[write.field.index])
-  prove item == rules[write.field.index].store_declared(
-    fields[write.field.index].width,
-    instance.values[write.field.index].item(write.first + position),
+  prove plan.startups[at].writes.has(write) and not write.item(position).is_distance
+  distance_or_constant(
+    firmware.records, plan.rules, instance.record, instance.values, write, position,
   )
+}
+
+spec fn is_constant(write: Write, position: Size, rules: [List<Rule>]) -> Bool {
+  require position < write.count()
+
+  item = write.item(position)
+  item.minus is :nothing
+    and (item.plus is :nothing
+      or rules.get(write.field.record)?.get(write.field.index) is some(:original))
 }

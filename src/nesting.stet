@@ -42,13 +42,30 @@ fn refuse_default_or_counts(field: syntax.Field) {
 }
 
 // Makes everything inside a visible field visible too, working from the outermost records inward.
-fn spread_visibility(edit records: [Record]) {
-  positions = records.map(record => record.position)
+fn spread_visibility(edit firmware: Firmware) {
+  proved require has_sound_records(firmware)
+
+  claim has_sound_records(firmware) and is_visible_throughout(firmware.records)
+
+  positions = firmware.records.map(record => record.position)
 
   // For each record, the first marked field in the file that holds it at any depth.
-  var causes = List<FieldId?>.filled(records.size, none)
-  for r in reverse 0..records.size {
-    for index, edit field in records[r].fields {
+  var causes = List<FieldId?>.filled(positions.size, none)
+  for r in reverse 0..positions.size {
+    invariant has_sound_records(firmware) and firmware.records.size == causes.size
+    invariant every done in r..causes.size {
+      every field in firmware.records[done].fields { is_spread(field, done, causes) }
+    }
+
+    for index in 0..firmware.records[r].fields.size {
+      invariant has_sound_records(firmware) and firmware.records.size == causes.size
+      invariant every done in r + 1..causes.size {
+        every field in firmware.records[done].fields { is_spread(field, done, causes) }
+      }
+
+      invariant every done in 0..index { is_spread(firmware.records[r].fields[done], r, causes) }
+
+      edit field = firmware.records[r].fields[index]
       var cause = causes[r]
       if field.is_visible {
         cause = first_declared(positions, cause, FieldId { record: r, index })
@@ -62,6 +79,17 @@ fn spread_visibility(edit records: [Record]) {
       }
     }
   }
+}
+
+// Whether a field has taken its record's visibility, and passed its own on.
+spec fn is_spread(field: Field, record: Int, causes: [FieldId?]) -> Bool {
+  0 <= record < causes.size
+    and (field.is_visible or causes[record] is none)
+    and if field.is_visible and field.kind is :record(inner) {
+      inner < causes.size and causes[inner] is not none
+    } else {
+      true
+    }
 }
 
 fn first_declared(positions: [Size], known: FieldId?, id: FieldId) -> FieldId {

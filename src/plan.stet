@@ -2,7 +2,7 @@
 import ./encoding { Rule }
 import ./model { Field, Firmware, Instance, Record, Target }
 import ./prices
-import ./startup { Startup, fit, produce_all, stored_fields }
+import ./startup { Startup, all_suit, produce_all }
 import ./well_formed { can_hold, is_well_formed, suits }
 
 // Why a field's storage can't change, whatever the budget.
@@ -73,7 +73,10 @@ pub fn Plan.new(firmware: Firmware, changes: [List<Bool>]) -> Plan {
 
   rules = List.filled_by(changes.size, at => rules_for(firmware.records[at], changes[at]))
   var startups = List<Startup>()
-  prove if is_well_formed(firmware) { has_sound_rules(firmware, rules) }
+  prove if is_well_formed(firmware) {
+    has_sound_rules(firmware, rules) and all_suit(firmware.records, rules)
+  }
+
   for at, instance in firmware.instances {
     invariant startups.size == at
     invariant if is_well_formed(firmware) {
@@ -135,11 +138,8 @@ pub spec fn starts(
   instance: Instance,
   startup: Startup,
 ) -> Bool {
-  if instance.record >= min(firmware.records.size, rules.size) { return false }
-  fields = firmware.records[instance.record].fields
   startup.flash == prices.instance_planned(firmware, instance, startup)
-    and fit(fields, rules[instance.record], instance.values)
-    and produce_all(startup.writes, stored_fields(fields, rules[instance.record], instance.values))
+    and produce_all(startup.writes, firmware.records, rules, instance.record, instance.values)
 }
 
 pub data Totals {

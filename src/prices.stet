@@ -59,11 +59,22 @@ pub spec fn flash_today(firmware: Firmware) -> Int {
 
 pub spec fn instance_today(firmware: Firmware, instance: Instance) -> Int {
   record = firmware.records.get(instance.record) else return 0
-  is_all_zero = every f, initial in instance.values {
-    f < record.fields.size and is_zero(record.fields[f], initial)
-  }
+  if is_all_zero(firmware.records, instance.record, instance.values) { return 0 }
+  record.size * (instance.length else 1)
+}
 
-  if is_all_zero { 0 } else { record.size * (instance.length else 1) }
+pub spec fn is_all_zero(records: [Record], record: Size, values: [Initial]) -> Bool {
+  decreases record
+
+  record < records.size and every f, initial in values {
+    f < records[record].fields.size
+      and if records[record].fields[f].kind is :record(inner) {
+        inner < record
+          and every run in initial.runs { is_all_zero(records, inner, run.values.value) }
+      } else {
+        is_zero(records[record].fields[f], initial)
+      }
+  }
 }
 
 pub spec fn is_zero(field: Field, initial: Initial) -> Bool {

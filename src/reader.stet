@@ -7,8 +7,8 @@ import ./encoding { Value, Width }
 import ./model { Choice, Field, FieldId, Firmware, Initial, Instance, Kind, Record, Run, Target }
 import ./syntax { Indexed, Literal, Word }
 import ./well_formed {
-  are_apart, can_hold, can_start, has_sound_records, has_sound_values, is_sound_field,
-  is_well_formed,
+  are_apart, are_in_order, can_hold, can_start, can_start_record, end_of_runs, holds_earlier,
+  is_visible_throughout, has_sound_records, has_sound_values, is_sound_field, is_well_formed,
 }
 
 type Mistake { at: Size, message: Text }
@@ -48,7 +48,6 @@ fn Reader.add_file(edit self, file: syntax.File) {
     @add_record(file.records[position], position, pointed_at)
   }
 
-  spread_visibility(edit @firmware.records)
   @add_instances(file.instances)
   for name in file.externs {
     @declare(name, :extern(@firmware.externs.size))
@@ -59,7 +58,8 @@ fn Reader.add_file(edit self, file: syntax.File) {
     @add_defaults(index, file.records[@firmware.records[index].position])
   }
 
-  defaults = default_values(@firmware.records)
+  spread_visibility(edit @firmware)
+  defaults = default_values(@firmware)
   for index, instance in file.instances {
     invariant every done in 0..index {
       has_sound_values(@firmware.records, @firmware.instances[done])
@@ -189,7 +189,9 @@ fn Reader.add_record(
   var fields = List<Field>(), indexes = Map<Text, Size>(), end: Size = 0, widest = Width.one
   for field in declared.fields {
     invariant are_apart(fields, end)
-    invariant every each in fields { is_sound_field(@firmware, each) }
+    invariant every each in fields {
+      is_sound_field(@firmware, each) and holds_earlier(each, @firmware.records.size)
+    }
 
     if indexes.has(field.name.text) {
       fail mistake(field.name, "{field.name.text} is declared twice")

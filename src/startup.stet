@@ -1,9 +1,12 @@
 // Finds the writes that take an instance from zeroed memory to its initial state.
+part write_lemmas
+
 import ./encoding { Rule, Stored }
-import ./model { Field, FieldId, Firmware, Initial, Instance, Record }
+import ./model { Field, FieldId, Firmware, Initial, Instance, Record, Run }
+import ./places { Item, Place, item_at, run_at }
 import ./prices
-import ./sharing
-import ./well_formed { can_start, has_sound_values, suits }
+import ./sharing { is_from, makes, spread }
+import ./well_formed { can_start, can_start_record, has_sound_values, start_of_run, suits }
 
 // Sets some items of one plain field, starting at `first`, in every element of an instance. If the
 // field is in an inner record, `within` has the elements on the way to it, the innermost first.
@@ -39,15 +42,9 @@ pub spec fn Write.covers(self, index: Int) -> Bool { @first <= index < @first + 
 
 // Whether the writes are all to this field, and turn zeroed items into these in any order.
 spec fn produce(writes: [Write], field: FieldId, items: [Stored]) -> Bool {
-  every write in writes { write.field == field and agrees(write, items) }
-    and is_covered(writes, field.index, items)
-}
-
-// The same for a whole record, with the items of each field.
-pub spec fn produce_all(writes: [Write], items: [[Stored]]) -> Bool {
   every write in writes {
-    write.field.index < items.size and agrees(write, items[write.field.index])
-  } and every field in 0..items.size { is_covered(writes, field, items[field]) }
+    write.field == field and write.within.is_empty() and agrees(write, items)
+  } and is_covered(writes, items)
 }
 
 pub spec fn agrees(write: Write, items: [Stored]) -> Bool {
@@ -55,9 +52,9 @@ pub spec fn agrees(write: Write, items: [Stored]) -> Bool {
     and every position in 0..write.count() { write.item(position) == items[write.first + position] }
 }
 
-pub spec fn is_covered(writes: [Write], field: Int, items: [Stored]) -> Bool {
+spec fn is_covered(writes: [Write], items: [Stored]) -> Bool {
   every at, item in items {
-    item.is_zero() or any write in writes { write.field.index == field and write.covers(at) }
+    item.is_zero() or any write in writes { write.covers(at) }
   }
 }
 
@@ -68,16 +65,119 @@ pub spec fn stored_items(field: Field, rule: Rule, initial: Initial) -> [Stored]
   range_list(0, field.item_count()).map(at => rule.store_declared(field.width, initial.item(at)))
 }
 
-pub spec fn fit(fields: [Field], rules: [Rule], values: [Initial]) -> Bool {
-  rules.size == fields.size
-    and values.size == fields.size
-    and every at, field in fields { suits(field, rules[at]) and can_start(field, values[at]) }
+pub spec fn all_suit(records: [Record], rules: [List<Rule>]) -> Bool {
+  rules.size == records.size and every r, record in records {
+    rules[r].size == record.fields.size
+      and every f, field in record.fields { suits(field, rules[r][f]) }
+  }
 }
 
-pub spec fn stored_fields(fields: [Field], rules: [Rule], values: [Initial]) -> [[Stored]] {
-  require fit(fields, rules, values)
+// What an item has to hold at startup, unless its rule doesn't suit it.
+pub spec fn stored_item(records: [Record], rules: [List<Rule>], item: Item) -> Stored? {
+  field = try (try records.get(item.record)).fields.get(item.field)
+  rule = try (try rules.get(item.record)).get(item.field)
+  if rule is :xor(_) and item.value.base is not :nothing { return none }
+  rule.store_declared(field.width, item.value)
+}
 
-  range_list(0, fields.size).map(at => stored_items(fields[at], rules[at], values[at]))
+// Whether the writes turn a zeroed record into one with these values, at any depth, in any order.
+pub spec fn produce_all(
+  writes: [Write],
+  records: [Record],
+  rules: [List<Rule>],
+  record: Size,
+  values: [Initial],
+) -> Bool {
+  every write in writes { is_right(write, records, rules, record, values) } and every place: Place {
+    if needs_write(place, records, rules, record, values) {
+      any write in writes { write.sets(place) }
+    }
+  }
+}
+
+// The same, for a range of the record's fields.
+spec fn produce_fields(
+  writes: [Write],
+  first: Int,
+  end: Int,
+  records: [Record],
+  rules: [List<Rule>],
+  record: Size,
+  values: [Initial],
+) -> Bool {
+  every write in writes { is_right(write, records, rules, record, values) } and every place: Place {
+    if first <= place.outer_field() < end and needs_write(place, records, rules, record, values) {
+      any write in writes { write.sets(place) }
+    }
+  }
+}
+
+pub spec fn needs_write(
+  place: Place,
+  records: [Record],
+  rules: [List<Rule>],
+  record: Size,
+  values: [Initial],
+) -> Bool {
+  item_at(records, record, values, place) is some(item)
+    and stored_item(records, rules, item) is some(stored)
+    and not stored.is_zero()
+}
+
+// Whether the write stays in its field, and sets each item that it reaches as that's declared.
+pub spec fn is_right(
+  write: Write,
+  records: [Record],
+  rules: [List<Rule>],
+  record: Size,
+  values: [Initial],
+) -> Bool {
+  decreases write.within.size
+
+  id = write.within.last()?.field else write.field
+  if id.record != record or record >= min(records.size, rules.size) { return false }
+  if id.index >= min(records[record].fields.size, min(rules[record].size, values.size)) {
+    return false
+  }
+
+  (field, rule, initial) =
+    (records[record].fields[id.index], rules[record][id.index], values[id.index])
+  if write.within.last() is some(span) {
+    field.kind is :record(inner)
+      and span.count > 0
+      and span.end() <= field.item_count()
+      and every at, run in initial.runs {
+        if span.meets(initial.runs, at) {
+          is_right(write.inside(), records, rules, inner, run.values.value)
+        }
+      }
+  } else {
+    field.is_plain()
+      and suits(field, rule)
+      and can_start(field, initial)
+      and agrees(write, stored_items(field, rule, initial))
+  }
+}
+
+pub spec fn Write.sets(self, place: Place) -> Bool {
+  match place {
+    :item(field, index) => @within.is_empty() and @field.index == field and @covers(index)
+    :inside(field, index, rest) => @within.last() is some(span)
+      and span.field.index == field
+      and span.first <= index < span.end()
+      and @inside().sets(rest)
+  }
+}
+
+// The same write, as each element of its outermost span sees it.
+pub spec fn Write.inside(self) -> Write {
+  Write { ..self, within: @within[..max(@within.size - 1, 0)] }
+}
+
+pub spec fn Span.end(self) -> Int { @first + @count }
+
+pub spec fn Span.meets(self, runs: [Run], at: Int) -> Bool {
+  0 <= at < runs.size and start_of_run(runs, at) < @end() and @first < runs[at].end
 }
 
 // A linker can put a pointer in initial data, but can't be relied on to work out a distance.
@@ -107,12 +207,11 @@ data Flash { if_zeroed: Int, if_copied: Int }
 
 // `rules` has a rule for each field of each record.
 pub fn plan(firmware: Firmware, instance: Instance, rules: [List<Rule>]) -> Startup {
-  spec fields = firmware.records[instance.record].fields
-  proved require instance.record < firmware.records.size
+  require instance.record < firmware.records.size
 
   claim result.flash == prices.instance_planned(firmware, instance, result)
-  claim if fit(fields, rules[instance.record], instance.values) {
-    produce_all(result.writes, stored_fields(fields, rules[instance.record], instance.values))
+  claim if all_suit(firmware.records, rules) and has_sound_values(firmware.records, instance) {
+    produce_all(result.writes, firmware.records, rules, instance.record, instance.values)
   }
 
   var writes = writes_for(firmware, instance, rules)
@@ -140,6 +239,10 @@ pub fn flash_today(firmware: Firmware, instance: Instance) -> Size {
 }
 
 fn is_all_zero(records: [Record], record: Size, values: [Initial]) -> Bool {
+  claim if can_start_record(records, record, values) {
+    result == prices.is_all_zero(records, record, values)
+  }
+
   for index, initial in values {
     field = records[record].fields[index]
     if field.kind is :record(inner) {
@@ -197,15 +300,38 @@ fn record_writes(
   record: Size,
   values: [Initial],
 ) -> List<Write> {
+  spec records = firmware.records
+  spec is_sound = all_suit(records, rules) and can_start_record(records, record, values)
+  claim if is_sound { produce_all(result, records, rules, record, values) }
+
   var writes = List<Write>()
   for index, field in firmware.records[record].fields {
+    invariant if is_sound {
+      produce_fields(writes, 0, index, records, rules, record, values)
+    }
+
     id = FieldId { record, index }
     if field.kind is :record(inner) {
       runs = values[index].runs
       by_run = runs.map(run => record_writes(firmware, instance, rules, inner, run.values.value))
-      writes.append(sharing.array_writes(id, runs, by_run))
+      spec inner_writes = by_run
+      added = sharing.array_writes(id, runs, by_run)
+      prove if is_sound {
+        produce_fields(added, index, index + 1, records, rules, record, values)
+      } by {
+        inner_field_is_produced(added, inner_writes, index, inner, records, rules, record, values)
+      }
+
+      writes.append(added)
     } else {
-      writes.append(field_writes(firmware, instance, id, rules[record][index], values[index]))
+      added = field_writes(firmware, instance, id, rules[record][index], values[index])
+      prove if is_sound {
+        produce_fields(added, index, index + 1, records, rules, record, values)
+      } by {
+        plain_field_is_produced(added, index, records, rules, record, values)
+      }
+
+      writes.append(added)
     }
   }
 

@@ -24,6 +24,7 @@ fn Reader.add_values(
   defaults: [Frozen<List<Initial>>],
 ) {
   proved require has_sound_records(@firmware)
+  proved require Layouts { records: @firmware.records, defaults }.is_sound()
 
   claim @firmware.instances.size == (old @firmware.instances).size
   claim if succeeds {
@@ -36,6 +37,10 @@ fn Reader.add_values(
 
   var assignments = List<Frozen<Assignment>>(), seen = Set<List<Step>>()
   for (path, initializer) in declared.values {
+    invariant every each in assignments {
+      each.value.reaches(@firmware.records, @firmware.instances[index].record, 0)
+    }
+
     steps = @steps(@firmware.instances[index].record, path)
     name = path[path.size - 1].name
     if seen.has(steps) { fail set_twice(name) }
@@ -51,6 +56,19 @@ fn Reader.add_values(
 
 // Reads the path on the left of an `=`.
 fn Reader.steps(self, record: Size, path: [Indexed]) -> List<Step> {
+  claim if succeeds {
+    result.size > 0
+      and result[0].field.record == record
+      and is_path(@firmware.records, result.map(step => step.field))
+  }
+
+  claim if succeeds and has_sound_records(@firmware) {
+    every at, step in result {
+      field = @firmware.records[step.field.record].fields[step.field.index]
+      (step.index else 0) < field.item_count() and (at < result.size - 1 or field.is_plain())
+    }
+  }
+
   fields = @fields_along(record, path)
   steps = List.filled_by(path.size, at => {
     index = checked_index(path[at], @firmware.field(fields[at]).length, may_be_past_end: false)
@@ -76,6 +94,8 @@ fn Reader.given(
   name: Word,
   initializer: syntax.Initializer,
 ) -> Given {
+  claim if succeeds { result.fits(field) }
+
   match initializer {
     :single(literal) => :single(@instance_value(index, field, literal))
     :list(items) => {
@@ -187,8 +207,27 @@ fn Reader.offset_in(self, record: Size, path: [Indexed]) -> Size {
 
 // Returns the field that each step of a path names.
 fn Reader.fields_along(self, outer: Size, path: [Indexed]) -> List<FieldId> {
+  claim if succeeds {
+    result.size == path.size and every at, id in result {
+      if at == 0 {
+        id.record == outer
+      } else {
+        leads_to(@firmware.records, result[at - 1], id.record)
+      }
+    }
+  }
+
   var fields = List<FieldId>(), record = outer
-  for step in path {
+  for done, step in path {
+    invariant fields.size == done and (done > 0 or record == outer)
+    invariant every at, id in fields {
+      if at == 0 {
+        id.record == outer
+      } else {
+        leads_to(@firmware.records, fields[at - 1], id.record)
+      }
+    }
+
     if fields.last() is some(id) {
       before = @firmware.field(id)
       :record(inner) = before.kind else fail mistake(

@@ -1,25 +1,71 @@
 // What the reader guarantees of any firmware that it accepts, and the other proofs rely on.
 import ./encoding { Rule, Value }
-import ./model { Field, Firmware, Initial, Instance, Record }
+import ./model { Field, Firmware, Initial, Instance, Record, Run }
 
 pub spec fn is_well_formed(firmware: Firmware) -> Bool {
   has_sound_records(firmware)
+    and is_visible_throughout(firmware.records)
     and every instance in firmware.instances { has_sound_values(firmware.records, instance) }
 }
 
 pub spec fn has_sound_records(firmware: Firmware) -> Bool {
-  every record in firmware.records {
-    is_laid_out(record) and every field in record.fields { is_sound_field(firmware, field) }
+  every r, record in firmware.records {
+    is_laid_out(record) and every field in record.fields {
+      is_sound_field(firmware, field) and holds_earlier(field, r)
+    }
+  }
+}
+
+// So no record contains itself.
+pub spec fn holds_earlier(field: Field, record: Int) -> Bool {
+  if field.kind is :record(inner) { inner < record } else { true }
+}
+
+// Every field of a record is visible if a visible field holds that record.
+pub spec fn is_visible_throughout(records: [Record]) -> Bool {
+  every record in records {
+    every field in record.fields {
+      if field.is_visible and field.kind is :record(inner) {
+        inner < records.size and every inside in records[inner].fields { inside.is_visible }
+      }
+    }
   }
 }
 
 pub spec fn has_sound_values(records: [Record], instance: Instance) -> Bool {
-  instance.record < records.size
-    and instance.values.size == records[instance.record].fields.size
-    and every at, initial in instance.values {
-      can_start(records[instance.record].fields[at], initial)
+  can_start_record(records, instance.record, instance.values)
+}
+
+pub spec fn can_start_record(records: [Record], record: Size, values: [Initial]) -> Bool {
+  decreases record
+
+  record < records.size
+    and values.size == records[record].fields.size
+    and every at, initial in values {
+      field = records[record].fields[at]
+      if field.kind is :record(inner) {
+        inner < record
+          and are_in_order(initial.runs)
+          and end_of_runs(initial.runs) == field.item_count()
+          and every run in initial.runs { can_start_record(records, inner, run.values.value) }
+      } else {
+        can_start(field, initial)
+      }
     }
 }
+
+// No run is empty, and no two share an element.
+pub spec fn are_in_order(runs: [Run]) -> Bool {
+  every at, run in runs {
+    run.end > 0 and every before in 0..at { runs[before].end < run.end }
+  }
+}
+
+pub spec fn start_of_run(runs: [Run], at: Int) -> Int {
+  if 0 < at <= runs.size { runs[at - 1].end } else { 0 }
+}
+
+pub spec fn end_of_runs(runs: [Run]) -> Int { start_of_run(runs, runs.size) }
 
 // Every field is inside the record, and no two share a byte.
 pub spec fn is_laid_out(record: Record) -> Bool { are_apart(record.fields, record.size) }
@@ -34,6 +80,7 @@ pub spec fn end_of(field: Field) -> Int { field.offset + field.item_count() * fi
 
 // A field is as wide as its type, and can hold its default.
 pub spec fn is_sound_field(firmware: Firmware, field: Field) -> Bool {
+  if field.item_count() == 0 { return false }
   if field.is_plain() and field.item_size != field.width.bytes { return false }
   can_hold(field, field.default) and match field.kind {
     :unsigned | :signed => true
