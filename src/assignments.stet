@@ -58,12 +58,7 @@ fn default_values(firmware: Firmware) -> List<Frozen<List<Initial>>> {
   claim Layouts { records: firmware.records, defaults: result }.is_sound()
 
   var defaults = List<Frozen<List<Initial>>>()
-  for r, record in firmware.records {
-    invariant defaults.size == r
-    invariant every done, values in defaults {
-      can_start_record(firmware.records, done, values.value)
-    }
-
+  for record in firmware.records {
     values = record.fields.map(field => {
       :record(inner) = field.kind else return Initial { rest: field.default }
       Initial { runs: [Run { end: field.item_count(), values: defaults[inner] }] }
@@ -101,8 +96,6 @@ fn Layouts.values(
 
   var values = copy @defaults[record].value
   for index, group in assignments.group_by(each => each.steps[depth].field.index) {
-    invariant can_start_record(@records, record, values)
-
     field = @records[record].fields[index]
     prove every each in group {
       assignments.has(each) and each.steps[depth].field.index == index
@@ -110,20 +103,13 @@ fn Layouts.values(
 
     prove if field.is_plain() {
       every each in group { each.given.fits(field) }
-    } by {
-      prove every each in group { each.steps.size == depth + 1 } by {
-        prove each.steps.map(step => step.field)[depth] == each.steps[depth].field
-      }
     }
 
-    initial = if field.kind is :record(inner) {
+    values[index] = if field.kind is :record(inner) {
       Initial { runs: @runs(field, inner, group, depth, offset) }
     } else {
       plain_initial(field, group, offset)
     }
-
-    prove if field.is_plain() { can_start(field, initial) }
-    values[index] = initial
   }
 
   values
@@ -155,11 +141,9 @@ fn Layouts.runs(
   for_all: [Frozen<Assignment>] = by_index.get(none) else []
   all_differ = for_all.any(each => each.given.uses_self())
   picked = assignments.filter_map(each => each.steps[depth].index).sorted()
-  prove every index in picked { index < field.item_count() }
   var runs = List<Run>(), first: Size = 0
   while first < field.item_count() {
     invariant are_in_order(runs) and end_of_runs(runs) == first <= field.item_count()
-    invariant every run in runs { can_start_record(@records, inner, run.values.value) }
 
     reaching = for_all + (by_index.get(first) else [])
     end = if all_differ or by_index.has(first) {

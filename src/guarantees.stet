@@ -56,8 +56,6 @@ pub proof fn everything_inside_a_visible_field_keeps_its_encoding(
   claim if item_at(firmware.records, record, values, place) is some(item) {
     plan.rules[item.record][item.field] is :original
   }
-
-  visible_inside(firmware.records, record, values, place)
 }
 
 // The byte at `offset` in a record that was zeroed, and then got these writes in this order.
@@ -200,10 +198,7 @@ pub proof fn every_item_starts_as_declared(
 
   is_inside(firmware, instance.record, instance.values, place, item)
   stored = rule.store_declared(width, item.value)
-  prove stored_item(records, plan.rules, item) == stored
   split_loses_nothing(plan.startups[at], records, plan.rules, instance.record, instance.values)
-  prove stored.is_zero()
-    or needs_write(place, records, plan.rules, instance.record, instance.values)
   item_after(
     firmware,
     plan.rules,
@@ -260,7 +255,6 @@ pub proof fn every_copied_item_is_a_constant(
   claim is_constant(write, position, plan.rules)
 
   instance = firmware.instances[at]
-  prove plan.startups[at].writes.has(write) and not write.item(position).is_distance
   distance_or_constant(
     firmware.records, plan.rules, instance.record, instance.values, write, position,
   )

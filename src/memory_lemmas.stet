@@ -157,9 +157,6 @@ proof fn only_its_own_index(
   claim if other != f and index_at(fields[other], offset) is some(beyond) {
     beyond >= fields[other].item_count()
   }
-
-  ends_in_its_field(fields[f], index)
-  if index_at(fields[other], offset) is some(found) { ends_in_its_field(fields[other], found) }
 }
 
 proof fn ends_in_its_field(field: Field, index: Int) {
@@ -191,7 +188,6 @@ proof fn is_inside(firmware: Firmware, record: Size, values: [Initial], place: P
       inner_values = values[f].runs[at].values.value
       inner_item = item_at(records, inner, inner_values, rest) else return
       is_inside(firmware, inner, inner_values, rest, inner_item)
-      ends_in_its_field(records[record].fields[f], index)
     }
   }
 }
@@ -223,7 +219,6 @@ proof fn hits_only_fields(
       and span.first <= index < span.end()
       and field.kind is :record(inner) {
     at = run_at(values[f].runs, index) else return
-    prove span.meets(values[f].runs, at)
     hits_only_fields(
       firmware,
       rules,
@@ -255,14 +250,7 @@ proof fn distance_or_constant(
     :record(inner) = records[record].fields[span.field.index].kind else return
     runs = values[span.field.index].runs
     at = run_at(runs, span.first) else return
-    prove span.meets(runs, at)
     distance_or_constant(records, rules, inner, runs[at].values.value, write.inside(), position)
-  } else {
-    f = write.field.index
-    prove write.item(position) == rules[record][f].store_declared(
-      records[record].fields[f].width,
-      values[f].item(write.first + position),
-    )
   }
 }
 
@@ -277,21 +265,5 @@ proof fn has_an_item(records: [Record], record: Size, values: [Initial], place: 
     :record(inner) = records[record].fields[f].kind else return
     at = run_at(values[f].runs, index) else return
     has_an_item(records, inner, values[f].runs[at].values.value, rest)
-  }
-}
-
-proof fn visible_inside(records: [Record], record: Size, values: [Initial], place: Place) {
-  require is_visible_throughout(records) and record < records.size
-
-  claim if item_at(records, record, values, place) is some(item)
-      and records[record].fields.get(place.outer_field()) is some(outer)
-      and outer.is_visible {
-    records[item.record].fields[item.field].is_visible
-  }
-
-  if item_at(records, record, values, place) is not none and place is :inside(f, index, rest) {
-    :record(inner) = records[record].fields[f].kind else return
-    at = run_at(values[f].runs, index) else return
-    visible_inside(records, inner, values[f].runs[at].values.value, rest)
   }
 }

@@ -37,10 +37,6 @@ fn Reader.add_values(
 
   var assignments = List<Frozen<Assignment>>(), seen = Set<List<Step>>()
   for (path, initializer) in declared.values {
-    invariant every each in assignments {
-      each.value.reaches(@firmware.records, @firmware.instances[index].record, 0)
-    }
-
     steps = @steps(@firmware.instances[index].record, path)
     name = path[path.size - 1].name
     if seen.has(steps) { fail set_twice(name) }
@@ -218,16 +214,7 @@ fn Reader.fields_along(self, outer: Size, path: [Indexed]) -> List<FieldId> {
   }
 
   var fields = List<FieldId>(), record = outer
-  for done, step in path {
-    invariant fields.size == done and (done > 0 or record == outer)
-    invariant every at, id in fields {
-      if at == 0 {
-        id.record == outer
-      } else {
-        leads_to(@firmware.records, fields[at - 1], id.record)
-      }
-    }
-
+  for step in path {
     if fields.last() is some(id) {
       before = @firmware.field(id)
       :record(inner) = before.kind else fail mistake(

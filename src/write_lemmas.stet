@@ -18,7 +18,6 @@ proof fn plain_field_is_produced(
 
   claim produce_fields(writes, index, index + 1, records, rules, record, values)
 
-  prove every write in writes { is_right(write, records, rules, record, values) }
   prove every place: Place {
     if place.outer_field() == index and needs_write(place, records, rules, record, values) {
       any write in writes { write.sets(place) }
@@ -50,17 +49,13 @@ proof fn inner_field_is_produced(
 
   claim produce_fields(writes, index, index + 1, records, rules, record, values)
 
-  prove every write in writes { is_right(write, records, rules, record, values) } by {
-    prove is_from(write, id, runs, by_run)
-  }
-
   prove every place: Place {
     if place.outer_field() == index and needs_write(place, records, rules, record, values) {
       any write in writes { write.sets(place) }
     }
   } by {
+    // The element's run has a write for the rest of the place, and one of these writes makes it.
     if place is :inside(_, element, rest) and run_at(runs, element) is some(at) {
-      prove needs_write(rest, records, rules, inner, runs[at].values.value)
       if by_run[at].first_where(write => write.sets(rest)) is some(wanted)
           and writes.first_where(write => makes(write, id, runs, at, wanted)) is some(made) {
         prove made.sets(place)
