@@ -26,7 +26,7 @@ def width_of(kind, pointer_size):
 
 def values_for(field, near=None):
     """Returns some values, each as it's declared and as its bits, which may be added to a base.
-    A pointer's target is the field that it names. `near` is a path from whichever record is self."""
+    A pointer's target is the field that it names. `near` is a path from the record that's self."""
     count = 256**field.width
 
     def value(text, bits, base=None, target=None):
@@ -63,7 +63,7 @@ def brackets(length):
 
 
 def pointer_path(rng, record):
-    """Returns a path for a pointer, which may end at an inner record. Its last step has no index."""
+    """Returns a pointer's path, which may end at an inner record. Its last step has no index."""
     field = rng.choice(record.fields)
     if not field.inner or rng.random() < 0.5:
         return Item(text=field.name, offset=field.offset, field=field)
@@ -148,7 +148,7 @@ def slots_of(record, steps=(), start=0):
 
 
 def patterns(rng, slots, depth=0):
-    """Splits the slots of one field into sets that a path can name, and yields each with its path."""
+    """Splits one field's slots into sets that a path can name, and yields each with its path."""
     if depth == len(slots[0].steps):
         yield slots[0].field.name, slots
         return

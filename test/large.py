@@ -43,7 +43,7 @@ report = run(f"""
 assert f" {'r.' * depth}n = 0x02," in report and "x: 100 values as declared" in report
 
 # Each record holds the next one twice, so there are 2^31 ways down to the visible field.
-halves = "".join(f"record R{index} {{ a: R{index + 1}; b: R{index + 1}; }}\n" for index in range(31))
+halves = "".join(f"record R{at} {{ a: R{at + 1}; b: R{at + 1}; }}\n" for at in range(31))
 report = run(f"""
     set budget = 0; record Dma visible {{ all: R0; }} {halves} record R31 {{ n: u8; }}
     instance x: R11;

@@ -10,7 +10,7 @@ import report
 
 
 def follow(record, write):
-    """Returns the record that declares a write's field, the field, and each place of that record."""
+    """Returns the record that declares a write's field, the field, and that record's offsets."""
     starts = [0]
     for name, indexes in write.steps:
         field = next(field for field in record.fields if field.name == name)
@@ -61,7 +61,7 @@ def replay(declared, printed, addresses):
 
 
 def check_loaded(instance, write, addresses):
-    """What a pointer is said to load as is what was declared, with self as the field's own record."""
+    """A pointer is said to load as what was declared, with self as the field's own record."""
     _, field, starts = follow(instance.record, write)
     own = addresses[instance.name]
     for slot in instance.slots:
@@ -79,7 +79,8 @@ def check_sharing(writes):
             by_span.setdefault(steps[0][1], []).append((steps[1:], stored))
     for by_span in by_field.values():
         for (span, inner), (next_span, next_inner) in itertools.pairwise(by_span.items()):
-            assert span.stop < next_span.start or span.stop == next_span.start and inner != next_inner
+            assert span.stop <= next_span.start
+            assert span.stop < next_span.start or inner != next_inner
         for inner in by_span.values():
             check_sharing(inner)
 
