@@ -1,17 +1,20 @@
 # Notes
 
 ## Open questions about the spec
-- **Does "however spelled" reach declarations with no nesting?** With `p: ptr = &x`, the instance `x { p = &self; }` has always had a write, and such declarations have to give the same answers as before. So it keeps that write if no record in the file holds another, and otherwise needs none.
+- **May a const instance keep a pointer field from changing?** A changed pointer is stored as its distance from the default. If that depends on an address, only the startup's code can write it, and nothing may write to a const instance. So such a field is left alone in every instance, and the plan is the best of those that remain.
+- **May the elements of a const array be stored differently from each other?** With a default of `&self`, `ring[3]: Link const { next = &ring; }` would hold another number in each element. The report has one list for all of them, so that field is left alone too.
 
 ## Rules that must always hold
 1. Every value that I can put in a field comes back exactly, including null, a NaN and the ends of a range.
-2. Zeroed memory plus the listed startup writes is exactly the initial state that I declared, wherever the linker puts things.
+2. Zeroed memory plus the listed startup writes is exactly the initial state that I declared, and a const instance holds exactly its declared values, wherever the linker puts things.
 3. A field that I marked as visible keeps its encoding and its place, and so does everything inside it. So does a plain field that a declared pointer names.
 4. A field whose storage changes holds its default as zero bytes.
 5. The extra work never goes over my budget.
 6. The plan never takes more flash than I use today, counting the code that it adds.
-7. Code can read and write through the pointer that a getter returns, however it's optimized.
+7. Code can read and write through the pointer that a getter returns, however it's optimized. One into a const instance is only for reading.
 8. One set of accessors works on a record wherever it sits: alone, in an array or inside another. After startup they give the values that I declared.
+9. Nothing ever writes to a const instance, not even at startup.
+10. A const instance's whole size counts in both totals, even if it's all zero.
 
 ## Other rules
 - The budget limits the total of extra cycles, over whatever period the access counts cover.
@@ -21,6 +24,8 @@
 - Of the plans that save the most flash, the one with the fewest extra cycles is chosen.
 - If an initial copy and startup writes take the same flash, the instance keeps its copy.
 - A changed pointer whose stored value depends on an address is written by the startup's code, even in an instance that keeps its copy.
+- A field that a const instance keeps from changing names the first such instance in the report, unless it has another reason that no budget would remove.
+- In an instance with one element, `self` and its own name are one address. A value that's the default counts as the default by either spelling. In a const instance, any pointer into itself is listed with the default's spelling, and doesn't keep its field from changing if the default points into it too.
 - A budget has to be given, in the file or by `--budget`.
 - Comments are C's. A line ends with LF, CR LF or CR.
 - Names can be used before they're declared. Choices, records, instances and externs share one set of names, in which `self`, the built-in types and anything that starts with `az_` are reserved.
@@ -33,5 +38,5 @@
 - Neighboring elements of an inner array share a plain field's writes only if all of that field's writes in them read the same. A list is made into runs or a table first, as it would be in one element.
 - The report lists each record once, in the order declared, and each instance's writes by their first offset. There `self` is always the record that declares the field, so `self - 8` can occur.
 - A field that's visible only from outside names the first field in the file that holds it and is marked, or whose record is. The report's last line counts each visible plain field once.
-- The instances have to fit in 64 KiB if pointers have 2 bytes, and otherwise in 4 GiB. A count is at most 2^56, `sites` has 32 bits, and a cost has 16.
+- The instances, const ones included, have to fit in 64 KiB if pointers have 2 bytes, and otherwise in 4 GiB. A count is at most 2^56, `sites` has 32 bits, and a cost has 16.
 - In the header, a changed field is renamed to `NAME_stored`, so that code which skips its accessors doesn't compile. If the record declares that name too, underscores are added until it's new. A visible plain field is `volatile`. A record-typed one isn't, so that its record's accessors take it, and it has no accessors of its own. An option is an enum constant if it fits in a 16-bit `int`, and otherwise a macro.
