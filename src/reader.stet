@@ -20,7 +20,6 @@ type Reader {
   firmware: Firmware = Firmware {},
   names: Map<Text, Meaning> = Map(),
   field_indexes: List<Map<Text, Size>> = [],
-  has_nesting: Bool = false,
 }
 
 type Meaning = choice(Size) | record(Size) | instance(Size) | extern(Size)
@@ -199,10 +198,7 @@ fn Reader.add_record(
 
     indexes[field.name.text] = fields.size
     (kind, width) = @field_type(field.kind.name)
-    if kind is :record(_) {
-      refuse_default_or_counts(field)
-      @has_nesting = true
-    }
+    if kind is :record(_) { refuse_default_or_counts(field) }
 
     item_size = if kind is :record(inner) { @firmware.records[inner].size } else { width.bytes }
     if width.bytes > widest.bytes { widest = width }

@@ -159,12 +159,20 @@ test "a changed field that's given its default needs no write, however that's sp
     == []
 }
 
-test "with no nesting, self is still written where the default names the instance" {
+test "with no nesting too, self is the default where that names the instance" {
   expect writes_in("""
     record R \{ next: ptr = &x reads 0 writes 0 sites 0; buffer: u8[64]; }
     instance x: R \{ next = &self; } instance y: R;
     """)
-    == ["+0    next = 0x00000000 + self - &x, which loads as self"]
+    == []
+}
+
+test "self is still written where the default names another place in the instance" {
+  expect writes_in("""
+    record R \{ next: ptr = &x reads 0 writes 0 sites 0; buffer: u8[64]; }
+    instance x: R \{ next = &self.buffer; } instance y: R;
+    """)
+    == ["+0    next = 0x00000004 + self - &x, which loads as self + 4"]
 }
 
 test "a pointer to the instance is listed from each inner record, and the writes by offset" {

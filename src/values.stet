@@ -114,9 +114,8 @@ fn Reader.instance_value(self, index: Size, field: Field, literal: Literal) -> V
     return Value { base: :own, bits: value.bits }
   }
 
-  // Declarations with no nesting keep the write that they've always had for this.
   by_name = Value { base: :symbol(index), bits: value.bits }
-  if @has_nesting and value.base is :own and field.default == by_name { return by_name }
+  if value.base is :own and field.default == by_name { return by_name }
   value
 }
 
