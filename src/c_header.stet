@@ -222,7 +222,8 @@ fn routes(firmware: Firmware, element: Str, write: Write) -> List<Route> {
 }
 
 fn variable(firmware: Firmware, instance: Instance) -> Text {
-  "{firmware.records[instance.record].name} {instance.name}{brackets(instance.length)}"
+  qualifier = if instance.is_const { "const " } else { "" }
+  "{qualifier}{firmware.records[instance.record].name} {instance.name}{brackets(instance.length)}"
 }
 
 fn add_definition(
@@ -233,8 +234,14 @@ fn add_definition(
   startup: Startup,
 ) {
   if not startup.is_copied { return out.add("{variable(firmware, instance)};\n") }
-  out.add("{variable(firmware, instance)} = \{\n")
   writes = startup.writes_in_copy()
+
+  // C11 has no empty braces, and with no initializer a const instance could be put in RAM.
+  if instance.is_const and writes.is_empty() {
+    return out.add("{variable(firmware, instance)} = \{0};\n")
+  }
+
+  out.add("{variable(firmware, instance)} = \{\n")
   for at in 0..instance.element_count() {
     element = if instance.length is none { "" } else { "[{at}]" }
     for write in writes {

@@ -168,3 +168,28 @@ test "the startup and a copy both reach inner records, each of which is its own 
     }
     """)
 }
+
+test "a const instance is declared and defined const, and the startup leaves it alone" {
+  firmware = reader.read("""
+    record R \{ a: u8 = 1 reads 1 writes 0 sites 1; p: ptr; buffer: u8[64]; }
+    instance presets[2]: R const \{ a = 3; p = &blank; } instance blank: R const;
+    instance live: R \{ p = &presets[1]; }
+    """)
+
+  header = generate(firmware, Plan(firmware, [[true, false, false]]))
+  expect header.contains("extern const R presets[2];\nextern const R blank;\nextern R live;\n")
+  expect header.contains("""
+    const R presets[2] = \{
+      [0].a_stored = 0x02u,
+      [0].p = (char *)&blank + 0,
+      [1].a_stored = 0x02u,
+      [1].p = (char *)&blank + 0,
+    };
+    const R blank = \{0};
+    R live;
+
+    void allzero_startup(void) \{
+      live.p = (char *)&presets + 72;
+    }
+    """)
+}

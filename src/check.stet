@@ -10,6 +10,7 @@ import ./startup { Span, Write }
 pub type Fault =
   | wrong_value(instance: Text, field: Text)
   | stray_write(instance: Text, field: Text)
+  | const_written(instance: Text)
   | misplaced_field(record: Text, field: Text)
   | visible_field_changed(record: Text, field: Text)
   | over_budget
@@ -51,7 +52,9 @@ pub fn verify(firmware: Firmware, plan: Plan, budget: Size) -> List<Int> fails F
     record = firmware.records[instance.record]
 
     // These are the two lists that the header carries out, in the order that they take effect.
-    writes = plan.startups[at].writes_in_copy() + plan.startups[at].writes_in_code()
+    (in_copy, in_code) = (plan.startups[at].writes_in_copy(), plan.startups[at].writes_in_code())
+    if instance.is_const and not in_code.is_empty() { fail :const_written(instance.name) }
+    writes = in_copy + in_code
     replay = Replay { firmware, rules: plan.rules, instance: instance.name }
     var memory = List.filled(record.size, u8(0)), compared = 0
     for element in 0..instance.element_count() {

@@ -102,3 +102,13 @@ test "every inner value is compared, and a write to too few or too many elements
   plan.startups[0].writes[0].within[0].count = 4
   expect verify(firmware, plan, 0) fails :stray_write("pool", "links")
 }
+
+test "a const instance's values are compared, and a write to it by code is found" {
+  firmware = reader.read("record R \{ a: u8 = 1; b: u8[99]; } instance x[2]: R const;")
+  var plan = Plan(firmware, [[false, false]])
+  expect verify(firmware, plan, 0) == [200]
+  plan.startups[0].is_copied = false
+  expect verify(firmware, plan, 0) fails :const_written("x")
+  plan.startups[0].writes.clear()
+  expect verify(firmware, plan, 0) fails :wrong_value("x", "a")
+}

@@ -81,8 +81,8 @@ pub fn Initial.item(self, index: Size) -> Value {
 }
 
 // A variable, with a value for each of its record's fields. If it's an array of records, each
-// element starts with the same values.
-pub data Instance { name: Text, record: Size, length: Size?, values: List<Initial> }
+// element starts with the same values. A const one stays in flash, and is only ever read.
+pub data Instance { name: Text, record: Size, length: Size?, is_const: Bool, values: List<Initial> }
 
 pub fn Instance.element_count(self) -> Size { @length else 1 }
 

@@ -52,15 +52,16 @@ spec fn words(target: Target, field: Field) -> Int {
   max(field.width.bytes / target.pointer_size.bytes, 1)
 }
 
-// Today, an instance takes its whole size unless it's all zero.
+// Today, a const instance takes its whole size, and so does any other unless it's all zero.
 pub spec fn flash_today(firmware: Firmware) -> Int {
   firmware.instances.sum(instance => instance_today(firmware, instance))
 }
 
 pub spec fn instance_today(firmware: Firmware, instance: Instance) -> Int {
   record = firmware.records.get(instance.record) else return 0
-  if is_all_zero(firmware.records, instance.record, instance.values) { return 0 }
-  record.size * (instance.length else 1)
+  size = record.size * (instance.length else 1)
+  if instance.is_const { return size }
+  if is_all_zero(firmware.records, instance.record, instance.values) { 0 } else { size }
 }
 
 pub spec fn is_all_zero(records: [Record], record: Size, values: [Initial]) -> Bool {

@@ -247,6 +247,7 @@ fn Reader.add_instances(edit self, instances: [syntax.Instance]) {
       name: name.text,
       record,
       length: declared.variable.index,
+      is_const: declared.is_const,
       values: [],
     })
   }

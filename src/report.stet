@@ -131,11 +131,7 @@ fn rule_text(firmware: Firmware, field: Field, rule: Rule) -> Text {
 }
 
 fn add_startup(edit out: Text, firmware: Firmware, instance: Instance, startup: Startup) {
-  out.add("{title(instance)}: ")
-  if startup.writes.is_empty() { return out.add("nothing to write\n") }
-  out.add(if startup.is_copied { "an initial copy is smallest, at " } else { "" })
-  out.add("{startup.flash.with_noun("byte")} of flash")
-  out.add(if instance.length is none { "\n" } else { ", to write in each element\n" })
+  out.add("{title(instance)}: {startup_summary(instance, startup)}\n")
   for write in startup.writes {
     field = firmware.field(write.field)
     out.add("  +{"{write.offset(firmware)}".pad_end(4)} ")
@@ -160,6 +156,14 @@ fn add_startup(edit out: Text, firmware: Firmware, instance: Instance, startup: 
   }
 }
 
+fn startup_summary(instance: Instance, startup: Startup) -> Text {
+  flash = "{startup.flash.with_noun("byte")} of flash"
+  if instance.is_const { return "constant, at {flash}" }
+  if startup.writes.is_empty() { return "nothing to write" }
+  opening = if startup.is_copied { "an initial copy is smallest, at " } else { "" }
+  "{opening}{flash}{if instance.length is none { "" } else { ", to write in each element" }}"
+}
+
 fn items_text(field: Field, first: Size, count: Size) -> Text {
   if field.length is none { return field.name }
   if count == 1 { return "{field.name}[{first}]" }
@@ -168,15 +172,20 @@ fn items_text(field: Field, first: Size, count: Size) -> Text {
 
 fn add_cost(edit out: Text, firmware: Firmware, outcome: Outcome, budget: Size) {
   totals = outcome.plan.totals(firmware)
-  var copied = 0
-  for at, startup in outcome.plan.startups {
-    if startup.is_copied { copied += firmware.size_of(firmware.instances[at]) }
+  var constants = 0, copied = 0
+  for at, instance in firmware.instances {
+    if instance.is_const {
+      constants += firmware.size_of(instance)
+    } else if outcome.plan.startups[at].is_copied {
+      copied += firmware.size_of(instance)
+    }
   }
 
-  rows: List<List<Text>> = [
-    ["bytes of flash", "today", "planned"],
-    cost_row("  initial copies", totals.flash_today, copied),
-    cost_row("  startup writes", 0, totals.startup_flash - copied),
+  var rows: List<List<Text>> = [["bytes of flash", "today", "planned"]]
+  if constants > 0 { rows.push(cost_row("  constants", constants, constants)) }
+  rows += [
+    cost_row("  initial copies", totals.flash_today - constants, copied),
+    cost_row("  startup writes", 0, totals.startup_flash - constants - copied),
     cost_row("  code at accesses", 0, totals.code_bytes),
     cost_row("  total", totals.flash_today, totals.flash_planned()),
   ]

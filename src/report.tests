@@ -212,3 +212,27 @@ test "elements don't share if they're apart, or if any of the field's writes dif
   expect writes_in_grid("rows.cells[0].n = 1; rows[2].cells[2].n = 2;")
     == ["rows[0 to 1].cells[0].n", "rows[2].cells[0].n", "rows[2].cells[2].n"]
 }
+
+test "a const instance is listed as a copy is, and has its own row of costs" {
+  expect report_on(
+    """
+      record R \{ a: u8[4]; } instance live: R \{ a = 1; }
+      instance steps[2]: R const \{ a = [1, 2, 3]; } instance blank: R const;
+      """,
+    0,
+  )
+    .contains("""
+      steps[2]: constant, at 8 bytes of flash
+        +0    a[0 to 2] = [0x01, 0x02, 0x03]
+      blank: constant, at 4 bytes of flash
+
+      COST
+
+      bytes of flash      today  planned
+        constants            12       12
+        initial copies        4        4
+        startup writes        0        0
+        code at accesses      0        0
+        total                16       16
+      """)
+}

@@ -56,6 +56,7 @@ pub fn by_group(firmware: Firmware) -> List<Savings> {
   changed = firmware.records.map(record => record.fields.map(field => plan.changed_rule(field)))
   var certain = List<(Size, Share<FieldId>)>(), counts = Map<Share<FieldId>, Int>()
   for instance in firmware.instances {
+    if instance.is_const { continue }  // It takes its whole size in every plan.
     (if_copied, by_zeroing) = instance_savings(firmware, instance, unchanged, changed)
     certain.push((instance.record, if_copied))
     if by_zeroing.least() >= 0 {

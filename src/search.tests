@@ -189,3 +189,9 @@ test "a shared inner record only makes the search sample if the copies depend on
   expect best_plan(linked_records(buffer_size: 64), 5).is_best
   expect not best_plan(linked_records(buffer_size: 4), 5).is_best
 }
+
+test "a const instance gives no reason to change a field, and a changed number none to leave it" {
+  record = "record R \{ a: u32 = 1 reads 1 writes 0 sites 1; buffer: u8[64]; }"
+  expect changed_fields("{record} instance x: R const; instance y[9]: R const;", 9) == []
+  expect changed_fields("{record} instance x: R; instance y[9]: R const \{ a = 0; }", 9) == ["a"]
+}

@@ -184,7 +184,7 @@ pub spec fn Span.meets(self, runs: [Run], at: Int) -> Bool {
 pub fn Write.needs_code(self) -> Bool { @contents is :repeat(_, stored) and stored.is_distance }
 
 // How an instance starts. If that takes less flash, it keeps an initial copy, which then makes all
-// of the writes that don't need code.
+// of the writes that don't need code. A const instance is such a copy, which is read where it lies.
 pub data Startup { is_copied: Bool, writes: List<Write>, flash: Int }
 
 pub fn Startup.is_in_copy(self, write: Write) -> Bool { @is_copied and not write.needs_code() }
@@ -218,20 +218,17 @@ pub fn plan(firmware: Firmware, instance: Instance, rules: [List<Rule>]) -> Star
   writes.sort_by_int(write => write.offset(firmware))
   flash = flash_of(firmware, instance, writes)
   with_copy = firmware.size_of(instance) + flash.if_copied
-  Startup {
-    is_copied: with_copy <= flash.if_zeroed,
-    writes,
-    flash: min(with_copy, flash.if_zeroed),
-  }
+  is_copied = instance.is_const or with_copy <= flash.if_zeroed
+  Startup { is_copied, writes, flash: if is_copied { with_copy } else { flash.if_zeroed } }
 }
 
-// Today, as in C, an instance has a whole initial copy unless it's all zero.
+// Today, as in C, an instance has a whole initial copy unless it's all zero and isn't const.
 pub fn flash_today(firmware: Firmware, instance: Instance) -> Size {
   claim if has_sound_values(firmware.records, instance) {
     result == prices.instance_today(firmware, instance)
   }
 
-  if is_all_zero(firmware.records, instance.record, instance.values) {
+  if not instance.is_const and is_all_zero(firmware.records, instance.record, instance.values) {
     0
   } else {
     firmware.size_of(instance)

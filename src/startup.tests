@@ -81,3 +81,11 @@ test "a write takes one more loop for each inner array that it runs over" {
     == [8 + 16, 24 + 32]
   expect firmware.instances.map(instance => flash_today(firmware, instance)) == [400, 1600]
 }
+
+test "a const instance takes its whole size, today and planned, even if it's all zero" {
+  firmware =
+    reader.read("record R \{ a: u8 = {each(0, 1)}; buffer: u8[99]; } instance x[3]: R const;")
+  startup = plan(firmware, firmware.instances[0], [[:original, :original]])
+  expect flash_today(firmware, firmware.instances[0]) == 300
+  expect startup.flash == 300 and startup.writes_in_code().is_empty()
+}

@@ -20,7 +20,13 @@ pub data Usage { reads: Size, writes: Size, sites: u32 }
 pub data Field { name: Word, kind: Indexed, default: Literal?, is_visible: Bool, usage: Usage? }
 pub data Record { name: Word, is_visible: Bool, fields: List<Field> }
 pub data Choice { name: Word, kind: Word, options: List<(Word, Word?)> }
-pub data Instance { variable: Indexed, record: Word, values: List<(List<Indexed>, Initializer)> }
+
+pub data Instance {
+  variable: Indexed,
+  record: Word,
+  is_const: Bool,
+  values: List<(List<Indexed>, Initializer)>,
+}
 
 pub data File {
   settings: List<(Word, Size)> = [],
@@ -129,7 +135,9 @@ fn parse_usage(edit s: Scanner) -> Usage? {
 fn parse_instance(edit s: Scanner) -> Instance {
   variable = parse_indexed(edit s)
   s.expect_token(":")
-  var instance = Instance { variable, record: parse_name(edit s), values: [] }
+  record = parse_name(edit s)
+  is_const = s.eat_keyword("const", name_bytes)
+  var instance = Instance { variable, record, is_const, values: [] }
   if not s.eat_token("\{") {
     s.expect_token(";")
     return instance

@@ -51,3 +51,21 @@ test "a mistake is reported with its place" {
     == "1:42: a field that's accessed has a site"
   expect mistake_in("set budget = -1;") == "1:14: expected a whole number from 0 to 2^56"
 }
+
+test "const can follow an instance's record, and can still be a name" {
+  file = parse("""
+    record const \{ const: u8; }
+    instance const: const; instance b[2]: const const; instance c: const const\{ const = 1; }
+    """)
+
+  expect file.instances.map(instance => instance.is_const) == [false, true, true]
+}
+
+test "const is refused anywhere else" {
+  expect mistake_in("record R const \{ a: u8; }") == "1:10: expected `\{`"
+  expect mistake_in("record R \{ a: u8 const; }") == "1:18: expected `;`"
+  expect mistake_in("record R \{ a: const u8; }") == "1:21: expected `;`"
+  expect mistake_in("instance x: const R;") == "1:19: expected `;`"
+  expect mistake_in("instance x: R const const;") == "1:21: expected `;`"
+  expect mistake_in("instance x: R constant;") == "1:15: expected `;`"
+}
