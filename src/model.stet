@@ -1,5 +1,5 @@
 // The firmware as it's declared today: its records, their layout and their initial values.
-import ./encoding { Value, Width }
+import ./encoding { Base, Value, Width }
 import ./syntax { Usage }
 
 // What a rule adds for each word of a value: cycles to an access, and bytes of code to a site.
@@ -49,6 +49,8 @@ pub data Field {
   is_visible: Bool,
   visible_in: FieldId? = none,  // The outer field that makes it visible, if it isn't marked itself.
   is_pointed_at: Bool,  // Whether a declared pointer names it, and so gets around its accessors.
+  // The first const instance that would need a write at startup if this pointer were changed.
+  pinned_by: Size? = none,
   usage: Usage?,
 }
 
@@ -78,6 +80,10 @@ pub fn Initial.element(self, index: Size) -> [Initial] {
 
 pub fn Initial.item(self, index: Size) -> Value {
   if index < @leading.size { @leading[index] } else { @rest }
+}
+
+pub fn Initial.is_based_on(self, base: Base) -> Bool {
+  @rest.base == base and @leading.all(value => value.base == base)
 }
 
 // A variable, with a value for each of its record's fields. If it's an array of records, each

@@ -11,6 +11,7 @@ pub table Obstacle | reason: Str {
   already_zero     | "its default is already zero"
   pointed_at       | "a declared pointer points at it"
   uncounted        | "it has no access counts"
+  pinned           | "it would take a write to a const instance"
 }
 
 pub fn obstacle(field: Field) -> Obstacle? {
@@ -18,6 +19,7 @@ pub fn obstacle(field: Field) -> Obstacle? {
   if field.default.is_zero() { return :already_zero }
   if field.is_pointed_at { return :pointed_at }
   if field.usage is none { return :uncounted }
+  if field.pinned_by is not none { return :pinned }
   none
 }
 

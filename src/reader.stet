@@ -1,5 +1,5 @@
 // Turns a file of declarations into Firmware, and refuses one that doesn't make sense.
-part assignments, nesting, values
+part assignments, constants, nesting, values
 
 import graph
 import scan
@@ -65,6 +65,12 @@ fn Reader.add_file(edit self, file: syntax.File) {
     }
 
     @add_values(index, instance, defaults)
+  }
+
+  for index, instance in @firmware.instances {
+    if instance.is_const {
+      pin(edit @firmware.records, instance.record, instance.values, index)
+    }
   }
 }
 

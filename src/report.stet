@@ -105,7 +105,14 @@ fn why_unchanged(firmware: Firmware, field: Field, forgone: Int) -> Text {
     return "visible in {firmware.records[outer.record].name}.{firmware.field(outer).name}"
   }
 
-  if plan.obstacle(field) is some(obstacle) { return obstacle.reason }
+  if plan.obstacle(field) is some(obstacle) {
+    if obstacle is :pinned and field.pinned_by is some(at) {
+      return "{obstacle.reason} ({firmware.instances[at].name})"
+    }
+
+    return obstacle.reason
+  }
+
   if forgone <= 0 { return "changing it alone saves no flash" }
   cycles = plan.overhead(firmware.target, field).cycles
   "saving {forgone.with_noun("byte")} would take {cycles} more cycles"

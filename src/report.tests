@@ -236,3 +236,22 @@ test "a const instance is listed as a copy is, and has its own row of costs" {
         total                16       16
       """)
 }
+
+test "the report names the first const instance that keeps a field from changing, at any depth" {
+  counts = "reads 1 writes 0 sites 1"
+  expect report_on(
+    """
+      record Link \{ next: ptr = &self {counts}; prev: ptr = &self {counts}; spare: ptr = &self; }
+      record Task \{ links: Link[3]; buffer: u8[64]; }
+      instance live: Task \{ links[0].prev = null; } instance plain: Task const;
+      instance first: Task const \{ links[2].next = null; links[0].prev = &self; links.spare = null; }
+      instance second: Link const \{ next = &live; } instance pool[9]: Link;
+      """,
+    9,
+  )
+    .contains("""
+      next   self                   unchanged: it would take a write to a const instance (first)
+        prev   self          2     6  value - self
+        spare  self                   unchanged: it has no access counts
+      """)
+}

@@ -195,3 +195,46 @@ test "a const instance gives no reason to change a field, and a changed number n
   expect changed_fields("{record} instance x: R const; instance y[9]: R const;", 9) == []
   expect changed_fields("{record} instance x: R; instance y[9]: R const \{ a = 0; }", 9) == ["a"]
 }
+
+// Whether a pointer is changed, where that would pay and a const instance gives it a value.
+fn is_changed_beside(default: Str, instance: Str, given: Str) -> Bool {
+  changed_fields(
+    """
+      record R \{ p: ptr[2] = {default} reads 1 writes 0 sites 1; buffer: u8[64]; } extern handler;
+      instance x: R; instance y: R; instance {instance}: R const \{ p = {given}; }
+      """,
+    9,
+  ) == ["p"]
+}
+
+test "a pointer isn't changed if a const instance would need its distance from an address" {
+  (default, given) = each(
+    ("&self", "null"),
+    ("&self", "&x"),
+    ("&self", "[&self, null]"),
+    ("&handler", "null"),
+    ("&handler", "&self"),
+    ("&x", "&y"),
+    ("0x4000", "&handler"),
+  )
+
+  expect not is_changed_beside(default, each("c", "c[2]"), given)
+}
+
+test "a pointer is still changed if a const instance would hold a number" {
+  (default, given) = each(
+    ("&self", "&self.buffer[3]"),
+    ("&self", "[&self.buffer]"),
+    ("&handler", "&handler"),
+    ("&x", "&x.buffer"),
+    ("0x4000", "null"),
+  )
+
+  expect is_changed_beside(default, each("c", "c[2]"), given)
+}
+
+test "a const instance's name and self are one address, unless it has several elements" {
+  (default, given) = each(("&self", "&c.buffer"), ("&c", "&self"), ("&c", "&self.buffer"))
+  expect is_changed_beside(default, each("c", "c[1]"), given)
+  expect not is_changed_beside(default, "c[2]", given)
+}

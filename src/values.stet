@@ -114,8 +114,13 @@ fn Reader.instance_value(self, index: Size, field: Field, literal: Literal) -> V
     return Value { base: :own, bits: value.bits }
   }
 
-  by_name = Value { base: :symbol(index), bits: value.bits }
-  if value.base is :own and field.default == by_name { return by_name }
+  // In a const instance any other offset is respelled too, so that it doesn't pin the field.
+  if value.base is :own
+      and field.default.base == :symbol(index)
+      and (instance.is_const or value.bits == field.default.bits) {
+    return Value { base: :symbol(index), bits: value.bits }
+  }
+
   value
 }
 
