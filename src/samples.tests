@@ -107,6 +107,17 @@ pub fn nested(seed: u32, records: Size, max_instances: Size) -> Text {
   text
 }
 
+// Makes about a third of the instances const, in any of the declarations above.
+pub fn with_constants(declarations: Str, seed: u32) -> Text {
+  var rng = random.new(seed), text = ""
+  for line in declarations.lines() {
+    is_const = line.starts_with("instance ") and rng.below(3) == 0
+    text.add("{if is_const { line.replace(" \{", " const \{") } else { Text(line) }}\n")
+  }
+
+  text
+}
+
 fn counts(edit rng: Rng) -> Text { "reads {rng.below(30)} writes 0 sites {1 + rng.below(3)}" }
 
 // Returns the steps to a record inside this one, or none. `held` has the records that each holds.

@@ -71,8 +71,13 @@ test "the largest counts and costs don't overflow" {
 }
 
 // The plain version: builds the plan for every set of fields, and returns the least flash within
-// the budget, with the fewest cycles that give it.
-fn plain_best(firmware: Firmware, budget: Size) -> (Int, i128) {
+// the budget, with the fewest cycles that give it. It ignores which fields the reader pinned, and
+// throws out each plan that writes to a const instance.
+fn plain_best(take firmware: Firmware, budget: Size) -> (Int, i128) {
+  for edit record in firmware.records {
+    for edit field in record.fields { field.pinned_by = none }
+  }
+
   var results = List<(Int, i128)>()
   for set in 0
       ..1 << firmware.records.sum(record => record.fields.count(field => field.is_plain())) {
@@ -85,11 +90,21 @@ fn plain_best(firmware: Firmware, budget: Size) -> (Int, i128) {
       }
     }
 
-    totals = Plan(firmware, changes).totals(firmware)
+    tried = Plan(firmware, changes)
+    if writes_to_a_constant(firmware, tried) { continue }
+    totals = tried.totals(firmware)
     if totals.cycles <= budget { results.push((totals.flash_planned(), totals.cycles)) }
   }
 
   results.min() else panic("changing nothing fits")
+}
+
+fn writes_to_a_constant(firmware: Firmware, tried: Plan) -> Bool {
+  for at, instance in firmware.instances {
+    if instance.is_const and not tried.startups[at].writes_in_code().is_empty() { return true }
+  }
+
+  false
 }
 
 test "no other set of changes does better" (seed: u32, budget: u8, is_one_record: Bool) {
@@ -112,6 +127,26 @@ test "no other set of changes does better where records hold records" (seed: u32
   firmware = reader.read(samples.nested(seed, 3, max_instances: 5))
   outcome = best_plan(firmware, budget)
   totals = outcome.plan.totals(firmware)
+  expect outcome.is_best
+  expect (totals.flash_planned(), totals.cycles) == plain_best(firmware, budget)
+}
+
+test "no other set of changes does better where some instances are const" (
+  seed: u32,
+  budget: u8,
+  is_nested: Bool,
+) {
+  set_time_limit(120s)
+  declarations = if is_nested {
+    samples.nested(seed, 3, max_instances: 5)
+  } else {
+    samples.declarations(seed, 2, max_fields: 4, max_instances: 6)
+  }
+
+  firmware = reader.read(samples.with_constants(declarations, seed))
+  outcome = best_plan(firmware, budget)
+  totals = outcome.plan.totals(firmware)
+  _ = check.verify(firmware, outcome.plan, budget)
   expect outcome.is_best
   expect (totals.flash_planned(), totals.cycles) == plain_best(firmware, budget)
 }

@@ -159,9 +159,10 @@ def patterns(rng, slots, depth=0):
             yield f"{step_text(field, index)}.{rest}", found
 
 
-def make_instance(rng, name, record):
+def make_instance(rng, name, record, is_const):
     instance = Item(name=name, record=record, length=rng.choice([None, None, 1, 3]))
-    instance.text = f"instance {name}{brackets(instance.length)}: {record.name} {{"
+    instance.is_const, mark = is_const, " const" * is_const
+    instance.text = f"instance {name}{brackets(instance.length)}: {record.name}{mark} {{"
     instance.slots, by_field = list(slots_of(record)), {}
     for slot in instance.slots:
         names = (*(field.name for field, _ in slot.steps), slot.field.name)
@@ -190,7 +191,7 @@ def choice_text(name, kind, codes):
     return f"choice {name}: {kind} {{ {options} }}\n"
 
 
-def generate(rng, pointer_size, record_count=3, max_align=None, is_nested=False):
+def generate(rng, pointer_size, record_count=3, max_align=None, is_nested=False, has_const=False):
     settings = {
         "pointer_size": pointer_size,
         "max_align": max_align or rng.choice([1, 2, 4, 8]),
@@ -201,7 +202,7 @@ def generate(rng, pointer_size, record_count=3, max_align=None, is_nested=False)
     for index in range(record_count):
         records.append(make_record(rng, f"R{index}", settings, records, is_nested))
     instances = [
-        make_instance(rng, f"{record.name}_{index}", record)
+        make_instance(rng, f"{record.name}_{index}", record, has_const and rng.random() < 0.3)
         for record in records
         for index in range(rng.randint(1, 5))
     ]

@@ -27,9 +27,16 @@ static void expect(bool holds, const char *name, const char *problem) {
   _exit(1);
 }
 
+// gcc can see the pointers in a const instance, and takes a function's address to be even. So it
+// would call one unequal to an odd address without looking, though the linker put it there.
+static uint64_t at_run_time(uint64_t bits) {
+  volatile uint64_t hidden = bits;
+  return hidden;
+}
+
 // The machine is little-endian, so a value's bytes are the first ones of a uint64_t.
 #define BITS(e) \
-  ({ __auto_type v = (e); uint64_t n = 0; __builtin_memcpy(&n, &v, sizeof v); n; })
+  ({ __auto_type v = (e); uint64_t n = 0; __builtin_memcpy(&n, &v, sizeof v); at_run_time(n); })
 #define AS(like, e) \
   ({ uint64_t n = (e); __typeof__(like) v; __builtin_memcpy(&v, &n, sizeof v); v; })
 

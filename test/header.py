@@ -37,7 +37,9 @@ def place(rng, declared):
         offset = end + -end % 32 + 32 * rng.randrange(16)
         end = offset + instance.record.size * (instance.length or 1)
         addresses[instance.name] = start + offset
-        lines.append(f". = {offset}; *(.bss.{instance.name} .data.{instance.name})")
+        sections = ["rodata"] if instance.is_const else ["bss", "data"]
+        names = " ".join(f".{section}.{instance.name}" for section in sections)
+        lines.append(f". = {offset}; *({names})")
     script = f"SECTIONS {{ .instances {start} : {{ {' '.join(lines)} }} }} INSERT AFTER .bss;"
     return addresses, f"handler = {addresses['handler']}; {script}"
 
@@ -103,12 +105,17 @@ def option_checks():
 def checks(declared, printed, addresses):
     items, before, after, tries = [], [], [], []
     for instance in declared.instances:
-        if not printed.startups[instance.name].is_copied:
+        if instance.is_const:
+            # It's only at this address if the compiler made it read-only data.
+            is_placed = f"(uintptr_t)&{instance.name} == {addresses[instance.name]}ull"
+            before.append(f'expect({is_placed}, "{instance.name}", " is in RAM\\n");')
+            before += initial_state_checks(instance, printed.rules, addresses)
+        elif not printed.startups[instance.name].is_copied:
             size = instance.record.size * (instance.length or 1)
             before.append(expect_bytes(instance.name, bytes(size)))
         after += initial_state_checks(instance, printed.rules, addresses)
     for instance in declared.instances:
-        if not instance.name.endswith("_0"):
+        if instance.is_const or not instance.name.endswith("_0"):
             continue
         # Each plain field is tried in the last place where this record has it.
         for slot in {id(slot.field): slot for slot in instance.slots}.values():
@@ -131,13 +138,13 @@ def expect_reported_code(header, printed):
         (name, [field for field, _ in write.steps])
         for name, startup in printed.startups.items()
         for write in startup.writes
-        if write.is_after_copy or not startup.is_copied
+        if not startup.is_const and (write.is_after_copy or not startup.is_copied)
     ]
 
 
-def try_header(seed, pointer_size, max_align, optimization, is_nested):
+def try_header(seed, pointer_size, max_align, optimization, is_nested, has_const):
     rng, name = random.Random(seed), f"pointer{pointer_size}-align{max_align}{optimization}-{seed}"
-    declared = firmware.generate(rng, pointer_size, 12, max_align, is_nested)
+    declared = firmware.generate(rng, pointer_size, 12, max_align, is_nested, has_const)
     printed, header = report.read(declared), declared.run("--header")
     expect_reported_code(header, printed)
     addresses, script = place(rng, declared)
@@ -167,6 +174,7 @@ with open("libc/math.h", "w") as file:
     file.write('#define INFINITY __builtin_inff()\n#define NAN __builtin_nanf("")\n')
 
 settings = list(itertools.product([2, 4, 8], [1, 2, 4, 8], ["-O0", "-O2"]))
-targets = [(*each, is_nested) for is_nested in [False, True] for each in settings]
+targets = [(*each, is_nested, False) for is_nested in [False, True] for each in settings]
+targets += [(*each, at % 3 > 0, True) for at, each in enumerate(settings)]
 with ThreadPoolExecutor(4) as pool:
     list(pool.map(lambda case: try_header(case[0], *case[1]), enumerate(targets)))

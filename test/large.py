@@ -7,8 +7,9 @@ import subprocess
 import firmware
 
 
-def run(text):
-    return subprocess.check_output([os.environ["PROGRAM"]], input=text, text=True, timeout=120)
+def run(text, *options):
+    command = [os.environ["PROGRAM"], *options]
+    return subprocess.check_output(command, input=text, text=True, timeout=120)
 
 
 assert "\nPassed" in firmware.generate(random.Random(0), 4, record_count=5000).run()
@@ -33,12 +34,24 @@ assert "image: nothing to write" in report and "268,435,456 values as declared" 
 
 assert "\nPassed" in firmware.generate(random.Random(0), 4, record_count=2000, is_nested=True).run()
 
+declared = firmware.generate(random.Random(0), 4, record_count=2000, is_nested=True, has_const=True)
+assert "\nPassed" in declared.run() and "\nconst R" in declared.run("--header")
+
+# A const instance's contents are all in the header, unless they're zero.
+flash = """
+    set budget = 0;
+    record Page { bytes: u8[0x1000] = 0xff; } record Blank { byte: u8; }
+    instance pages[0x100]: Page const; instance blank[0x100_0000]: Blank const;
+"""
+assert "pages[256]: constant, at 1,048,576 bytes of flash" in run(flash)
+assert run(flash, "--header").count("] = 255u,") == 0x10_0000
+
 # The outermost record is declared first, and a path goes all the way down.
 depth = 20_000
 chain = "".join(f"record R{index} {{ r: R{index + 1}; }}\n" for index in range(depth))
 report = run(f"""
     set budget = 0; {chain} record R{depth} {{ n: u8; buffer: u8[99]; }}
-    instance x: R0 {{ {"r." * depth}n = 2; }}
+    instance x: R0 {{ {"r." * depth}n = 2; }} instance fixed: R0 const;
 """)
 assert f" {'r.' * depth}n = 0x02," in report and "x: 100 values as declared" in report
 

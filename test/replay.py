@@ -54,6 +54,7 @@ def replay(declared, printed, addresses):
         assert offsets == sorted(offsets), instance.name
         for write in startup.writes:
             is_in_code = needs_code(instance, write, printed.rules)
+            assert not (instance.is_const and is_in_code), write
             assert write.is_after_copy == (startup.is_copied and is_in_code), write
             if write.loaded and re.search("&|self", write.loaded):
                 check_loaded(instance, write, addresses)
@@ -108,6 +109,27 @@ def check_targets(declared, printed):
             assert not pointers, f"{record.name}.{field.name} is changed under {pointers[0]}"
 
 
+def moves_with_the_linker(instance, slot):
+    """Whether an item's distance from its default isn't one number, in every element."""
+    same = {instance.name: "self"} if (instance.length or 1) == 1 else {}
+    bases = [value.base for value in [slot.field.default, *slot.items]]
+    return len({same.get(base, base) for base in bases}) > 1
+
+
+def check_pins(declared, printed):
+    """A field is only said to be kept by a const instance if that's the first one to need it."""
+    first = {}
+    for instance in declared.instances:
+        for slot in instance.slots:
+            if instance.is_const and moves_with_the_linker(instance, slot):
+                first.setdefault((slot.record.name, slot.field.name), instance.name)
+    for record, rules in printed.rules.items():
+        for field, rule in rules.items():
+            if not rule.is_changed and rule.pinned_by:
+                assert rule.pinned_by == first[record, field], (record, field)
+                pinning.add(rule.pinned_by)
+
+
 def words(settings, field):
     return max(1, field.width // settings["pointer_size"])
 
@@ -138,14 +160,20 @@ def recount_accesses(declared, printed):
 
 
 def recount_startups(declared, printed):
-    """Returns the flash for today's copies, for the planned ones, and for the startup's code."""
-    today = copies = code = 0
+    """Returns the flash for the constants, today's copies, the planned ones and the code."""
+    constants = today = copies = code = 0
     for instance in declared.instances:
         size = instance.record.size * (instance.length or 1)
+        startup, rules = printed.startups[instance.name], printed.rules
+        assert startup.is_const == instance.is_const, instance.name
+        if instance.is_const:
+            assert startup.flash == size, instance.name
+            constants += size
+            continue
+
         if any(value.bits or value.base for slot in instance.slots for value in slot.items):
             today += size
 
-        startup, rules = printed.startups[instance.name], printed.rules
         costs = [(write_bytes(declared.settings, instance, w), w) for w in startup.writes]
         if_zeroed = sum(cost for cost, _ in costs)
         if_copied = size + sum(cost for cost, write in costs if needs_code(instance, write, rules))
@@ -153,33 +181,36 @@ def recount_startups(declared, printed):
         assert startup.flash == min(if_copied, if_zeroed), instance.name
         copies += size * startup.is_copied
         code += startup.flash - size * startup.is_copied
-    return today, copies, code
+    return constants, today, copies, code
 
 
 def recount(declared, printed):
     cycles, access_code = recount_accesses(declared, printed)
-    today, copies, startup_code = recount_startups(declared, printed)
+    constants, today, copies, startup_code = recount_startups(declared, printed)
     planned, budget = copies + startup_code + access_code, declared.settings["budget"]
     assert cycles <= budget and planned <= today
 
-    table = [today, copies, 0, startup_code, 0, access_code, today, planned]
+    table = [constants, constants] if any(each.is_const for each in declared.instances) else []
+    table += [today, copies, 0, startup_code, 0, access_code]
+    table += [constants + today, constants + planned]
     numbers = [report.number(text) for text in re.findall(r"\d[\d,]*", printed.cost)]
     assert numbers == [*table, today - planned, cycles, budget], printed.cost
 
 
-seen, inner_loops = set(), set()
-for seed in range(400):
+seen, inner_loops, pinning = set(), set(), set()
+for seed in range(600):
     print("seed", seed)
     rng = random.Random(seed)
-    is_nested = seed >= 200
+    is_nested, has_const = 200 <= seed < 500, seed >= 400
     pointer_size, record_count = rng.choice([2, 4, 8]), 6 if is_nested else 3
-    declared = firmware.generate(rng, pointer_size, record_count, is_nested=is_nested)
+    declared = firmware.generate(rng, pointer_size, record_count, None, is_nested, has_const)
     printed = report.read(declared)
     addresses = {name: rng.getrandbits(64) for name in [*printed.startups, "handler"]}
     replay(declared, printed, addresses)
     for record in declared.records:
         check_rules(record, printed.rules[record.name], addresses)
     check_targets(declared, printed)
+    check_pins(declared, printed)
     recount(declared, printed)
     for startup in printed.startups.values():
         seen |= {(startup.is_copied, w.is_after_copy, w.is_table) for w in startup.writes}
@@ -188,3 +219,4 @@ for seed in range(400):
 # Tables and single values, with and without a copy, and a value that's written after one.
 assert len(seen) == 5, seen
 assert inner_loops >= {0, 1, 2, 3}, inner_loops
+assert pinning

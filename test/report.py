@@ -22,7 +22,8 @@ def sections(text, heading):
 def read_rule(row):
     *cells, rule = re.split(r"  +", row.strip())
     if rule.startswith(("unchanged", "see ")):
-        return Item(is_changed=False, stored="value")
+        pinned = re.search(r"a const instance \((\w+)\)", rule)
+        return Item(is_changed=False, stored="value", pinned_by=pinned and pinned[1])
     stored = rule.split(":")[0]
     return Item(is_changed=True, stored=stored, cycles=int(cells[2]), code=int(cells[3]))
 
@@ -51,6 +52,7 @@ def read_write(line):
 def read_startup(heading, lines):
     flash = re.search(r"([\d,]+) bytes? of flash", heading)
     return Item(
+        is_const=heading.startswith("constant, at "),
         is_copied="initial copy" in heading,
         flash=number(flash[1]) if flash else 0,
         writes=[read_write(line) for line in lines],
