@@ -2,6 +2,7 @@
 import ./accessors { Accessors, Step, Type }
 import ./c_names { Member }
 import ./encoding { Base, Stored, Value, Width }
+import ./guarantees
 import ./model { Choice, Field, Firmware, Instance, Record }
 import ./plan { Plan, is_sound }
 import ./spelling { brackets, float_text, hex, signed }
@@ -59,6 +60,10 @@ pub fn generate(firmware: Firmware, plan: Plan) -> Text fails c_names.Clash {
 
   out.add("\nvoid allzero_startup(void) \{\n")
   for at, instance in firmware.instances {
+    prove if instance.is_const { plan.startups[at].writes_in_code().is_empty() } by {
+      guarantees.nothing_writes_to_a_const_instance(firmware, plan, at)
+    }
+
     for write in plan.startups[at].writes_in_code() {
       add_write(edit out, firmware, instance, members[write.field.record][write.field.index], write)
     }
@@ -260,6 +265,8 @@ fn add_definition(
 }
 
 fn add_write(edit out: Text, firmware: Firmware, instance: Instance, member: Member, write: Write) {
+  proved require not instance.is_const
+
   var loops = "", route = Route { element: instance.name }
   if instance.length is some(length) {
     loops.add("for (size_t az_e = 0; az_e < {length}; az_e++) ")

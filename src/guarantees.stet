@@ -6,10 +6,12 @@ import ./c_meaning { Machine, accessors_follow_rule, get, set }
 import ./encoding { Addresses, Rule, Stored, Value, Width }
 import ./model { Field, Firmware, Initial, Record }
 import ./places { Item, Place, is_place, item_at, run_at }
-import ./plan { Plan, is_sound }
+import ./plan { Plan, has_sound_rules, is_sound }
+import ./prices
 import ./startup { Startup, Write, is_right, needs_write, produce_all, stored_item }
 import ./well_formed {
-  are_apart, can_hold, can_start_record, end_of, has_sound_records, is_visible_throughout,
+  are_apart, can_hold, can_start_record, end_of, has_sound_records, is_pinned,
+  is_visible_throughout,
 }
 
 // The header's setter stores any value by the field's rule, and its getter then returns that value.
@@ -238,6 +240,40 @@ pub proof fn every_other_byte_stays_zero(
   }
 
   untouched(records, in_order(plan.startups[at]), addresses, offset)
+}
+
+// The startup's code has no write to a const instance. So all that the rules above say of its bytes
+// is true of its definition alone.
+pub proof fn nothing_writes_to_a_const_instance(firmware: Firmware, plan: Plan, at: Size) {
+  require is_sound(firmware, plan) and at < firmware.instances.size
+
+  spec (instance, startup) = (firmware.instances[at], plan.startups[at])
+
+  require instance.is_const
+
+  claim startup.writes_in_code().is_empty()
+  claim every write in startup.writes { startup.is_in_copy(write) }
+
+  prove every write in startup.writes { not write.needs_code() } by {
+    pinned_needs_no_code(firmware, plan.rules, instance.record, instance.values, write)
+  }
+}
+
+// Whatever it holds, and whatever is changed, a const instance adds just its size to each total.
+pub proof fn a_const_instance_takes_its_whole_size(firmware: Firmware, plan: Plan, at: Size) {
+  require is_sound(firmware, plan) and at < firmware.instances.size
+
+  spec instance = firmware.instances[at]
+
+  require instance.is_const
+
+  spec size = firmware.records[instance.record].size * (instance.length else 1)
+
+  claim prices.instance_today(firmware, instance) == size
+  claim prices.instance_planned(firmware, instance, plan.startups[at]) == size
+  claim plan.startups[at].flash == size
+
+  nothing_writes_to_a_const_instance(firmware, plan, at)
 }
 
 // An initial copy holds only what C11 takes as a constant: a number, or an address in a member

@@ -254,6 +254,32 @@ proof fn distance_or_constant(
   }
 }
 
+proof fn pinned_needs_no_code(
+  firmware: Firmware,
+  rules: [List<Rule>],
+  record: Size,
+  values: [Initial],
+  write: Write,
+) {
+  decreases record
+
+  spec records = firmware.records
+
+  require has_sound_rules(firmware, rules) and can_start_record(records, record, values)
+  require is_pinned(records, record, values) and is_right(write, records, rules, record, values)
+
+  claim not write.needs_code()
+
+  if write.within.last() is some(span) {
+    :record(inner) = records[record].fields[span.field.index].kind else return
+    runs = values[span.field.index].runs
+    at = run_at(runs, span.first) else return
+    pinned_needs_no_code(firmware, rules, inner, runs[at].values.value, write.inside())
+  } else {
+    prove not write.item(0).is_distance
+  }
+}
+
 proof fn has_an_item(records: [Record], record: Size, values: [Initial], place: Place) {
   decreases record
 

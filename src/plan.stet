@@ -130,6 +130,7 @@ pub spec fn is_sound_rule(field: Field, rule: Rule) -> Bool {
     and if rule is not :original {
       not field.is_visible
         and not field.is_pointed_at
+        and field.pinned_by is none
         and rule.store_declared(field.width, field.default).is_zero()
     }
 }
@@ -141,6 +142,7 @@ pub spec fn starts(
   startup: Startup,
 ) -> Bool {
   startup.flash == prices.instance_planned(firmware, instance, startup)
+    and (startup.is_copied or not instance.is_const)
     and produce_all(startup.writes, firmware.records, rules, instance.record, instance.values)
 }
 

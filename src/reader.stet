@@ -1,5 +1,5 @@
 // Turns a file of declarations into Firmware, and refuses one that doesn't make sense.
-part assignments, constants, nesting, values
+part assignments, constants, nesting, pin_lemmas, values
 
 import graph
 import scan
@@ -8,7 +8,8 @@ import ./model { Choice, Field, FieldId, Firmware, Initial, Instance, Kind, Reco
 import ./syntax { Indexed, Literal, Word }
 import ./well_formed {
   are_apart, are_in_order, can_hold, can_start, can_start_record, end_of_runs, holds_earlier,
-  is_visible_throughout, has_sound_records, has_sound_values, is_sound_field, is_well_formed,
+  is_visible_throughout, has_sound_records, has_sound_values, is_pinned, is_pinned_field,
+  is_sound_field, is_well_formed,
 }
 
 type Mistake { at: Size, message: Text }
@@ -67,11 +68,7 @@ fn Reader.add_file(edit self, file: syntax.File) {
     @add_values(index, instance, defaults)
   }
 
-  for index, instance in @firmware.instances {
-    if instance.is_const {
-      pin(edit @firmware.records, instance.record, instance.values, index)
-    }
-  }
+  pin_fields(edit @firmware)
 }
 
 fn Reader.declare(edit self, name: Word, meaning: Meaning) {

@@ -48,7 +48,8 @@ spec fn produce(writes: [Write], field: FieldId, items: [Stored]) -> Bool {
 }
 
 pub spec fn agrees(write: Write, items: [Stored]) -> Bool {
-  write.first + write.count() <= items.size
+  write.count() > 0
+    and write.first + write.count() <= items.size
     and every position in 0..write.count() { write.item(position) == items[write.first + position] }
 }
 
@@ -210,6 +211,7 @@ pub fn plan(firmware: Firmware, instance: Instance, rules: [List<Rule>]) -> Star
   require instance.record < firmware.records.size
 
   claim result.flash == prices.instance_planned(firmware, instance, result)
+  claim if instance.is_const { result.is_copied }
   claim if all_suit(firmware.records, rules) and has_sound_values(firmware.records, instance) {
     produce_all(result.writes, firmware.records, rules, instance.record, instance.values)
   }

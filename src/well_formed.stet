@@ -5,7 +5,32 @@ import ./model { Field, Firmware, Initial, Instance, Record, Run }
 pub spec fn is_well_formed(firmware: Firmware) -> Bool {
   has_sound_records(firmware)
     and is_visible_throughout(firmware.records)
-    and every instance in firmware.instances { has_sound_values(firmware.records, instance) }
+    and every instance in firmware.instances {
+      has_sound_values(firmware.records, instance)
+        and if instance.is_const {
+          is_pinned(firmware.records, instance.record, instance.values)
+        }
+    }
+}
+
+// Each plain field, at any depth, is pinned unless all of its values have its default's base.
+pub spec fn is_pinned(records: [Record], record: Size, values: [Initial]) -> Bool {
+  decreases record
+
+  record < records.size and every at, initial in values {
+    at < records[record].fields.size
+      and if records[record].fields[at].kind is :record(inner) {
+        inner < record and every run in initial.runs { is_pinned(records, inner, run.values.value) }
+      } else {
+        is_pinned_field(records[record].fields[at], initial)
+      }
+  }
+}
+
+pub spec fn is_pinned_field(field: Field, initial: Initial) -> Bool {
+  field.pinned_by is not none
+    or (initial.rest.base == field.default.base
+      and every value in initial.leading { value.base == field.default.base })
 }
 
 pub spec fn has_sound_records(firmware: Firmware) -> Bool {
