@@ -47,6 +47,8 @@ fn pin(edit records: [Record], record: Size, values: [Initial], instance: Size) 
         spec earlier = records
         proof pins_only_help(old records, records, inner, run.values.value)
         pin(edit records, inner, run.values.value, instance)
+
+        // Pinning for this run undoes nothing for the others.
         prove every each in initial.runs { keeps(earlier, records, inner, each.values.value) } by {
           pins_only_help(earlier, records, inner, each.values.value)
         }

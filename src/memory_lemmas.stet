@@ -275,8 +275,6 @@ proof fn pinned_needs_no_code(
     runs = values[span.field.index].runs
     at = run_at(runs, span.first) else return
     pinned_needs_no_code(firmware, rules, inner, runs[at].values.value, write.inside())
-  } else {
-    prove not write.item(0).is_distance
   }
 }
 
