@@ -1,5 +1,91 @@
 # Reviews
 
+## 2027-01-09, at ea50239
+
+Two bugs, both small. The code hasn't changed since the review below, so its two bugs are still open.
+
+### 1. On 32-bit x86, the header can start an `f64` one bit off
+
+    set budget = 0;
+    record Cal { gain: f64 = 0.002877; }
+    instance cal: Cal;
+
+Compile the header with `gcc -m32 -std=c11`, call `allzero_startup()`, and read `Cal_get_gain(&cal)`.
+
+**Right answer:** the bits 0x3f6791819d2391d5, which the report lists and checks. SPEC.md promises
+"precisely the declared initial state". README.md says that the header is C11 and is tested as 32-bit
+x86, and its only warning about the x87 is for a signaling NaN.
+
+**What happened:** the getter returns 0x3f6791819d2391d6, with no warning. Startup writes, initial
+copies and const instances all do it. The same default comes back right if the field is changed, so the
+budget decides the value.
+
+It takes the x87 and strict C. With `-std=gnu11` or `-msse2 -mfpmath=sse` the bits are right. By my
+calculation it affects about 1 in 3,500 numbers with six decimal places, and the same number written by
+hand in C would be off too.
+
+### 2. A record of a few thousand fields with 8 unlike instances takes over a minute
+
+This Python prints the input, which is like a table of parameters with 8 presets:
+
+    print("set budget = 99_000_000; set store_bytes = 7; set number_bytes = 3; record Params {")
+    for i in range(3000):
+        print(f"p{i}: u{8 << i % 4} = 1 reads {1 + i * 37 % 1000} writes 0 sites {1 + i % 3};")
+    print("}")
+    for j in range(8): print(f"instance set{j}: Params {{ p{j} = 2; }}")
+
+**Right answer:** the plan in a few seconds. The budget covers every change, so there's nothing to
+trade off. With a ninth instance the search samples, and takes 0.6 s.
+
+**What happened:** it prints nothing for 77 s, and then gives its plan. The time grows with about the
+square of the fields: 6 s for 1,000 and 33 s for 2,000. With the default costs, 3,000 take 24 s, but
+README.md tells users to measure their own. With costs like those above, a drawn record of 2,000 fields
+took 66 s, whether or not the budget covered every change. Few programs have a record this large.
+
+### For the owner to decide
+
+The review below lists the gap that a sampled search can miss savings. It's wider than it looked there.
+In each of these cases the report does say that it didn't try every set.
+
+- **One shared inner record is enough to start the sampling, which can then save nothing.** I drew 20
+  ordinary records that each hold a `Link`, with at most 6 instances of each. The plan saved 0 bytes,
+  and showed no field as worth changing. Deleting `Link`'s counts, which only takes choices away, saved
+  216. That made the plan better in 9 of 30 such files with a tight budget, and in none with a loose
+  one. This file saves 0 bytes, and 28 without `Link`'s counts:
+
+      set budget = 210;
+      record Link { next: ptr = &self reads 50 writes 0 sites 1; }
+      record A { link: Link;
+        a: u32 = 1 reads 90 writes 0 sites 1; b: u32 = 1 reads 70 writes 0 sites 1;
+        c: u32 = 1 reads 20 writes 0 sites 1; d: u32 = 1 reads 40 writes 0 sites 1; }
+      record B { link: Link;
+        a: u32 = 1 reads 50 writes 0 sites 1; b: u32 = 1 reads 10 writes 0 sites 1;
+        c: u32 = 1 reads 70 writes 0 sites 1; d: u32 = 1 reads 60 writes 0 sites 1;
+        e: u32 = 1 reads 10 writes 0 sites 1; }
+      instance a0: A { c = 2; } instance a1: A { a = 2; } instance a2: A;
+      instance a3: A { d = 2; } instance a4: A { b = 2; }
+      instance b0: B { a = 2; } instance b1: B { b = 2; } instance b2: B { d = 2; }
+      instance b3: B { c = 2; } instance b4: B;
+
+- **A larger budget can save less.** That happened in 4 of 10 drawn files with 5 such records. One saved
+  128 bytes with a budget of 12,000, and 68 with 12,150.
+
+### What else was tried, and was right
+
+- About 20,000 drawn files with nesting, const instances, lists, and costs from 0 to 65,535, against a
+  separate model that tries every set. The totals, the best plan, its cycles and each "saving N bytes
+  would take" all agreed. The model spells pointers as the program does, so it can't see bug 2 below.
+- 1,069 drawn headers, each used from two C files, with link-time optimization, `-fipa-pta`, `-fPIC` or
+  the address and undefined-behavior sanitizers. Starting values and writes through a getter's pointer
+  were right, with no warning from `-Wall -Wextra`.
+- 4,000 files with no const instance, against the program before the last ticket (ea8e76f). Only two
+  differed, both by the ticket's rule for `&self`.
+- 35 odd spellings of a float, and input through a link, a FIFO and `/dev/stdin`.
+- 50,000 instances in a ring, 65,536 inner records set one by one, and 500 records that share an inner
+  one. Each took 3 s or less.
+
+Only gcc 12 was used, for x86-64 and 32-bit x86. README.md's account of the proofs wasn't checked again.
+
 ## 2027-01-09, at b461774
 
 Two bugs. Neither gives a wrong value.
