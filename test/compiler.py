@@ -1,5 +1,6 @@
 """Runs the C compiler for the scripts that test the header."""
 import os
+import platform
 import shutil
 import struct
 import subprocess
@@ -13,6 +14,16 @@ def skip(reason):
     with open(os.environ["SKIP_FILE"], "w") as file:
         file.write(reason)
     sys.exit()
+
+
+def prepare_32_bits():
+    """Returns the flags for a 32-bit x86 program that uses harness.h in place of a C library."""
+    if (platform.system(), platform.machine()) != ("Linux", "x86_64"):
+        skip("this needs x86-64 Linux")
+    os.mkdir("libc")
+    with open("libc/math.h", "w") as file:
+        file.write('#define INFINITY __builtin_inff()\n#define NAN __builtin_nanf("")\n')
+    return "-m32 -malign-double -ffreestanding -nostdlib -static -Ilibc".split()
 
 
 def cc(*arguments, source):

@@ -3,7 +3,6 @@
 with the instances at random addresses. C itself checks the initial state and the accessors."""
 import itertools
 import os
-import platform
 import random
 import re
 import subprocess
@@ -11,12 +10,12 @@ from concurrent.futures import ThreadPoolExecutor
 
 import firmware
 import report
-from compiler import cc, skip
+from compiler import cc, prepare_32_bits
 
 # 32-bit x86 stands in for a Cortex-M. It's kept off the x87, which changes a signaling NaN.
 FLAGS = {
     2: ["-Wno-pointer-to-int-cast", "-Wno-overflow"],  # Both are about with_short_pointers.
-    4: "-m32 -malign-double -mgeneral-regs-only -ffreestanding -nostdlib -static -Ilibc".split(),
+    4: [*prepare_32_bits(), "-mgeneral-regs-only"],
     8: ["-mcmodel=large"],
 }
 MEMORY = {2: 0x2000_0000, 4: 0xA000_0000, 8: 0x1234_0000_0000}
@@ -165,13 +164,6 @@ def try_header(seed, pointer_size, max_align, optimization, is_nested, has_const
     cc(*flags, "-o", name, source=source)
     subprocess.run([f"./{name}"], check=True, timeout=120)
 
-
-if (platform.system(), platform.machine()) != ("Linux", "x86_64"):
-    skip("this needs x86-64 Linux")
-
-os.mkdir("libc")
-with open("libc/math.h", "w") as file:
-    file.write('#define INFINITY __builtin_inff()\n#define NAN __builtin_nanf("")\n')
 
 settings = list(itertools.product([2, 4, 8], [1, 2, 4, 8], ["-O0", "-O2"]))
 targets = [(*each, is_nested, False) for is_nested in [False, True] for each in settings]
