@@ -5,7 +5,7 @@ import ./encoding { Base, Stored, Value, Width }
 import ./guarantees
 import ./model { Choice, Field, Firmware, Instance, Record }
 import ./plan { Plan, is_sound }
-import ./spelling { brackets, float_text, hex, signed }
+import ./spelling { brackets, float_text, hex, hex_float, signed }
 import ./startup { Startup, Write }
 
 const opening = """
@@ -352,12 +352,14 @@ fn signed_literal(bits: u64, width: Width) -> Text {
   if number == Int.min_value() { "INT64_MIN" } else { "{number}" }
 }
 
+// C lets a compiler round a decimal constant twice, or either way. A hexadecimal one needs no
+// rounding, and its suffix keeps a compiler's options from reading it as a narrower type.
 fn float_literal(bits: u64, width: Width) -> Text {
   text = float_text(bits, width)
   match text[..] {
     "inf" => "INFINITY"
     "-inf" => "-INFINITY"
     "nan" => "NAN"
-    else => if width is :four { "{text}f" } else { text }
+    else => "{hex_float(bits, width)}{if width is :four { "f" } else { "L" }} /* {text} */"
   }
 }
