@@ -159,8 +159,10 @@ test "the startup and a copy both reach inner records, each of which is its own 
   expect generate(firmware, Plan(firmware, [[false, true], [false, false], [false]])).contains("""
     Task pool[2];
     Pair pair = \{
-      .links[0].next = (char *)&pair + 0,
-      .links[1].next = (char *)&pair + 8,
+      .links = \{
+        [0].next = (char *)&pair + 0,
+        [1].next = (char *)&pair + 8,
+      },
     };
 
     void allzero_startup(void) \{
@@ -180,10 +182,14 @@ test "a const instance is declared and defined const, and the startup leaves it 
   expect header.contains("extern const R presets[2];\nextern const R blank;\nextern R live;\n")
   expect header.contains("""
     const R presets[2] = \{
-      [0].a_stored = 0x02u,
-      [0].p = (char *)&blank + 0,
-      [1].a_stored = 0x02u,
-      [1].p = (char *)&blank + 0,
+      [0] = \{
+        .a_stored = 0x02u,
+        .p = (char *)&blank + 0,
+      },
+      [1] = \{
+        .a_stored = 0x02u,
+        .p = (char *)&blank + 0,
+      },
     };
     const R blank = \{0};
     R live;
@@ -191,5 +197,27 @@ test "a const instance is declared and defined const, and the startup leaves it 
     void allzero_startup(void) \{
       live.p = (char *)&presets + 72;
     }
+    """)
+}
+
+test "a copy names each array and record once, however its writes are shared or split" {
+  firmware = reader.read("""
+    record Cell \{ a: u8 = 1; ab: u8[3] = 2; } record Row \{ cells: Cell[2]; } record R \{ row: Row; }
+    instance x: R const \{ row.cells[0].ab = [0, 3]; row.cells[1].ab = 0; }
+    """)
+
+  expect generate(firmware, Plan(firmware, [[false, false], [false], [false]])).contains("""
+    const R x = \{
+      .row.cells = \{
+        [0] = \{
+          .a = 1u,
+          .ab = \{
+            [1] = 3u,
+            [2] = 2u,
+          },
+        },
+        [1].a = 1u,
+      },
+    };
     """)
 }
