@@ -32,6 +32,11 @@ const opening = """
 
   """
 
+// gcc's optimizer compares each store with those before it, which takes seconds for a long list.
+// This stops it from looking any further back, and takes no instructions.
+const barrier = "#ifdef __GNUC__\n  __asm__ volatile(\"\" ::: \"memory\");\n#endif\n"
+const writes_between_barriers = 32
+
 pub fn generate(firmware: Firmware, plan: Plan) -> Text fails c_names.Clash {
   proved require is_sound(firmware, plan)
 
@@ -59,12 +64,15 @@ pub fn generate(firmware: Firmware, plan: Plan) -> Text fails c_names.Clash {
   }
 
   out.add("\nvoid allzero_startup(void) \{\n")
+  var write_count = 0
   for at, instance in firmware.instances {
     prove if instance.is_const { plan.startups[at].writes_in_code().is_empty() } by {
       guarantees.nothing_writes_to_a_const_instance(firmware, plan, at)
     }
 
     for write in plan.startups[at].writes_in_code() {
+      if write_count > 0 and write_count % writes_between_barriers == 0 { out.add(barrier) }
+      write_count += 1
       add_write(edit out, firmware, instance, members[write.field.record][write.field.index], write)
     }
   }

@@ -221,3 +221,13 @@ test "a copy names each array and record once, however its writes are shared or 
     };
     """)
 }
+
+test "a long startup is split by barriers, and a short one isn't" {
+  (count, barriers) = each((32, 0), (33, 1), (100, 3))
+  values = List.filled_by(count, at => "cells[{at}].n = {at + 1};").join(" ")
+  firmware = reader.read(
+    "record Cell \{ n: u32; } record R \{ cells: Cell[999]; } instance x: R \{ {values} }"
+  )
+
+  expect generate(firmware, Plan(firmware, [[false], [false]])).count(barrier) == barriers
+}
