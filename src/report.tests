@@ -206,6 +206,31 @@ test "neighboring elements share a field's writes, whatever their other fields h
     == ["rows[0 to 1].spare.p"]
 }
 
+// Returns the writes for a path through two rows of three cells. `THIS` stands for the instance.
+fn writes_in_pool(field: Str, instance: Str, assignment: Str, this: Str) -> List<Text> {
+  writes_in("""
+    record Cell \{ p: ptr[2] {field}; buffer: u8[92]; }
+    record Row \{ cells: Cell[3]; spare: Cell; } record Pool \{ rows: Row[2]; }
+    instance {instance}: Pool \{ {assignment.replace("THIS", this)}; } instance cells[9]: Cell;
+    """)
+}
+
+test "several elements share a pointer into their instance, however it's spelled" {
+  field = each("", "= &self", "= &x", "= &x.rows[1]") + each("", " reads 1 writes 0 sites 1")
+  (path, span) = each(
+    ("rows.cells", "rows[0 to 1].cells[0 to 2]"),
+    ("rows[0].cells", "rows[0].cells[0 to 2]"),
+    ("rows.cells[1]", "rows[0 to 1].cells[1]"),
+    ("rows.spare", "rows[0 to 1].spare"),
+  )
+
+  assignment = "{path}.p = {each("&THIS.rows[0].cells[1]", "[&THIS.rows[0].spare, null]")}"
+  instance = each("x", "x[1]")
+  writes = writes_in_pool(field, instance, assignment, "self")
+  expect writes == writes_in_pool(field, instance, assignment, "x")
+  expect writes.any(line => line.contains(" {span}.p[0") and line.contains("loads as &x + "))
+}
+
 test "elements don't share if they're apart, or if any of the field's writes differs" {
   expect writes_in_grid("rows[0].spare.n = 1; rows[2].spare.n = 1;")
     == ["rows[0].spare.n", "rows[2].spare.n"]

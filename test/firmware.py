@@ -163,7 +163,7 @@ def make_instance(rng, name, record, is_const):
     instance = Item(name=name, record=record, length=rng.choice([None, None, 1, 3]))
     instance.is_const, mark = is_const, " const" * is_const
     instance.text = f"instance {name}{brackets(instance.length)}: {record.name}{mark} {{"
-    instance.slots, by_field = list(slots_of(record)), {}
+    instance.slots, instance.paths, by_field = list(slots_of(record)), [], {}
     for slot in instance.slots:
         names = (*(field.name for field, _ in slot.steps), slot.field.name)
         by_field.setdefault(names, []).append(slot)
@@ -180,6 +180,7 @@ def make_instance(rng, name, record, is_const):
         else:
             listed = [rng.choice(values)] * (field.length or 1)
             instance.text += f" {path} = {listed[0].text};"
+        instance.paths.append((slots, listed))
         for slot in slots:
             slot.items[: len(listed)] = listed
     instance.text += " }\n"

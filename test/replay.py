@@ -86,6 +86,29 @@ def check_sharing(writes):
             check_sharing(inner)
 
 
+def write_to(instance, startup, slot, index):
+    """Returns the write that sets one of a slot's items, if any does."""
+    for write in startup.writes:
+        _, field, starts = follow(instance.record, write)
+        if field is slot.field and slot.start in starts and index in write.steps[-1][1]:
+            return write
+
+
+def check_paths(instance, startup):
+    """What one path gives several inner elements reads the same in them all, so that they share it.
+    Only self can differ, in a const instance or in one with several elements."""
+    if instance.is_const or (instance.length or 1) > 1:
+        return
+    for slots, listed in instance.paths:
+        for index, value in enumerate(listed if len(slots) > 1 else []):
+            writes = [write_to(instance, startup, slot, index) for slot in slots]
+            texts = {write and (write.stored, write.loaded) for write in writes}
+            assert len(texts) == 1, (instance.name, value.text, texts)
+            if value.base in ["self", instance.name] and writes[0] and writes[0].loaded:
+                assert writes[0].loaded.startswith(f"&{instance.name}"), writes[0]
+                spellings.add((value.base == "self", slots[0].field.default.base == "self"))
+
+
 def check_rules(record, rules, addresses):
     for field in record.plain_fields:
         rule = rules[field.name]
@@ -197,7 +220,7 @@ def recount(declared, printed):
     assert numbers == [*table, today - planned, cycles, budget], printed.cost
 
 
-seen, inner_loops, pinning = set(), set(), set()
+seen, inner_loops, pinning, spellings = set(), set(), set(), set()
 for seed in range(600):
     print("seed", seed)
     rng = random.Random(seed)
@@ -209,6 +232,8 @@ for seed in range(600):
     replay(declared, printed, addresses)
     for record in declared.records:
         check_rules(record, printed.rules[record.name], addresses)
+    for instance in declared.instances:
+        check_paths(instance, printed.startups[instance.name])
     check_targets(declared, printed)
     check_pins(declared, printed)
     recount(declared, printed)
@@ -220,3 +245,4 @@ for seed in range(600):
 assert len(seen) == 5, seen
 assert inner_loops >= {0, 1, 2, 3}, inner_loops
 assert pinning
+assert len(spellings) == 4, spellings  # Each of a value's two, with a default of self and without.
