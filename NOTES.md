@@ -25,7 +25,7 @@
 - If an initial copy and startup writes take the same flash, the instance keeps its copy.
 - A changed pointer whose stored value depends on an address is written by the startup's code, even in an instance that keeps its copy.
 - A field that a const instance keeps from changing names the first such instance in the report, unless it has another reason that no budget would remove.
-- In an instance with one element, `self` and its own name are one address. A value that's the default counts as the default by either spelling. In a const instance, any pointer into itself is listed with the default's spelling, and doesn't keep its field from changing if the default points into it too.
+- In an instance with one element, `self` and its own name are one address. A value that's the default counts as the default by either spelling, unless its path reaches several inner elements of an instance that isn't const. Then any pointer into the instance is listed by name, in a list or a changed field too, even if that costs a few bytes. In a const instance, any pointer into itself is listed with the default's spelling, and doesn't keep its field from changing if the default points into it too.
 - A budget has to be given, in the file or by `--budget`.
 - Comments are C's. A line ends with LF, CR LF or CR.
 - Names can be used before they're declared. Choices, records, instances and externs share one set of names, in which `self`, the built-in types and anything that starts with `az_` are reserved.

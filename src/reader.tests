@@ -271,9 +271,13 @@ test "a path sets one element, or every element if it has no index" {
 }
 
 test "in an instance's values self is the whole instance, and in a default it's the inner record" {
-  expect in_timers("timers.link.next = &{each("self", "x")}.timers[1].link;", timer => {
-    timer[1].element(0)[0].rest
-  }) == [16, 0, -16, -32]
+  pointer = "&{each("self", "x")}.timers[1].link"
+  one_by_one = List.filled_by(4, at => "timers[{at}].link.next = {pointer};").join(" ")
+  expect in_timers(one_by_one, timer => timer[1].element(0)[0].rest) == [16, 0, -16, -32]
+
+  // For all of the timers at once, it's an offset from the instance's name.
+  timers = task_with("timers.link.next = {pointer};").instances[0].values[1]
+  expect timers.element(each(0..4))[1].element(0)[0].rest == Value { base: :symbol(0), bits: 24 }
 
   expect in_timers("timers.link.next = &self;", timer => timer[1].element(0)[1].rest)
     == [0, 0, 0, 0]

@@ -179,7 +179,7 @@ test "a pointer to the instance is listed from each inner record, and the writes
   expect writes_in("""
     set pointer_size = 2;
     record Part \{ owner: ptr; n: u16 = 1; } record Whole \{ parts: Part[2]; buffer: u8[64]; }
-    instance x: Whole \{ parts.owner = &self; parts[1].n = 2; }
+    instance x[2]: Whole \{ parts.owner = &self; parts[1].n = 2; }
     """)
     == [
       "+0    parts[0].owner = 0x0000 + self, which loads as self",

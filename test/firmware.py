@@ -159,6 +159,10 @@ def patterns(rng, slots, depth=0):
             yield f"{step_text(field, index)}.{rest}", found
 
 
+def by_name(value, name):
+    return Item(**vars(value) | {"text": value.text.replace("self", name), "base": name})
+
+
 def make_instance(rng, name, record, is_const):
     instance = Item(name=name, record=record, length=rng.choice([None, None, 1, 3]))
     instance.is_const, mark = is_const, " const" * is_const
@@ -174,6 +178,7 @@ def make_instance(rng, name, record, is_const):
             continue
         field = slots[0].field
         values = values_for(field, pointer_path(rng, record) if slots[0].steps else None)
+        values += [by_name(value, name) for value in values if value.base == "self"]
         if field.length and rng.random() < 0.7:
             listed = rng.choices(values, k=rng.randint(1, field.length))
             instance.text += f" {path} = [{', '.join(item.text for item in listed)}];"

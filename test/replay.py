@@ -245,4 +245,4 @@ for seed in range(600):
 assert len(seen) == 5, seen
 assert inner_loops >= {0, 1, 2, 3}, inner_loops
 assert pinning
-assert len(spellings) == 4, spellings  # Each of a value's two, with a default of self and without.
+assert len(spellings) == 4, spellings  # Self and the name, with a default from self and without.
