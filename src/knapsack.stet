@@ -2,12 +2,18 @@
 //
 // A *frontier* is a list of offers in which each takes more cycles and saves more than the one
 // before, so that none is simply worse than another.
+part outlines
 
 pub data Offer { cycles: Size, saved: Int }
 
+const no_offer = Offer { cycles: 0, saved: 0 }
+
+// The price of cycles when there are enough for everything.
+const free_cycles = Offer { cycles: 1, saved: 0 }
+
 // Returns the frontier of all the sets of items that fit the budget.
 pub fn subsets(items: [Offer], budget: Size) -> List<Offer> {
-  var frontier: List<Offer> = [Offer { cycles: 0, saved: 0 }]
+  var frontier: List<Offer> = [no_offer]
   for item in items {
     if item.saved > 0 { frontier = merge(frontier, frontier, item, budget) }
   }
@@ -54,23 +60,25 @@ inline fn add(edit frontier: List<Offer>, offer: Offer) {
 }
 
 // Takes one offer from each group, to save the most within the budget, and then to take the fewest
-// cycles. Each group is a frontier whose first offer takes no cycles.
+// cycles. Each group is a frontier whose first offer takes no cycles. It's quicker if `known` is
+// what some good answer saves.
 //
 // It finds how the best answer divides the budget between two halves of the groups, and then solves
 // each half. That needs only a few frontiers at a time, and no table of every step's choices.
-pub fn choose(groups: [List<Offer>], budget: Size) -> List<Offer> {
+pub fn choose(groups: [List<Offer>], budget: Size, known: Int = Int.min_value()) -> List<Offer> {
   if groups.size <= 1 {
     return groups.map(group => group[group.partition_point(offer => offer.cycles <= budget) - 1])
   }
 
-  bound = greedy_bound(groups, budget) else return groups.map(group => group[group.size - 1])
+  (saved, some(price)) =
+    take_steepest(groups, budget) else return groups.map(group => group[group.size - 1])
+  bound = Bound(groups, price, Offer { cycles: budget, saved: max(saved, known) })
   (left, right) = (groups[..groups.size / 2], groups[groups.size / 2..])
-  (left_budget, right_budget) =
-    best_split(combine(left, budget, bound), combine(right, budget, bound), budget)
-  choose(left, left_budget) + choose(right, right_budget)
+  (first, second) = best_split(combine(left, budget, bound), combine(right, budget, bound), budget)
+  choose(left, first.cycles, first.saved) + choose(right, second.cycles, second.saved)
 }
 
-fn best_split(left: [Offer], right: [Offer], budget: Size) -> (Size, Size) {
+fn best_split(left: [Offer], right: [Offer], budget: Size) -> (Offer, Offer) {
   var best: (Offer, Offer)? = none, end = right.size
   for offer in left {
     while end > 0 and offer.cycles + right[end - 1].cycles > budget { end -= 1 }
@@ -79,8 +87,7 @@ fn best_split(left: [Offer], right: [Offer], budget: Size) -> (Size, Size) {
     if best is not some(other) or rank(pair) > rank(other) { best = pair }
   }
 
-  (first, second) = best else panic("the bound keeps the greedy answer, or a better one")
-  (first.cycles, second.cycles)
+  best else panic("the bound keeps the answer that it came from, or a better one")
 }
 
 fn rank(pair: (Offer, Offer)) -> (Int, Int) {
@@ -89,25 +96,35 @@ fn rank(pair: (Offer, Offer)) -> (Int, Int) {
 
 // Returns the frontier of one offer from each group, without what the bound rules out.
 fn combine(groups: [List<Offer>], budget: Size, bound: Bound) -> List<Offer> {
-  var frontier: List<Offer> = [Offer { cycles: 0, saved: 0 }], least_profit = -bound.slack
+  var frontier: List<Offer> = [no_offer], least_profit = -bound.slack
   for group in groups {
     best = bound.best_profit(group)
-    var next = List<Offer>()
-    for offer in group {
-      if bound.profit(offer) >= best - bound.slack { next = merge(next, frontier, offer, budget) }
-    }
-
+    frontier =
+      sums(frontier, group.filter(offer => bound.profit(offer) >= best - bound.slack), budget)
     least_profit += best
-    next.retain(offer => bound.profit(offer) >= least_profit)
-    frontier = next
+    frontier.retain(offer => bound.profit(offer) >= least_profit)
   }
 
   frontier
 }
 
+// Returns the frontier of one offer from each of two frontiers.
+fn sums(a: [Offer], b: [Offer], budget: Size) -> List<Offer> {
+  (shorter, longer) = if a.size < b.size { (a, b) } else { (b, a) }
+  var frontier = List<Offer>()
+  for offer in shorter { frontier = merge(frontier, longer, offer, budget) }
+  frontier
+}
+
 // With a price on cycles, each group has a most profitable offer. An answer that gives up more than
-// `slack` of that profit can't be as good as the greedy one, which rules out nearly all of them.
-type Bound { price: Offer, slack: i128 }
+// `slack` of that profit can't be as good as a known one, which rules out nearly all of them.
+type Bound { price: Offer, slack: i128 = 0 }
+
+// Returns the bound on answers that are at least as good as `goal`.
+fn Bound.new(groups: [List<Offer>], price: Offer, goal: Offer) -> Bound {
+  bound = Bound { price }
+  Bound { price, slack: groups.sum(group => bound.best_profit(group)) - bound.profit(goal) }
+}
 
 // The result is scaled by `price.cycles`, to keep it whole.
 inline fn Bound.profit(self, offer: Offer) -> i128 {
@@ -118,9 +135,9 @@ fn Bound.best_profit(self, group: [Offer]) -> i128 {
   group.map(offer => @profit(offer)).max() else panic("a group has an offer")
 }
 
-// Takes the steps that save the most for each cycle, and prices cycles by the first step that
-// doesn't fit. Returns none if they all fit.
-fn greedy_bound(groups: [List<Offer>], budget: Size) -> Bound? {
+// Takes the steps that save the most for each cycle. Returns what that saves, and the first step
+// that doesn't fit, which is the best price to put on cycles.
+fn take_steepest(groups: [List<Offer>], budget: Size) -> (Int, Offer?) {
   var steps = List<(Size, Offer)>()
   for index, group in groups {
     for step in convex_steps(group) { steps.push((index, step)) }
@@ -140,10 +157,7 @@ fn greedy_bound(groups: [List<Offer>], budget: Size) -> Bound? {
     }
   }
 
-  var bound = Bound { price: try price, slack: 0 }
-  bound.slack =
-    groups.sum(group => bound.best_profit(group)) - bound.profit(Offer { cycles: budget, saved })
-  bound
+  (saved, price)
 }
 
 // Returns steps that lead from a frontier's first offer to its last, none steeper than the one

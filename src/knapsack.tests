@@ -43,6 +43,7 @@ test "of two answers that save the same, the one with fewer cycles wins" {
 test "the largest numbers don't overflow" {
   items = [offer(1 << 56, 1 << 32), offer(1 << 55, 1 << 31), offer(1 << 55, (1 << 31) + 1)]
   expect best_subset(items, 1 << 56) == [false, true, true]
+  expect choose_among([[Knapsack { base: -1, items }]], 1 << 56) == [offer(1 << 56, 1 << 32)]
 }
 
 test "choose agrees with the plain version" (seed: u32) {
@@ -74,4 +75,39 @@ test "subsets and best_subset agree with the plain version" (pairs: List<(u8, i8
   }
 
   expect total(taken) == expected
+}
+
+fn choose_among(groups: [List<Knapsack>], budget: Size) -> List<Offer> {
+  choose_outlined(groups.map(group => Outline(group, budget)), budget, at => groups[at])
+}
+
+// The plain version solves every knapsack for every number of cycles.
+fn whole_frontier(knapsacks: [Knapsack], budget: Size) -> List<Offer> {
+  var frontier = List<Offer>()
+  for knapsack in knapsacks {
+    frontier = merge(frontier, subsets(knapsack.items, budget), offer(0, knapsack.base), budget)
+  }
+
+  frontier
+}
+
+// As for a record, an item takes the same cycles in each knapsack, and those that start further
+// behind gain more from it. Small numbers make many ties.
+fn drawn_group(edit rng: random.Rng, scale: Size) -> List<Knapsack> {
+  cycles = List.filled_by(rng.below(25), _ => rng.below(scale))
+  List.filled_by(1 + rng.below(5), at => Knapsack {
+    base: -rng.below(1 + at * cycles.size * scale / 2),
+    items: cycles.map(taken => offer(taken, rng.below((at + 1) * scale) - 1)),
+  })
+}
+
+test "outlines give the same answer as whole frontiers, even where there's a tie" (seed: u32) {
+  var rng = random.new(seed)
+  scale = [3, 10, 60][rng.below(3)]
+  groups = List.filled_by(rng.below(6), _ => drawn_group(edit rng, scale))
+  for _ in 0..5 {
+    budget = rng.below(1 + 8 * scale * groups.size)
+    expect choose_among(groups, budget)
+      == choose(groups.map(group => whole_frontier(group, budget)), budget)
+  }
 }

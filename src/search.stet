@@ -1,5 +1,5 @@
 // Chooses which fields to change. All of the records share one budget.
-import ./knapsack { Offer }
+import ./knapsack { Knapsack, Offer, Outline }
 import ./model { Firmware }
 import ./plan { Plan }
 import ./savings { Saving, Savings }
@@ -18,7 +18,8 @@ pub fn best_plan(firmware: Firmware, budget: Size) -> Outcome {
   claim if is_well_formed(firmware) { plan.is_sound(firmware, result.plan) }
 
   groups = savings.by_group(firmware)
-  chosen = knapsack.choose(groups.map(group => offers(group, budget)), budget)
+  outlines = groups.map(group => Outline(knapsacks(group, budget), budget))
+  chosen = knapsack.choose_outlined(outlines, budget, at => knapsacks(groups[at], budget))
 
   var changes = firmware.records.map(record => List.filled(record.fields.size, false))
   var forgone = firmware.records.map(record => List.filled(record.fields.size, 0))
@@ -38,21 +39,12 @@ pub fn best_plan(firmware: Firmware, budget: Size) -> Outcome {
   Outcome { plan: Plan(firmware, changes), is_best, forgone }
 }
 
-// Returns the frontier of what a group can save for each number of cycles.
-fn offers(group: Savings, budget: Size) -> List<Offer> {
-  var frontier = List<Offer>()
-  for saving in group.alternatives() {
-    subsets = knapsack.subsets(items(group, saving, budget), budget)
-    frontier = knapsack.merge(frontier, subsets, Offer { cycles: 0, saved: saving.base }, budget)
-  }
-
-  frontier
-}
-
 // Returns the changes behind one of a group's offers.
 fn changes_for(group: Savings, offer: Offer) -> List<Bool> {
   for saving in group.alternatives() {
-    changes = knapsack.best_subset(items(group, saving, offer.cycles), offer.cycles)
+    alternative = knapsack_for(group, saving, offer.cycles)
+    if alternative.most_saved(offer.cycles) < offer.saved { continue }
+    changes = knapsack.best_subset(alternative.items, offer.cycles)
     if saving.with_changes(changes) == offer.saved { return changes }
   }
 
@@ -73,11 +65,17 @@ fn add_missed_changes(group: Savings, edit changes: [Bool], edit spare_cycles: I
   }
 }
 
+fn knapsacks(group: Savings, budget: Size) -> List<Knapsack> {
+  group.alternatives().map(saving => knapsack_for(group, saving, budget))
+}
+
 // A candidate that's over the whole budget becomes an item that saves nothing, so it's never taken.
-fn items(group: Savings, saving: Saving, budget: Size) -> List<Offer> {
-  List.filled_by(group.candidates.size, at => {
+fn knapsack_for(group: Savings, saving: Saving, budget: Size) -> Knapsack {
+  items = List.filled_by(group.candidates.size, at => {
     cycles = group.candidates[at].overhead.cycles
     if cycles > budget { return Offer { cycles: 0, saved: 0 } }
     Offer { cycles: Size(cycles), saved: saving.by_candidate[at] }
   })
+
+  Knapsack { base: saving.base, items }
 }
