@@ -107,6 +107,48 @@ pub fn nested(seed: u32, records: Size, max_instances: Size) -> Text {
   text
 }
 
+// Records that hold a Link, or a Node with a Link in it. `inner_fields` may change in those two,
+// and `own_fields` in each of the others. The instances are on the edge of keeping their copies,
+// and a record with more than eight such fields has eight of them.
+pub fn linked(seed: u32, inner_fields: Size, own_fields: [Size]) -> Text {
+  var rng = random.new(seed)
+  in_node = rng.below(inner_fields)
+  in_link = inner_fields - 1 - in_node
+  var text = """
+    set store_bytes = {5 + rng.below(4)}; set number_bytes = {rng.below(4)};
+    record Link \{ next: ptr = &self {counts(edit rng)}; {numbers(edit rng, in_link)} }
+    record Node \{ link: Link; {numbers(edit rng, in_node)} }
+    instance head: Link; instance root: Node \{ {some_numbers(edit rng, "", in_node)} }
+    """
+
+  for record, count in own_fields {
+    has_node = record == 0 or rng.below(2) == 0
+    (held, link) = if has_node { ("Node", "inner.link") } else { ("Link", "inner") }
+    text.add("\nrecord R{record} \{ inner: {held}; {numbers(edit rng, count)} }")
+    for at in 0..if count > 8 { 8 } else { 6 + rng.below(8) } {
+      text.add("\ninstance x{record}_{at}: R{record} \{ {some_numbers(edit rng, "", count)}")
+      text.add(some_numbers(edit rng, "{link}.", in_link))
+      if has_node { text.add(some_numbers(edit rng, "inner.", in_node)) }
+      text.add(if rng.below(6) == 0 { " {link}.next = &head; }" } else { " }" })
+    }
+  }
+
+  text
+}
+
+fn numbers(edit rng: Rng, count: Size) -> Text {
+  List.filled_by(count, at => "n{at}: u32 = 1 {counts(edit rng)};").join(" ")
+}
+
+fn some_numbers(edit rng: Rng, path: Str, count: Size) -> Text {
+  var text = ""
+  for at in 0..count {
+    if rng.below(4) == 0 { text.add(" {path}n{at} = {[0, 2][rng.below(2)]};") }
+  }
+
+  text
+}
+
 // Makes about a third of the instances const, in any of the declarations above.
 pub fn with_constants(declarations: Str, seed: u32) -> Text {
   var rng = random.new(seed), text = ""

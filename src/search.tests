@@ -151,6 +151,27 @@ test "no other set of changes does better where some instances are const" (
   expect (totals.flash_planned(), totals.cycles) == plain_best(firmware, budget)
 }
 
+test "no other set of changes does better where many instances share inner records" (
+  seed: u32,
+  budget: u8,
+) {
+  set_time_limit(120s)
+  shapes: List<(Size, List<Size>)> = [
+    (1, [4, 4]),
+    (2, [3, 2, 2]),
+    (3, [0, 3, 3]),
+    (6, [2, 1]),
+    (1, [8]),
+    (1, [9, 0]),
+  ]
+  (inner_fields, own_fields) = shapes[Int(seed) % shapes.size]
+  firmware = reader.read(samples.linked(seed, inner_fields, own_fields))
+  outcome = best_plan(firmware, budget)
+  totals = outcome.plan.totals(firmware)
+  expect (totals.flash_planned(), totals.cycles) == plain_best(firmware, budget)
+  expect outcome.is_best
+}
+
 test "every plan passes the check, even where the search can't try everything" (
   seed: u32,
   budget: u16,
