@@ -4,7 +4,16 @@
 // before, so that none is simply worse than another.
 part outlines
 
+import parallel
+
 pub data Offer { cycles: Size, saved: Int }
+
+// The better offer has the higher rank: it saves more, or as much for fewer cycles.
+pub fn Offer.rank(self) -> (Int, Int) { (@saved, -@cycles) }
+
+pub fn total_of(offers: [Offer]) -> Offer {
+  Offer { cycles: offers.sum(offer => offer.cycles), saved: offers.sum(offer => offer.saved) }
+}
 
 const no_offer = Offer { cycles: 0, saved: 0 }
 
@@ -60,25 +69,32 @@ inline fn add(edit frontier: List<Offer>, offer: Offer) {
 }
 
 // Takes one offer from each group, to save the most within the budget, and then to take the fewest
-// cycles. Each group is a frontier whose first offer takes no cycles. It's quicker if `known` is
-// what some good answer saves.
+// cycles. Each group is a frontier whose first offer takes no cycles.
+pub fn choose(groups: [List<Offer>], budget: Size) -> List<Offer> {
+  choose_at_least(groups, budget, Int.min_value()) else panic("the first offers fit")
+}
+
+// The same, or none if that saves less than `least`. The higher that is, the quicker this is.
 //
 // It finds how the best answer divides the budget between two halves of the groups, and then solves
 // each half. That needs only a few frontiers at a time, and no table of every step's choices.
-pub fn choose(groups: [List<Offer>], budget: Size, known: Int = Int.min_value()) -> List<Offer> {
-  if groups.size <= 1 {
-    return groups.map(group => group[group.partition_point(offer => offer.cycles <= budget) - 1])
+fn choose_at_least(groups: [List<Offer>], budget: Size, least: Int) -> List<Offer>? {
+  (saved, price) = take_steepest(groups, budget)
+  if groups.size <= 1 or price is none {
+    best = groups.map(group => group[group.partition_point(offer => offer.cycles <= budget) - 1])
+    return if total_of(best).saved < least { none } else { best }
   }
 
-  (saved, some(price)) =
-    take_steepest(groups, budget) else return groups.map(group => group[group.size - 1])
-  bound = Bound(groups, price, Offer { cycles: budget, saved: max(saved, known) })
+  bound = Bound(groups, try price, Offer { cycles: budget, saved: max(saved, least) })
   (left, right) = (groups[..groups.size / 2], groups[groups.size / 2..])
-  (first, second) = best_split(combine(left, budget, bound), combine(right, budget, bound), budget)
-  choose(left, first.cycles, first.saved) + choose(right, second.cycles, second.saved)
+  (first, second) =
+    try best_split(combine(left, budget, bound), combine(right, budget, bound), budget)
+  if first.saved + second.saved < least { return none }
+  (try choose_at_least(left, first.cycles, first.saved))
+    + (try choose_at_least(right, second.cycles, second.saved))
 }
 
-fn best_split(left: [Offer], right: [Offer], budget: Size) -> (Offer, Offer) {
+fn best_split(left: [Offer], right: [Offer], budget: Size) -> (Offer, Offer)? {
   var best: (Offer, Offer)? = none, end = right.size
   for offer in left {
     while end > 0 and offer.cycles + right[end - 1].cycles > budget { end -= 1 }
@@ -87,12 +103,10 @@ fn best_split(left: [Offer], right: [Offer], budget: Size) -> (Offer, Offer) {
     if best is not some(other) or rank(pair) > rank(other) { best = pair }
   }
 
-  best else panic("the bound keeps the answer that it came from, or a better one")
+  best
 }
 
-fn rank(pair: (Offer, Offer)) -> (Int, Int) {
-  (pair.0.saved + pair.1.saved, -(pair.0.cycles + pair.1.cycles))
-}
+fn rank(pair: (Offer, Offer)) -> (Int, Int) { total_of([pair.0, pair.1]).rank() }
 
 // Returns the frontier of one offer from each group, without what the bound rules out.
 fn combine(groups: [List<Offer>], budget: Size, bound: Bound) -> List<Offer> {

@@ -43,7 +43,7 @@ test "of two answers that save the same, the one with fewer cycles wins" {
 test "the largest numbers don't overflow" {
   items = [offer(1 << 56, 1 << 32), offer(1 << 55, 1 << 31), offer(1 << 55, (1 << 31) + 1)]
   expect best_subset(items, 1 << 56) == [false, true, true]
-  expect choose_among([[Knapsack { base: -1, items }]], 1 << 56) == [offer(1 << 56, 1 << 32)]
+  expect choose_among([[Knapsack { base: -1, items }]], 1 << 56, 0) == [offer(1 << 56, 1 << 32)]
 }
 
 test "choose agrees with the plain version" (seed: u32) {
@@ -77,8 +77,8 @@ test "subsets and best_subset agree with the plain version" (pairs: List<(u8, i8
   expect total(taken) == expected
 }
 
-fn choose_among(groups: [List<Knapsack>], budget: Size) -> List<Offer> {
-  choose_outlined(groups.map(group => Outline(group, budget)), budget, at => groups[at])
+fn choose_among(groups: [List<Knapsack>], budget: Size, least: Int) -> List<Offer>? {
+  choose_outlined(groups.map(group => Outline(group, budget)), budget, least, at => groups[at])
 }
 
 // The plain version solves every knapsack for every number of cycles.
@@ -104,10 +104,15 @@ fn drawn_group(edit rng: random.Rng, scale: Size) -> List<Knapsack> {
 test "outlines give the same answer as whole frontiers, even where there's a tie" (seed: u32) {
   var rng = random.new(seed)
   scale = [3, 10, 60][rng.below(3)]
-  groups = List.filled_by(rng.below(6), _ => drawn_group(edit rng, scale))
+  groups = List.filled_by(rng.below(12), _ => drawn_group(edit rng, scale))
   for _ in 0..5 {
     budget = rng.below(1 + 8 * scale * groups.size)
-    expect choose_among(groups, budget)
-      == choose(groups.map(group => whole_frontier(group, budget)), budget)
+    expected = choose(groups.map(group => whole_frontier(group, budget)), budget)
+    saved = total(expected).saved
+    for least in [saved - 9999, saved - 1, saved] {
+      expect choose_among(groups, budget, least) == expected
+    }
+
+    expect choose_among(groups, budget, saved + 1) == none
   }
 }

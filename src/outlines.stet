@@ -43,45 +43,77 @@ fn Greedy.most_saved(self, cycles: Size) -> Int {
   total.saved + Int(i128(next.saved) * (cycles - total.cycles) / next.cycles)
 }
 
-// What's quickly known of a group's frontier, up to a budget. The group can really make each of the
-// offers in `reached`, and none of its others lies above the convex hull of `ceiling`.
-pub type Outline { budget: Size, reached: List<Offer>, ceiling: List<Offer> }
+// The frontier of a group's greedy answers up to a budget, and the most that one item saves.
+pub type Outline { budget: Size, offers: List<Offer>, largest_item: Int }
 
 pub fn Outline.new(knapsacks: [Knapsack], budget: Size) -> Outline {
-  var reached = List<Offer>(), most = Int.min_value()
+  var outline = Outline { budget, offers: [], largest_item: 0 }
   for knapsack in knapsacks {
     greedy = Greedy(knapsack, budget)
-    reached = merge(reached, greedy.totals, no_offer, budget)
-
-    // If an item was cut down, this makes up for the rounding.
-    most = max(most, greedy.most_saved(budget) + Int(greedy.totals.size <= greedy.items.size))
+    outline.offers = merge(outline.offers, greedy.totals, no_offer, budget)
+    for item in greedy.items { outline.largest_item = max(outline.largest_item, item.saved) }
   }
 
-  ceiling = merge(reached, [Offer { cycles: budget, saved: most }], no_offer, budget)
-  Outline { budget, reached, ceiling }
+  outline
 }
 
-// Returns what `choose` would for the groups' whole frontiers. `knapsacks_of` gives those that a
-// group was outlined from.
+// Returns roughly what the groups can save.
+pub fn estimate(outlines: [Outline], budget: Size) -> Int {
+  take_steepest(outlines.map(outline => outline.offers), budget).0
+}
+
+// Returns what `choose` would for the groups' whole frontiers, or none if that saves less than
+// `least`. `knapsacks_of` gives those that a group was outlined from.
 pub fn choose_outlined(
   outlines: [Outline],
   budget: Size,
-  knapsacks_of: fn(Size) -> List<Knapsack>,
-) -> List<Offer> {
-  ceilings = outlines.map(outline => outline.ceiling)
-  price = take_steepest(ceilings, budget).1 else free_cycles
-  saved = choose(outlines.map(outline => outline.reached), budget).sum(offer => offer.saved)
-  bound = Bound(ceilings, price, Offer { cycles: budget, saved })
-  frontiers = List.filled_by(outlines.size, at => outlines[at].filled_in(knapsacks_of(at), bound))
-  choose(frontiers, budget, saved)
+  least: Int,
+  knapsacks_of: pure fn(Size) -> List<Knapsack>,
+) -> List<Offer>? {
+  // Whichever knapsacks some groups use, taking the steepest of all their items and then cutting
+  // one down does at least as well. So their outlines fall short by one item in all, and not one
+  // each.
+  margin = outlines.map(outline => outline.largest_item).max() else 0
+  groups = outlines.map(outline => outline.offers)
+  saved = max(total_of(try choose_at_least(groups, budget, least - margin)).saved, least)
+  price = take_steepest(groups, budget).1 else free_cycles
+  goal = Offer { cycles: budget, saved: saved - margin }
+
+  // The group that's being filled in may have an offer above its outline, by a margin of its own.
+  bound = Bound(groups, price, Offer { ..goal, saved: goal.saved - margin })
+  offer_count = groups.sum(group => group.size)
+  frontiers = parallel.filled_by(groups.size, at => {
+    var need = Need { bound, least_profit: bound.best_profit(groups[at]) - bound.slack, goal }
+    if groups[at].size * max_large_groups >= offer_count {
+      need.others = combine(groups[..at] + groups[at + 1..], budget, bound)
+    }
+
+    outlines[at].filled_in(knapsacks_of(at), need)
+  })
+
+  choose_at_least(frontiers, budget, saved)
 }
 
-// Returns a frontier that has each of the group's best offers that the bound allows.
-fn Outline.filled_in(self, knapsacks: [Knapsack], bound: Bound) -> List<Offer> {
-  least_profit = bound.best_profit(@ceiling) - bound.slack
-  var frontier = copy @reached
+// A price on cycles rules out little where a few groups have most of the offers. So for each of
+// those, it's worth adding up the outlines of all the others.
+const max_large_groups = 8
+
+// What a group's offer needs, to be part of the best answer: enough profit, and to reach the goal
+// with an offer from the frontier of the other groups, if that's known.
+type Need { bound: Bound, least_profit: i128, goal: Offer, others: List<Offer>? = none }
+
+fn Need.is_met_by(self, offer: Offer) -> Bool {
+  if @bound.profit(offer) < @least_profit { return false }
+  some(others) = @others else return true
+  fitting = others[..others.partition_point(other => offer.cycles + other.cycles <= @goal.cycles)]
+  fitting.last() is some(other) and offer.saved + other.saved >= @goal.saved
+}
+
+// Returns a frontier that has each of the group's best offers that meets the need.
+fn Outline.filled_in(self, knapsacks: [Knapsack], need: Need) -> List<Offer> {
+  var frontier = copy @offers
   for knapsack in knapsacks {
-    if bound.most_profit(knapsack) < least_profit { continue }
+    if need.bound.most_profit(knapsack) < need.least_profit { continue }
     greedy = Greedy(knapsack, @budget)
 
     // An offer only improves on the frontier if it's as good as the corner of one of its steps.
@@ -89,7 +121,7 @@ fn Outline.filled_in(self, knapsacks: [Knapsack], bound: Bound) -> List<Offer> {
     for at, offer in frontier {
       cycles = if frontier.get(at + 1) is some(next) { next.cycles - 1 } else { @budget }
       most = greedy.most_saved(cycles)
-      if most > offer.saved and bound.profit(Offer { ..offer, saved: most }) >= least_profit {
+      if most > offer.saved and need.is_met_by(Offer { ..offer, saved: most }) {
         corners.push(Offer { cycles, saved: offer.saved + 1 })
       }
     }

@@ -3,7 +3,8 @@
 // A change only pays in an instance that can drop its initial copy, and that depends on the other
 // changes. But once it's fixed which instances drop theirs, the changes' savings simply add up. So
 // the search tries such sets of instances, and solves a knapsack for each. Records are searched
-// apart, unless one instance's copy depends on fields of both.
+// apart, unless one instance's copy depends on fields of both. Even those come apart, once it's
+// settled which fields of the inner records change.
 import graph
 import ./encoding { Rule }
 import ./model { FieldId, Firmware, Instance }
@@ -39,8 +40,8 @@ fn Saving.add(edit self, share: Share<Size>) {
   for (at, amount) in share.amounts { @by_candidate[at] += amount }
 }
 
-// A field whose storage may change.
-pub data Candidate { field: FieldId, overhead: Overhead }
+// A field whose storage may change. It's an inner one if its record is held inside another.
+pub data Candidate { field: FieldId, overhead: Overhead, is_inner: Bool }
 
 // What a group of records saves, whatever changes in the other groups.
 pub type Savings {
@@ -67,6 +68,7 @@ pub fn by_group(firmware: Firmware) -> List<Savings> {
   }
 
   group_of = groups_of_records(firmware.records.size, counts.keys())
+  held = held_records(firmware)
   var groups = List<Savings>(), positions = Map<FieldId, Size>()
   for r, record in firmware.records {
     if group_of[r] == groups.size { groups.push(Savings {}) }
@@ -75,7 +77,7 @@ pub fn by_group(firmware: Firmware) -> List<Savings> {
       if plan.obstacle(field) is not none { continue }
       (id, overhead) = (FieldId { record: r, index }, plan.overhead(firmware.target, field))
       positions[id] = group.candidates.size
-      group.candidates.push(Candidate { field: id, overhead })
+      group.candidates.push(Candidate { field: id, overhead, is_inner: held.has(r) })
       group.certain.by_candidate.push(-overhead.code_bytes)
     }
   }
@@ -95,6 +97,12 @@ pub fn by_group(firmware: Firmware) -> List<Savings> {
   }
 
   groups
+}
+
+fn held_records(firmware: Firmware) -> Set<Size> {
+  Set.of(firmware.records.flat_map(record => {
+    record.fields.filter_map(field => if field.kind is :record(inner) { inner } else { none })
+  }))
 }
 
 fn position(positions: Map<FieldId, Size>, id: FieldId) -> Size {
@@ -147,6 +155,43 @@ fn share_of(base: Int, amounts: Map<FieldId, Int>) -> Share<FieldId> {
   Share { base, amounts: listed.sorted() }
 }
 
+// Returns what's left to decide if, of the inner candidates, just those in `changed` are. That's a
+// group with no candidates, for what's saved anyway, and then one for each record that has some.
+pub fn Savings.split(self, changed: Set<FieldId>) -> List<Savings> {
+  is_changed = @candidates.map(each => each.is_inner and changed.has(each.field))
+  settled = Saving { base: @certain.with_changes(is_changed), by_candidate: [] }
+  var parts: List<Savings> = [Savings { certain: settled }]
+
+  // Each of the other candidates gets a part, and a position in it.
+  var places = List<(Size, Size)?>.filled(@candidates.size, none), part_of = Map<Size, Size>()
+  for at, candidate in @candidates {
+    if candidate.is_inner { continue }
+    number = part_of.get_or_insert(candidate.field.record, parts.size)
+    if number == parts.size { parts.push(Savings {}) }
+    places[at] = (number, parts[number].candidates.size)
+    parts[number].candidates.push(candidate)
+    parts[number].certain.by_candidate.push(@certain.by_candidate[at])
+  }
+
+  // Apart from inner fields, an instance only has those of its own record.
+  for share in @undecided {
+    var rest = Share<Size> { base: with_changes(share, is_changed), amounts: [] }, number = 0
+    for (at, amount) in share.amounts {
+      place = places[at] else continue
+      number = place.0
+      rest.amounts.push((place.1, amount))
+    }
+
+    if rest.least() >= 0 {
+      parts[number].certain.add(rest)
+    } else if rest.most() > 0 {
+      parts[number].undecided.push(rest)
+    }
+  }
+
+  parts
+}
+
 // Returns how much more each candidate would save, if it were changed as well as `changes`.
 pub fn Savings.one_more(self, changes: [Bool]) -> List<Int> {
   var more = copy @certain.by_candidate
@@ -186,7 +231,7 @@ pub fn Savings.alternatives(self) -> List<Saving> {
   })
 }
 
-fn all_sets(size: Size) -> List<List<Bool>> {
+pub fn all_sets(size: Size) -> List<List<Bool>> {
   List.filled_by(1 << size, bits => List.filled_by(size, at => (bits >> at) & 1 == 1))
 }
 

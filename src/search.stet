@@ -1,8 +1,9 @@
 // Chooses which fields to change. All of the records share one budget.
+import parallel
 import ./knapsack { Knapsack, Offer, Outline }
-import ./model { Firmware }
+import ./model { FieldId, Firmware }
 import ./plan { Plan }
-import ./savings { Saving, Savings }
+import ./savings { Candidate, Saving, Savings }
 import ./well_formed { is_well_formed }
 
 pub data Outcome {
@@ -18,14 +19,13 @@ pub fn best_plan(firmware: Firmware, budget: Size) -> Outcome {
   claim if is_well_formed(firmware) { plan.is_sound(firmware, result.plan) }
 
   groups = savings.by_group(firmware)
-  outlines = groups.map(group => Outline(knapsacks(group, budget), budget))
-  chosen = knapsack.choose_outlined(outlines, budget, at => knapsacks(groups[at], budget))
+  chosen = best_changes(groups, budget)
 
   var changes = firmware.records.map(record => List.filled(record.fields.size, false))
   var forgone = firmware.records.map(record => List.filled(record.fields.size, 0))
-  var spare_cycles = budget - chosen.sum(offer => offer.cycles)
-  for g, group in groups {
-    var picked = changes_for(group, chosen[g])
+  var spare_cycles = budget - chosen.cycles
+  for group in groups {
+    var picked = group.candidates.map(candidate => chosen.fields.has(candidate.field))
     add_missed_changes(group, edit picked, edit spare_cycles)
     more = group.one_more(picked)
     for at, candidate in group.candidates {
@@ -35,9 +35,90 @@ pub fn best_plan(firmware: Firmware, budget: Size) -> Outcome {
     }
   }
 
-  is_best = groups.all(group => group.is_exhaustive())
-  Outcome { plan: Plan(firmware, changes), is_best, forgone }
+  Outcome { plan: Plan(firmware, changes), is_best: chosen.is_best, forgone }
 }
+
+data Changes { fields: Set<FieldId>, cycles: Size, is_best: Bool }
+
+// Tries each set of the inner fields that join records into groups too large to search. Usually
+// there are none, and that's one trial.
+fn best_changes(groups: [Savings], budget: Size) -> Changes {
+  inner = inner_fields_to_try(groups)
+  joined = groups.filter(group => group.candidates.any(each => inner.has(each)))
+  others = groups.filter(group => not group.candidates.any(each => inner.has(each)))
+  other_outlines = others.map(group => outline(group, budget))
+  sets = savings.all_sets(inner.size).map(set => picked_from(inner, set))
+  var trials =
+    parallel.map(sets.filter(set => cycles_of(set) <= budget), set => Trial(joined, set, budget))
+
+  // The sooner a good answer is found, the more trials are ruled out by their outlines alone.
+  trials.sort_by_int(
+    trial => -knapsack.estimate(copy other_outlines + trial.outlines, trial.budget)
+  )
+  var best: Answer? = none
+  for trial in trials {
+    parts = split(joined, trial.inner)
+    offers = knapsack.choose_outlined(
+      copy other_outlines + trial.outlines,
+      trial.budget,
+      least: best?.total.saved else 0,  // Changing nothing saves at least that.
+      at => knapsacks(if at < others.size { others[at] } else { parts[at - others.size] }, budget),
+    ) else continue
+
+    total = knapsack.total_of(offers + [Offer { cycles: budget - trial.budget, saved: 0 }])
+    answer = Answer { inner: trial.inner, offers, total }
+    if best is not some(other) or answer.rank() > other.rank() { best = answer }
+  }
+
+  answer = best else panic("changing nothing fits")
+  var fields = copy answer.inner
+  for at, group in others + split(joined, answer.inner) {
+    fields.add_all(fields_of(picked_from(group.candidates, changes_for(group, answer.offers[at]))))
+  }
+
+  is_best = others.all(group => group.is_exhaustive()) and trials.all(trial => trial.is_exhaustive)
+  Changes { fields, cycles: answer.total.cycles, is_best }
+}
+
+const max_inner_fields = 6
+
+fn inner_fields_to_try(groups: [Savings]) -> List<Candidate> {
+  inner = groups.flat_map(group => {
+    if group.is_exhaustive() { [] } else { group.candidates.filter(each => each.is_inner) }
+  })
+
+  if inner.size <= max_inner_fields { inner } else { [] }
+}
+
+// A set of inner fields to change, the budget that it leaves, and the parts that are then apart.
+type Trial { inner: Set<FieldId>, budget: Size, outlines: List<Outline>, is_exhaustive: Bool }
+
+fn Trial.new(joined: [Savings], set: [Candidate], whole_budget: Size) -> Trial {
+  (inner, budget) = (fields_of(set), Size(whole_budget - cycles_of(set)))
+  parts = split(joined, inner)
+  outlines = parts.map(group => outline(group, budget))
+  Trial { inner, budget, outlines, is_exhaustive: parts.all(group => group.is_exhaustive()) }
+}
+
+// A trial's best offer from each group. The total counts the inner fields too.
+type Answer { inner: Set<FieldId>, offers: List<Offer>, total: Offer }
+
+// An inner field isn't changed for nothing, even if that costs nothing.
+fn Answer.rank(self) -> ((Int, Int), Int) { (@total.rank(), -@inner.size) }
+
+fn split(joined: [Savings], inner: Set<FieldId>) -> List<Savings> {
+  joined.flat_map(group => group.split(inner))
+}
+
+fn picked_from(candidates: [Candidate], is_picked: [Bool]) -> List<Candidate> {
+  List.filled_by(candidates.size, at => at).filter(at => is_picked[at]).map(at => candidates[at])
+}
+
+fn fields_of(candidates: [Candidate]) -> Set<FieldId> { Set.of(candidates.map(each => each.field)) }
+
+fn cycles_of(candidates: [Candidate]) -> i128 { candidates.sum(each => each.overhead.cycles) }
+
+fn outline(group: Savings, budget: Size) -> Outline { Outline(knapsacks(group, budget), budget) }
 
 // Returns the changes behind one of a group's offers.
 fn changes_for(group: Savings, offer: Offer) -> List<Bool> {

@@ -228,12 +228,13 @@ test "nor could one where records hold records" (seed: u32) {
   expect_no_single_change_is_better(reader.read(samples.nested(seed, 5, max_instances: 5)))
 }
 
-// Ten records that each hold a Link, with one instance apiece.
-fn linked_records(buffer_size: Size) -> Firmware {
-  var text = "record Link \{ next: ptr = &self reads 1 writes 0 sites 1; }"
+// Ten records that each hold a Link with so many fields, with one instance apiece.
+fn linked_records(link_fields: Size, spare_bytes: Size) -> Firmware {
+  fields = List.filled_by(link_fields, at => "p{at}: ptr = &self reads 1 writes 0 sites 1;")
+  var text = "record Link \{ {fields.join(" ")} }"
   for at in 0..10 {
     text.add(
-      " record R{at} \{ link: Link; n: u32 = 1 reads 1 writes 0 sites 1; b: u8[{buffer_size}]; }"
+      " record R{at} \{ link: Link; n: u32 = 1 reads 1 writes 0 sites 1; b: u8[{spare_bytes}]; }"
     )
     text.add(" instance x{at}: R{at};")
   }
@@ -241,9 +242,36 @@ fn linked_records(buffer_size: Size) -> Firmware {
   reader.read(text)
 }
 
-test "a shared inner record only makes the search sample if the copies depend on it" {
-  expect best_plan(linked_records(buffer_size: 64), 5).is_best
-  expect not best_plan(linked_records(buffer_size: 4), 5).is_best
+test "a shared inner record only makes the search sample if the copies depend on seven fields" {
+  expect best_plan(linked_records(link_fields: each(1, 7), spare_bytes: 64), 5).is_best
+  expect best_plan(linked_records(link_fields: each(1, 6), spare_bytes: 4), 5).is_best
+  expect not best_plan(linked_records(link_fields: 7, spare_bytes: 4), 5).is_best
+}
+
+test "a record that shares an inner one and is too large to search is sampled" (seed: u32) {
+  set_time_limit(120s)
+  counts = "reads 9 writes 0 sites 1"
+  fields = List.filled_by(9, at => "f{at}: u32 = 1 {counts};").join(" ")
+  var text = "record Link \{ n: u32 = 1 {counts}; } record Wide \{ link: Link; {fields} }"
+  for at in 0..9 { text.add(" instance wide{at}: Wide \{ f{at} = 2; }") }
+  firmware = reader.read(text + samples.crowded(seed, 1).replace("buffer:", "link: Link; buffer:"))
+  expect not best_plan(firmware, 1000).is_best
+  expect_no_single_change_is_better(firmware)
+}
+
+test "a shared field isn't changed if that saves nothing, even for free" {
+  var text = """
+    record Link \{
+      used: u32 = 1 reads 0 writes 0 sites 0; unused: u32 = 1 reads 0 writes 0 sites 0;
+    }
+    """
+
+  for at in 0..10 {
+    text.add(" record R{at} \{ link: Link; n: u32 = 1 reads 1 writes 0 sites 1; b: u8[8]; }")
+    text.add(" instance x{at}: R{at} \{ link.unused = 2; }")
+  }
+
+  expect changed_fields(text, 0) == ["used"]
 }
 
 test "a const instance gives no reason to change a field, and a changed number none to leave it" {

@@ -143,3 +143,4 @@ for seed in range(3):
 expect_best_plans(drawn_file(0, 6, [(8, 100)] * 30, rate=0.15))
 expect_best_plans(drawn_file(0, 6, [(50, 8)] * 30, rate=0.1))
 expect_best_plans(drawn_file(0, 6, [(1000, 8), (8, 20)], rate=0.02))
+expect_best_plans(drawn_file(0, 6, [(1000, 8)] * 3, rate=0.02))
