@@ -1,8 +1,7 @@
 # Notes
 
 ## Open questions about the spec
-- **May a const instance keep a pointer field from changing?** A changed pointer is stored as its distance from the default. If that depends on an address, only the startup's code can write it, and nothing may write to a const instance. So such a field is left alone in every instance, and the plan is the best of those that remain.
-- **May the elements of a const array be stored differently from each other?** With a default of `&self`, `ring[3]: Link const { next = &ring; }` would hold another number in each element. The report has one list for all of them, so that field is left alone too.
+None.
 
 ## Rules that must always hold
 1. Every value that I can put in a field comes back exactly, including null, a NaN and the ends of a range.
@@ -15,6 +14,9 @@
 8. One set of accessors works on a record wherever it sits: alone, in an array or inside another. After startup they give the values that I declared.
 9. Nothing ever writes to a const instance, not even at startup.
 10. A const instance's whole size counts in both totals, even if it's all zero.
+11. Within the limit that README.md gives, no other choice of fields saves more within my budget.
+12. The compiled header starts every field with exactly the bits that the report lists.
+13. A pointer starts at the address that I declared, however the report spells it.
 
 ## Other rules
 - The budget limits the total of extra cycles, over whatever period the access counts cover.
@@ -24,6 +26,7 @@
 - Of the plans that save the most flash, the one with the fewest extra cycles is chosen.
 - If an initial copy and startup writes take the same flash, the instance keeps its copy.
 - A changed pointer whose stored value depends on an address is written by the startup's code, even in an instance that keeps its copy.
+- A field that would take a write to a const instance, or another number in each element of a const array, is left alone in every instance. The plan is the best of those that remain.
 - A field that a const instance keeps from changing names the first such instance in the report, unless it has another reason that no budget would remove.
 - In an instance with one element, `self` and its own name are one address. A value that's the default counts as the default by either spelling, unless its path reaches several inner elements of an instance that isn't const. Then any pointer into the instance is listed by name, in a list or a changed field too, even if that costs a few bytes. In a const instance, any pointer into itself is listed with the default's spelling, and doesn't keep its field from changing if the default points into it too.
 - A budget has to be given, in the file or by `--budget`.
