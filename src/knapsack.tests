@@ -101,18 +101,32 @@ fn drawn_group(edit rng: random.Rng, scale: Size) -> List<Knapsack> {
   })
 }
 
+fn expect_same_as_whole_frontiers(groups: [List<Knapsack>], budget: Size) {
+  expected = choose(groups.map(group => whole_frontier(group, budget)), budget)
+  saved = total(expected).saved
+  for least in [saved - 9999, saved - 1, saved] {
+    expect choose_among(groups, budget, least) == expected
+  }
+
+  expect choose_among(groups, budget, saved + 1) == none
+}
+
 test "outlines give the same answer as whole frontiers, even where there's a tie" (seed: u32) {
   var rng = random.new(seed)
   scale = [3, 10, 60][rng.below(3)]
   groups = List.filled_by(rng.below(12), _ => drawn_group(edit rng, scale))
   for _ in 0..5 {
-    budget = rng.below(1 + 8 * scale * groups.size)
-    expected = choose(groups.map(group => whole_frontier(group, budget)), budget)
-    saved = total(expected).saved
-    for least in [saved - 9999, saved - 1, saved] {
-      expect choose_among(groups, budget, least) == expected
-    }
-
-    expect choose_among(groups, budget, saved + 1) == none
+    expect_same_as_whole_frontiers(groups, rng.below(1 + 8 * scale * groups.size))
   }
+}
+
+// With a few items that are about as steep as each other, greedy answers are often poor ones.
+test "so they do where the best answer isn't greedy in any group" (seed: u32) {
+  var rng = random.new(seed)
+  groups = List.filled_by(2 + rng.below(2), _ => {
+    cycles = List.filled_by(2 + rng.below(2), _ => 1 + rng.below(20))
+    copy [Knapsack { base: 0, items: cycles.map(taken => offer(taken, taken + rng.below(3))) }][..]
+  })
+
+  for budget in 0..60 { expect_same_as_whole_frontiers(groups, budget) }
 }

@@ -70,9 +70,8 @@ pub fn choose_outlined(
   least: Int,
   knapsacks_of: pure fn(Size) -> List<Knapsack>,
 ) -> List<Offer>? {
-  // Whichever knapsacks some groups use, taking the steepest of all their items and then cutting
-  // one down does at least as well. So their outlines fall short by one item in all, and not one
-  // each.
+  // Whichever knapsacks the groups use, nothing beats taking the steepest of all their items, with
+  // the last one cut down to fit. So outlines fall short by one item in all, and not by one each.
   margin = outlines.map(outline => outline.largest_item).max() else 0
   groups = outlines.map(outline => outline.offers)
   saved = max(total_of(try choose_at_least(groups, budget, least - margin)).saved, least)
