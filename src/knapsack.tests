@@ -121,7 +121,7 @@ test "outlines give the same answer as whole frontiers, even where there's a tie
 }
 
 // With a few items that are about as steep as each other, greedy answers are often poor ones.
-test "so they do where the best answer isn't greedy in any group" (seed: u32) {
+test "outlines give the same answer as whole frontiers where greedy answers are poor" (seed: u32) {
   var rng = random.new(seed)
   groups = List.filled_by(2 + rng.below(2), _ => {
     cycles = List.filled_by(2 + rng.below(2), _ => 1 + rng.below(20))

@@ -76,7 +76,7 @@ fn default_of(field: Str) -> Value {
   firmware.records[0].fields[0].default
 }
 
-test "defaults of each kind" {
+test "a default of each type is read as its bits" {
   expect default_of("u32") == Value { bits: 0 }
   expect default_of("i16 = -32768").bits == 0x8000
   expect default_of("i64 = -1").bits == u64.max_value()
@@ -98,7 +98,7 @@ test "no type of field reads a whole number as another than C does" {
   expect value == default_of("{kind} = {sign}{in_c}")
 }
 
-test "pointers" {
+test "a pointer is read as an offset from nothing, from self or from a name" {
   expect default_of("ptr = null") == Value { bits: 0 }
   expect default_of("ptr = 0x4000_0000") == Value { bits: 0x4000_0000 }
   expect default_of("ptr = &self") == Value { base: :own, bits: 0 }
@@ -251,13 +251,13 @@ test "only a pointer to a plain field holds it back" {
     == ["prev"]
 }
 
-fn task_with(assignments: Str) -> Firmware {
-  read("{parts} record Task \{ id: u8; timers: Timer[4]; } instance x: Task \{ {assignments} }")
+fn task_with(assignments: Str) -> Text {
+  "{parts} record Task \{ id: u8; timers: Timer[4]; } instance x: Task \{ {assignments} }"
 }
 
 // Returns what `value` finds in each timer.
 fn in_timers(assignments: Str, value: fn([Initial]) -> Value) -> List<Int> {
-  timers = task_with(assignments).instances[0].values[1]
+  timers = read(task_with(assignments)).instances[0].values[1]
   List.filled_by(4, at => Int.wrap(value(timers.element(at)).bits))
 }
 
@@ -276,7 +276,7 @@ test "in an instance's values self is the whole instance, and in a default it's 
   expect in_timers(one_by_one, timer => timer[1].element(0)[0].rest) == [16, 0, -16, -32]
 
   // For all of the timers at once, it's an offset from the instance's name.
-  timers = task_with("timers.link.next = {pointer};").instances[0].values[1]
+  timers = read(task_with("timers.link.next = {pointer};")).instances[0].values[1]
   expect timers.element(each(0..4))[1].element(0)[0].rest == Value { base: :symbol(0), bits: 24 }
 
   expect in_timers("timers.link.next = &self;", timer => timer[1].element(0)[1].rest)
@@ -293,28 +293,21 @@ test "the items that a list leaves out keep a default that's relative to their o
   expect [0, 1].map(at => Int.wrap(pointers.item(at).bits)) == [-4, 0]
 }
 
-fn mistake_in_task(assignments: Str) -> Text {
-  _ = task_with(assignments) catch e { return e.message }
-  "no mistake"
-}
-
 test "mistakes in paths" {
-  expect mistake_in_task(each("timers = 1;", "timers[1] = [1];"))
+  expect mistake_in(task_with(each("timers = 1;", "timers[1] = [1];")))
     == "timers is a record, so it can't be given a value as a whole"
-  expect mistake_in_task("timers.speed = 1;") == "Timer has no field speed"
-  expect mistake_in_task("timers[4].period = 1;") == "timers has no item 4"
-  expect mistake_in_task("timers.link[0].next = null;") == "link isn't an array"
-  expect mistake_in_task("timers.marks[0] = 1;") == "marks takes a value or a list, and no index"
-  expect mistake_in_task("id.low = 1;") == "id isn't a record, so it has no field low"
+  expect mistake_in(task_with("timers.speed = 1;")) == "Timer has no field speed"
+  expect mistake_in(task_with("timers[4].period = 1;")) == "timers has no item 4"
+  expect mistake_in(task_with("timers.link[0].next = null;")) == "link isn't an array"
+  expect mistake_in(task_with("timers.marks[0] = 1;"))
+    == "marks takes a value or a list, and no index"
+  expect mistake_in(task_with("id.low = 1;")) == "id isn't a record, so it has no field low"
 }
 
 test "two paths can't set the same item, and the later one is blamed" {
   (first, second) = each(("", ""), ("", "[3]"), ("[3]", ""), ("[3]", "[3]"))
-  expect task_with("timers{first}.marks = [1];\ntimers{second}.marks = 1;") fails scan.ParseError {
-    message: "marks is set twice",
-    line: 3,
-    ..,
-  }
+  declarations = task_with("timers{first}.marks = [1];\ntimers{second}.marks = 1;")
+  expect read(declarations) fails scan.ParseError { message: "marks is set twice", line: 3, .. }
 }
 
 test "paths that cross set the same item just if every step overlaps" {

@@ -159,7 +159,7 @@ test "a changed field that's given its default needs no write, however that's sp
     == []
 }
 
-test "with no nesting too, self is the default where that names the instance" {
+test "an instance's own field needs no write for self, if its default names the instance" {
   expect writes_in("""
     record R \{ next: ptr = &x reads 0 writes 0 sites 0; buffer: u8[64]; }
     instance x: R \{ next = &self; } instance y: R;

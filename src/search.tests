@@ -107,28 +107,28 @@ fn writes_to_a_constant(firmware: Firmware, tried: Plan) -> Bool {
   false
 }
 
-test "no other set of changes does better" (seed: u32, budget: u8, is_one_record: Bool) {
-  firmware = reader.read(
-    if is_one_record {
-      samples.declarations(seed, 1, max_fields: 7, max_instances: 12)
-    } else {
-      samples.declarations(seed, 2, max_fields: 4, max_instances: 4)
-    }
-  )
-
+fn expect_best_plan(declarations: Str, budget: Size) {
+  firmware = reader.read(declarations)
   outcome = best_plan(firmware, budget)
   totals = outcome.plan.totals(firmware)
+  _ = check.verify(firmware, outcome.plan, budget)
   expect outcome.is_best
   expect (totals.flash_planned(), totals.cycles) == plain_best(firmware, budget)
 }
 
+test "no other set of changes does better" (seed: u32, budget: u8, is_one_record: Bool) {
+  declarations = if is_one_record {
+    samples.declarations(seed, 1, max_fields: 7, max_instances: 12)
+  } else {
+    samples.declarations(seed, 2, max_fields: 4, max_instances: 4)
+  }
+
+  expect_best_plan(declarations, budget)
+}
+
 test "no other set of changes does better where records hold records" (seed: u32, budget: u8) {
   set_time_limit(120s)
-  firmware = reader.read(samples.nested(seed, 3, max_instances: 5))
-  outcome = best_plan(firmware, budget)
-  totals = outcome.plan.totals(firmware)
-  expect outcome.is_best
-  expect (totals.flash_planned(), totals.cycles) == plain_best(firmware, budget)
+  expect_best_plan(samples.nested(seed, 3, max_instances: 5), budget)
 }
 
 test "no other set of changes does better where some instances are const" (
@@ -143,12 +143,7 @@ test "no other set of changes does better where some instances are const" (
     samples.declarations(seed, 2, max_fields: 4, max_instances: 6)
   }
 
-  firmware = reader.read(samples.with_constants(declarations, seed))
-  outcome = best_plan(firmware, budget)
-  totals = outcome.plan.totals(firmware)
-  _ = check.verify(firmware, outcome.plan, budget)
-  expect outcome.is_best
-  expect (totals.flash_planned(), totals.cycles) == plain_best(firmware, budget)
+  expect_best_plan(samples.with_constants(declarations, seed), budget)
 }
 
 test "no other set of changes does better where many instances share inner records" (
@@ -165,11 +160,7 @@ test "no other set of changes does better where many instances share inner recor
     (1, [9, 0]),
   ]
   (inner_fields, own_fields) = shapes[Int(seed) % shapes.size]
-  firmware = reader.read(samples.linked(seed, inner_fields, own_fields))
-  outcome = best_plan(firmware, budget)
-  totals = outcome.plan.totals(firmware)
-  expect (totals.flash_planned(), totals.cycles) == plain_best(firmware, budget)
-  expect outcome.is_best
+  expect_best_plan(samples.linked(seed, inner_fields, own_fields), budget)
 }
 
 test "every plan passes the check, even where the search can't try everything" (
@@ -223,7 +214,9 @@ test "no plan could save more by changing one more field within the budget" (
   )
 }
 
-test "nor could one where records hold records" (seed: u32) {
+test "no plan for records that hold records could save more by changing one more field" (
+  seed: u32,
+) {
   set_time_limit(120s)
   expect_no_single_change_is_better(reader.read(samples.nested(seed, 5, max_instances: 5)))
 }

@@ -3,7 +3,7 @@ fn mistake_in(text: Str) -> Text {
   "no mistake"
 }
 
-test "each kind of declaration" {
+test "each kind of declaration is parsed" {
   file = parse("""
     set budget = 1_000;  // A comment.
     extern on_byte; /* Another. */
@@ -34,7 +34,7 @@ test "a field can be marked visible after its counts, and can be named by a keyw
   expect file.records[0].fields.map(field => field.is_visible) == [true, false]
 }
 
-test "integers" {
+test "an integer is decimal, hex or binary, and has up to 64 bits" {
   expect ["0", "-128", "0xFf", "0b1_01"].map(text => integer(text)) == [0, -128, 255, 5]
   expect integer("18446744073709551615") == i128(u64.max_value())
   expect integer(each("", "-", "0x", "_1", "010", "--1", "1.5", "0b2", "18446744073709551616"))
@@ -61,7 +61,7 @@ test "const can follow an instance's record, and can still be a name" {
   expect file.instances.map(instance => instance.is_const) == [false, true, true]
 }
 
-test "const is refused anywhere else" {
+test "const is refused except after an instance's record" {
   expect mistake_in("record R const \{ a: u8; }") == "1:10: expected `\{`"
   expect mistake_in("record R \{ a: u8 const; }") == "1:18: expected `;`"
   expect mistake_in("record R \{ a: const u8; }") == "1:21: expected `;`"

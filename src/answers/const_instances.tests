@@ -18,7 +18,7 @@ const uarts = """
   instance presets[3]: Uart const;
   """
 
-test "const instances beside live ones" with scenarios {
+test "const instances are stored by the same rules as live ones" with scenarios {
   expect_output(
     uarts,
     "",
@@ -67,7 +67,7 @@ test "const instances beside live ones" with scenarios {
   )
 }
 
-test "the same const instances, with no budget" with scenarios {
+test "with no budget, const instances and live ones all hold the original encoding" with scenarios {
   expect_output(
     uarts,
     "--budget 0",
@@ -255,7 +255,7 @@ test "a const instance that holds records and is pointed at" with scenarios {
   )
 }
 
-test "const as a name" with scenarios {
+test "a field and an instance can be named const" with scenarios {
   declarations = """
     set budget = 0;
     record Flag \{ const: u8 = 1; }

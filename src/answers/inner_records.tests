@@ -24,7 +24,7 @@ const tasks = """
   instance pool[4]: Task;
   """
 
-test "tasks that hold links and timers" with scenarios {
+test "a link is stored one way, whether it's alone, in a task or in a timer" with scenarios {
   expect_output(
     tasks,
     "",
@@ -86,7 +86,7 @@ test "tasks that hold links and timers" with scenarios {
   )
 }
 
-test "the same tasks, with a budget that leaves the links alone" with scenarios {
+test "a small budget leaves the links inside tasks and timers alone" with scenarios {
   expect_output(
     tasks,
     "--budget 400",

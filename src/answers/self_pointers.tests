@@ -93,7 +93,8 @@ test "inner elements that name their instance share a write" with scenarios {
   )
 }
 
-test "so do inner elements that point at self" with scenarios {
+test "inner elements that are all given self share a write, by their instance's name"
+    with scenarios {
   expect_output(
     """
       set budget = 0;
@@ -138,7 +139,8 @@ test "so do inner elements that point at self" with scenarios {
   )
 }
 
-test "they share a changed field's write, even where it gives the default" with scenarios {
+test "inner elements share a changed pointer's write, even where it gives one its default"
+    with scenarios {
   expect_output(
     """
       set budget = 100;
