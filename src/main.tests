@@ -49,6 +49,14 @@ test "each way to fail has its message and exit code" with scenarios {
   })
 }
 
+test "declarations with no budget are refused" with scenarios {
+  expect_refusal(
+    "record Timer \{ id: u8; }\ninstance tick: Timer;\n",
+    "",
+    "there's no budget: add `set budget = CYCLES;` or use --budget",
+  )
+}
+
 test "mistakes in nesting are refused with their place" with scenarios {
   (declarations, message) = each(
     (
@@ -70,6 +78,14 @@ test "mistakes in nesting are refused with their place" with scenarios {
   expect_refusal("set budget = 0;\n{declarations}\n", "", message)
 }
 
+test "a pointer whose path goes through a plain field is refused with its place" with scenarios {
+  expect_refusal(
+    "set budget = 0;\nrecord Timer \{ period: u16; }\nrecord Task \{ watched: ptr = &self.timer.period.low; timer: Timer; }\n",
+    "",
+    "line 3, column 49: period isn't a record, so it has no field low",
+  )
+}
+
 test "const on a field is refused with its place" with scenarios {
   expect_refusal(
     "set budget = 0;\nrecord Uart \{ baud: u32 = 9600 const; }\ninstance console: Uart;\n",
@@ -87,6 +103,14 @@ test "names that clash in C are refused, but only for a header" with scenarios {
       stderr: "allzero: in C, A_b_c would be both option b_c of A and option c of A_b\n",
     }
   })
+}
+
+test "a header is refused if an instance has a getter's name" with scenarios {
+  expect_refusal(
+    "set budget = 0;\nrecord Timer \{ id: u8; }\ninstance Timer_get_id: Timer;\n",
+    "--header",
+    "in C, Timer_get_id would be both an instance and the getter of Timer.id",
+  )
 }
 
 // Changes one byte of the example, or cuts it short there.

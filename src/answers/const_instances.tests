@@ -300,3 +300,82 @@ test "a field and an instance can be named const" with scenarios {
       """,
   )
 }
+
+test "a null in a const instance holds back one pointer, and another still changes" with scenarios {
+  expect_output(
+    """
+      set budget = 100;
+      extern ignore;
+      record Hook \{
+        call: ptr = &ignore reads 10 writes 0 sites 1;
+        next: ptr = &self reads 10 writes 0 sites 1;
+        level: u32 = 3;
+      }
+      instance hooks[6]: Hook;
+      instance last: Hook \{ next = null; }
+      instance first: Hook;
+      instance second: Hook;
+      instance third: Hook;
+      instance plain: Hook const;
+      instance quiet: Hook const \{ call = null; next = &quiet; }
+      """,
+    "",
+    """
+      STORAGE RULES (arithmetic wraps at the field's width, and self is the record's address)
+
+      Hook, 12 bytes: the default state is all zero except for call, level
+        field  default  cycles  code  stored as
+        call   &ignore                unchanged: it would take a write to a const instance (quiet)
+        next   self         20     6  value - self
+        level  3                      unchanged: it has no access counts
+        A byte-for-byte copy of this record would move its relative pointers, even null ones.
+
+      STARTUP WRITES (after memory is zeroed)
+
+      hooks[6]: 32 bytes of flash, to write in each element
+        +0    call = 0x00000000 + &ignore, which loads as &ignore
+        +8    level = 0x00000003, which loads as 3
+      last: an initial copy is smallest, at 20 bytes of flash
+        +0    call = 0x00000000 + &ignore, which loads as &ignore
+        +4    next = 0x00000000 - self, which loads as null, after the copy
+        +8    level = 0x00000003, which loads as 3
+      first: an initial copy is smallest, at 12 bytes of flash
+        +0    call = 0x00000000 + &ignore, which loads as &ignore
+        +8    level = 0x00000003, which loads as 3
+      second: an initial copy is smallest, at 12 bytes of flash
+        +0    call = 0x00000000 + &ignore, which loads as &ignore
+        +8    level = 0x00000003, which loads as 3
+      third: an initial copy is smallest, at 12 bytes of flash
+        +0    call = 0x00000000 + &ignore, which loads as &ignore
+        +8    level = 0x00000003, which loads as 3
+      plain: constant, at 12 bytes of flash
+        +0    call = 0x00000000 + &ignore, which loads as &ignore
+        +8    level = 0x00000003, which loads as 3
+      quiet: constant, at 12 bytes of flash
+        +8    level = 0x00000003, which loads as 3
+
+      COST
+
+      bytes of flash      today  planned
+        constants            24       24
+        initial copies      120       48
+        startup writes        0       40
+        code at accesses      0        6
+        total               144      118
+      Saves 26 bytes for 20 extra cycles, out of a budget of 100.
+      No other set of changes within the budget saves more.
+
+      CHECK (zeroed memory, then the writes, then each value loaded by its rule)
+
+      hooks[6]: 18 values as declared
+      last: 3 values as declared
+      first: 3 values as declared
+      second: 3 values as declared
+      third: 3 values as declared
+      plain: 3 values as declared
+      quiet: 3 values as declared
+      Passed, with 0 visible fields in the original encoding.
+
+      """,
+  )
+}

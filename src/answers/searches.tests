@@ -250,3 +250,156 @@ test "three records that hold a link, which is best changed" with scenarios {
       """,
   )
 }
+
+test "a search that only samples says so in the report" with scenarios {
+  expect_output(
+    """
+      set budget = 2;
+      record Wide \{
+        f0: u32 = 1 reads 1 writes 0 sites 7;
+        f1: u32 = 1 reads 2 writes 0 sites 2;
+        f2: u32 = 1 reads 2 writes 0 sites 3;
+        f3: u32 = 1 reads 10 writes 0 sites 4;
+        f4: u32 = 1 reads 10 writes 0 sites 5;
+        f5: u32 = 1 reads 10 writes 0 sites 5;
+        f6: u32 = 1 reads 5 writes 0 sites 8;
+        f7: u32 = 1 reads 5 writes 0 sites 8;
+        f8: u32 = 1 reads 2 writes 0 sites 8;
+        buffer: u8[28];
+      }
+      instance w0: Wide \{ f0 = 0; }
+      instance w1: Wide \{ f1 = 2; }
+      instance w2: Wide \{ f2 = 2; }
+      instance w3: Wide \{ f3 = 2; }
+      instance w4: Wide \{ f4 = 2; }
+      instance w5: Wide \{ f5 = 2; }
+      instance w6: Wide \{ f6 = 2; }
+      instance w7: Wide \{ f7 = 2; }
+      instance w8: Wide \{ f8 = 0; }
+      """,
+    "",
+    """
+      STORAGE RULES (arithmetic wraps at the field's width, and self is the record's address)
+
+      Wide, 64 bytes: the default state is all zero except for f0, f2, f3, f4, f5, f6, f7, f8
+        field       default  cycles  code  stored as
+        f0          1                      unchanged: saving 20 bytes would take 1 more cycles
+        f1          1             2     8  value - 1
+        f2          1                      unchanged: saving 44 bytes would take 2 more cycles
+        f3          1                      unchanged: saving 40 bytes would take 10 more cycles
+        f4          1                      unchanged: saving 36 bytes would take 10 more cycles
+        f5          1                      unchanged: saving 36 bytes would take 10 more cycles
+        f6          1                      unchanged: saving 24 bytes would take 5 more cycles
+        f7          1                      unchanged: saving 24 bytes would take 5 more cycles
+        f8          1                      unchanged: saving 16 bytes would take 2 more cycles
+        buffer[28]  0                      unchanged: its default is already zero
+
+      STARTUP WRITES (after memory is zeroed)
+
+      w0: 56 bytes of flash
+        +8    f2 = 0x00000001, which loads as 1
+        +12   f3 = 0x00000001, which loads as 1
+        +16   f4 = 0x00000001, which loads as 1
+        +20   f5 = 0x00000001, which loads as 1
+        +24   f6 = 0x00000001, which loads as 1
+        +28   f7 = 0x00000001, which loads as 1
+        +32   f8 = 0x00000001, which loads as 1
+      w1: an initial copy is smallest, at 64 bytes of flash
+        +0    f0 = 0x00000001, which loads as 1
+        +4    f1 = 0x00000001, which loads as 2
+        +8    f2 = 0x00000001, which loads as 1
+        +12   f3 = 0x00000001, which loads as 1
+        +16   f4 = 0x00000001, which loads as 1
+        +20   f5 = 0x00000001, which loads as 1
+        +24   f6 = 0x00000001, which loads as 1
+        +28   f7 = 0x00000001, which loads as 1
+        +32   f8 = 0x00000001, which loads as 1
+      w2: an initial copy is smallest, at 64 bytes of flash
+        +0    f0 = 0x00000001, which loads as 1
+        +8    f2 = 0x00000002, which loads as 2
+        +12   f3 = 0x00000001, which loads as 1
+        +16   f4 = 0x00000001, which loads as 1
+        +20   f5 = 0x00000001, which loads as 1
+        +24   f6 = 0x00000001, which loads as 1
+        +28   f7 = 0x00000001, which loads as 1
+        +32   f8 = 0x00000001, which loads as 1
+      w3: an initial copy is smallest, at 64 bytes of flash
+        +0    f0 = 0x00000001, which loads as 1
+        +8    f2 = 0x00000001, which loads as 1
+        +12   f3 = 0x00000002, which loads as 2
+        +16   f4 = 0x00000001, which loads as 1
+        +20   f5 = 0x00000001, which loads as 1
+        +24   f6 = 0x00000001, which loads as 1
+        +28   f7 = 0x00000001, which loads as 1
+        +32   f8 = 0x00000001, which loads as 1
+      w4: an initial copy is smallest, at 64 bytes of flash
+        +0    f0 = 0x00000001, which loads as 1
+        +8    f2 = 0x00000001, which loads as 1
+        +12   f3 = 0x00000001, which loads as 1
+        +16   f4 = 0x00000002, which loads as 2
+        +20   f5 = 0x00000001, which loads as 1
+        +24   f6 = 0x00000001, which loads as 1
+        +28   f7 = 0x00000001, which loads as 1
+        +32   f8 = 0x00000001, which loads as 1
+      w5: an initial copy is smallest, at 64 bytes of flash
+        +0    f0 = 0x00000001, which loads as 1
+        +8    f2 = 0x00000001, which loads as 1
+        +12   f3 = 0x00000001, which loads as 1
+        +16   f4 = 0x00000001, which loads as 1
+        +20   f5 = 0x00000002, which loads as 2
+        +24   f6 = 0x00000001, which loads as 1
+        +28   f7 = 0x00000001, which loads as 1
+        +32   f8 = 0x00000001, which loads as 1
+      w6: an initial copy is smallest, at 64 bytes of flash
+        +0    f0 = 0x00000001, which loads as 1
+        +8    f2 = 0x00000001, which loads as 1
+        +12   f3 = 0x00000001, which loads as 1
+        +16   f4 = 0x00000001, which loads as 1
+        +20   f5 = 0x00000001, which loads as 1
+        +24   f6 = 0x00000002, which loads as 2
+        +28   f7 = 0x00000001, which loads as 1
+        +32   f8 = 0x00000001, which loads as 1
+      w7: an initial copy is smallest, at 64 bytes of flash
+        +0    f0 = 0x00000001, which loads as 1
+        +8    f2 = 0x00000001, which loads as 1
+        +12   f3 = 0x00000001, which loads as 1
+        +16   f4 = 0x00000001, which loads as 1
+        +20   f5 = 0x00000001, which loads as 1
+        +24   f6 = 0x00000001, which loads as 1
+        +28   f7 = 0x00000002, which loads as 2
+        +32   f8 = 0x00000001, which loads as 1
+      w8: 56 bytes of flash
+        +0    f0 = 0x00000001, which loads as 1
+        +8    f2 = 0x00000001, which loads as 1
+        +12   f3 = 0x00000001, which loads as 1
+        +16   f4 = 0x00000001, which loads as 1
+        +20   f5 = 0x00000001, which loads as 1
+        +24   f6 = 0x00000001, which loads as 1
+        +28   f7 = 0x00000001, which loads as 1
+
+      COST
+
+      bytes of flash      today  planned
+        initial copies      576      448
+        startup writes        0      112
+        code at accesses      0        8
+        total               576      568
+      Saves 8 bytes for 2 extra cycles, out of a budget of 2.
+      A record has too many fields and unlike instances to try every set of changes.
+
+      CHECK (zeroed memory, then the writes, then each value loaded by its rule)
+
+      w0: 37 values as declared
+      w1: 37 values as declared
+      w2: 37 values as declared
+      w3: 37 values as declared
+      w4: 37 values as declared
+      w5: 37 values as declared
+      w6: 37 values as declared
+      w7: 37 values as declared
+      w8: 37 values as declared
+      Passed, with 0 visible fields in the original encoding.
+
+      """,
+  )
+}
