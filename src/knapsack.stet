@@ -32,8 +32,8 @@ pub fn subsets(items: [Offer], budget: Size) -> List<Offer> {
 
 // Returns which of the items make up the set that saves the most within the budget.
 pub fn best_subset(items: [Offer], budget: Size) -> List<Bool> {
-  groups = items.map(item => subsets([item], budget))
-  choose(groups, budget).map(offer => offer.saved > 0)
+  frontiers = items.map(item => subsets([item], budget))
+  choose(frontiers, budget).map(offer => offer.saved > 0)
 }
 
 // Returns the frontier of the offers in `kept`, and of those in `moved` with `extra` added to each.
@@ -68,25 +68,27 @@ inline fn add(edit frontier: List<Offer>, offer: Offer) {
   frontier.push(offer)
 }
 
-// Takes one offer from each group, to save the most within the budget, and then to take the fewest
-// cycles. Each group is a frontier whose first offer takes no cycles.
-pub fn choose(groups: [List<Offer>], budget: Size) -> List<Offer> {
-  choose_at_least(groups, budget, Int.min_value()) else panic("the first offers fit")
+// Takes one offer from each frontier, to save the most within the budget, and then to take the
+// fewest cycles. Each frontier's first offer has to take no cycles.
+pub fn choose(frontiers: [List<Offer>], budget: Size) -> List<Offer> {
+  choose_at_least(frontiers, budget, Int.min_value()) else panic("the first offers fit")
 }
 
 // The same, or none if that saves less than `least`. The higher that is, the quicker this is.
 //
-// It finds how the best answer divides the budget between two halves of the groups, and then solves
-// each half. That needs only a few frontiers at a time, and no table of every step's choices.
-fn choose_at_least(groups: [List<Offer>], budget: Size, least: Int) -> List<Offer>? {
-  (saved, price) = take_steepest(groups, budget)
-  if groups.size <= 1 or price is none {
-    best = groups.map(group => group[group.partition_point(offer => offer.cycles <= budget) - 1])
+// It finds how the best answer divides the budget between two halves of the frontiers, and then
+// solves each half. That makes only a few new ones at a time, and no table of every step's choices.
+fn choose_at_least(frontiers: [List<Offer>], budget: Size, least: Int) -> List<Offer>? {
+  (saved, price) = take_steepest(frontiers, budget)
+  if frontiers.size <= 1 or price is none {
+    best = frontiers.map(
+      frontier => frontier[frontier.partition_point(offer => offer.cycles <= budget) - 1]
+    )
     return if total_of(best).saved < least { none } else { best }
   }
 
-  bound = Bound(groups, try price, Offer { cycles: budget, saved: max(saved, least) })
-  (left, right) = (groups[..groups.size / 2], groups[groups.size / 2..])
+  bound = Bound(frontiers, try price, Offer { cycles: budget, saved: max(saved, least) })
+  (left, right) = (frontiers[..frontiers.size / 2], frontiers[frontiers.size / 2..])
   (first, second) =
     try best_split(combine(left, budget, bound), combine(right, budget, bound), budget)
   if first.saved + second.saved < least { return none }
@@ -108,18 +110,18 @@ fn best_split(left: [Offer], right: [Offer], budget: Size) -> (Offer, Offer)? {
 
 fn rank(pair: (Offer, Offer)) -> (Int, Int) { total_of([pair.0, pair.1]).rank() }
 
-// Returns the frontier of one offer from each group, without what the bound rules out.
-fn combine(groups: [List<Offer>], budget: Size, bound: Bound) -> List<Offer> {
-  var frontier: List<Offer> = [no_offer], least_profit = -bound.slack
-  for group in groups {
-    best = bound.best_profit(group)
-    frontier =
-      sums(frontier, group.filter(offer => bound.profit(offer) >= best - bound.slack), budget)
+// Returns the frontier of one offer from each of several, without what the bound rules out.
+fn combine(frontiers: [List<Offer>], budget: Size, bound: Bound) -> List<Offer> {
+  var combined: List<Offer> = [no_offer], least_profit = -bound.slack
+  for frontier in frontiers {
+    best = bound.best_profit(frontier)
+    allowed = frontier.filter(offer => bound.profit(offer) >= best - bound.slack)
+    combined = sums(combined, allowed, budget)
     least_profit += best
-    frontier.retain(offer => bound.profit(offer) >= least_profit)
+    combined.retain(offer => bound.profit(offer) >= least_profit)
   }
 
-  frontier
+  combined
 }
 
 // Returns the frontier of one offer from each of two frontiers.
@@ -130,14 +132,17 @@ fn sums(a: [Offer], b: [Offer], budget: Size) -> List<Offer> {
   frontier
 }
 
-// With a price on cycles, each group has a most profitable offer. An answer that gives up more than
-// `slack` of that profit can't be as good as a known one, which rules out nearly all of them.
+// With a price on cycles, each frontier has a most profitable offer. An answer that gives up more
+// than `slack` of that profit can't be as good as a known one, which rules out nearly all of them.
 type Bound { price: Offer, slack: i128 = 0 }
 
 // Returns the bound on answers that are at least as good as `goal`.
-fn Bound.new(groups: [List<Offer>], price: Offer, goal: Offer) -> Bound {
+fn Bound.new(frontiers: [List<Offer>], price: Offer, goal: Offer) -> Bound {
   bound = Bound { price }
-  Bound { price, slack: groups.sum(group => bound.best_profit(group)) - bound.profit(goal) }
+  Bound {
+    price,
+    slack: frontiers.sum(frontier => bound.best_profit(frontier)) - bound.profit(goal),
+  }
 }
 
 // The result is scaled by `price.cycles`, to keep it whole.
@@ -145,21 +150,21 @@ inline fn Bound.profit(self, offer: Offer) -> i128 {
   i128(offer.saved) * @price.cycles - i128(offer.cycles) * @price.saved
 }
 
-fn Bound.best_profit(self, group: [Offer]) -> i128 {
-  group.map(offer => @profit(offer)).max() else panic("a group has an offer")
+fn Bound.best_profit(self, frontier: [Offer]) -> i128 {
+  frontier.map(offer => @profit(offer)).max() else panic("a frontier has an offer")
 }
 
 // Takes the steps that save the most for each cycle. Returns what that saves, and the first step
 // that doesn't fit, which is the best price to put on cycles.
-fn take_steepest(groups: [List<Offer>], budget: Size) -> (Int, Offer?) {
+fn take_steepest(frontiers: [List<Offer>], budget: Size) -> (Int, Offer?) {
   var steps = List<(Size, Offer)>()
-  for index, group in groups {
-    for step in convex_steps(group) { steps.push((index, step)) }
+  for index, frontier in frontiers {
+    for step in convex_steps(frontier) { steps.push((index, step)) }
   }
 
   steps.sort_with((a, b) => is_steeper(a.1, b.1))
-  var price: Offer? = none, is_stopped = List.filled(groups.size, false)
-  var left = budget, saved = groups.sum(group => group[0].saved)
+  var price: Offer? = none, is_stopped = List.filled(frontiers.size, false)
+  var left = budget, saved = frontiers.sum(frontier => frontier[0].saved)
   for (index, step) in steps {
     if is_stopped[index] { continue }
     if step.cycles <= left {

@@ -7,12 +7,12 @@ fn total(offers: [Offer]) -> Offer {
 }
 
 // The plain version: a table of the most that's saved with exactly each number of cycles.
-fn plain_best(groups: [List<Offer>], budget: Size) -> Offer {
+fn plain_best(frontiers: [List<Offer>], budget: Size) -> Offer {
   var most = Map.of_pairs([(0, 0)])
-  for group in groups {
+  for frontier in frontiers {
     var next = Map<Int, Int>()
     for cycles, saved in most {
-      for added in group {
+      for added in frontier {
         if cycles + added.cycles > budget { continue }
         edit entry = next.get_or_insert(cycles + added.cycles, saved + added.saved)
         entry = max(entry, saved + added.saved)
@@ -47,21 +47,23 @@ test "the largest numbers don't overflow" {
 }
 
 test "choose agrees with the plain version" (seed: u32) {
-  var rng = random.new(seed), groups = List<List<Offer>>()
+  var rng = random.new(seed), frontiers = List<List<Offer>>()
   for _ in 0..rng.below(14) {
-    var group: List<Offer> = [offer(0, rng.below(5))]
+    var frontier: List<Offer> = [offer(0, rng.below(5))]
     for at in 0..rng.below(5) {
-      group.push(offer(group[at].cycles + 1 + rng.below(9), group[at].saved + 1 + rng.below(9)))
+      frontier.push(
+        offer(frontier[at].cycles + 1 + rng.below(9), frontier[at].saved + 1 + rng.below(9))
+      )
     }
 
-    groups.push(group)
+    frontiers.push(frontier)
   }
 
   budget = rng.below(120)
-  chosen = choose(groups, budget)
-  expect chosen.size == groups.size
-  for at, group in groups { expect group.has(chosen[at]) }
-  expect total(chosen) == plain_best(groups, budget)
+  chosen = choose(frontiers, budget)
+  expect chosen.size == frontiers.size
+  for at, frontier in frontiers { expect frontier.has(chosen[at]) }
+  expect total(chosen) == plain_best(frontiers, budget)
 }
 
 test "subsets and best_subset agree with the plain version" (pairs: List<(u8, i8)>, budget: u8) {
@@ -77,14 +79,14 @@ test "subsets and best_subset agree with the plain version" (pairs: List<(u8, i8
   expect total(taken) == expected
 }
 
-fn choose_among(groups: [List<Knapsack>], budget: Size, least: Int) -> List<Offer>? {
-  choose_outlined(groups.map(group => Outline(group, budget)), budget, least, at => groups[at])
+fn choose_among(menus: [List<Knapsack>], budget: Size, least: Int) -> List<Offer>? {
+  choose_outlined(menus.map(menu => Outline(menu, budget)), budget, least, at => menus[at])
 }
 
 // The plain version solves every knapsack for every number of cycles.
-fn whole_frontier(knapsacks: [Knapsack], budget: Size) -> List<Offer> {
+fn whole_frontier(menu: [Knapsack], budget: Size) -> List<Offer> {
   var frontier = List<Offer>()
-  for knapsack in knapsacks {
+  for knapsack in menu {
     frontier = merge(frontier, subsets(knapsack.items, budget), offer(0, knapsack.base), budget)
   }
 
@@ -93,7 +95,7 @@ fn whole_frontier(knapsacks: [Knapsack], budget: Size) -> List<Offer> {
 
 // As for a record, an item takes the same cycles in each knapsack, and those that start further
 // behind gain more from it. Small numbers make many ties.
-fn drawn_group(edit rng: random.Rng, scale: Size) -> List<Knapsack> {
+fn drawn_menu(edit rng: random.Rng, scale: Size) -> List<Knapsack> {
   cycles = List.filled_by(rng.below(25), _ => rng.below(scale))
   List.filled_by(1 + rng.below(5), at => Knapsack {
     base: -rng.below(1 + at * cycles.size * scale / 2),
@@ -101,32 +103,32 @@ fn drawn_group(edit rng: random.Rng, scale: Size) -> List<Knapsack> {
   })
 }
 
-fn expect_same_as_whole_frontiers(groups: [List<Knapsack>], budget: Size) {
-  expected = choose(groups.map(group => whole_frontier(group, budget)), budget)
+fn expect_same_as_whole_frontiers(menus: [List<Knapsack>], budget: Size) {
+  expected = choose(menus.map(menu => whole_frontier(menu, budget)), budget)
   saved = total(expected).saved
   for least in [saved - 9999, saved - 1, saved] {
-    expect choose_among(groups, budget, least) == expected
+    expect choose_among(menus, budget, least) == expected
   }
 
-  expect choose_among(groups, budget, saved + 1) == none
+  expect choose_among(menus, budget, saved + 1) == none
 }
 
 test "outlines give the same answer as whole frontiers, even where there's a tie" (seed: u32) {
   var rng = random.new(seed)
   scale = [3, 10, 60][rng.below(3)]
-  groups = List.filled_by(rng.below(12), _ => drawn_group(edit rng, scale))
+  menus = List.filled_by(rng.below(12), _ => drawn_menu(edit rng, scale))
   for _ in 0..5 {
-    expect_same_as_whole_frontiers(groups, rng.below(1 + 8 * scale * groups.size))
+    expect_same_as_whole_frontiers(menus, rng.below(1 + 8 * scale * menus.size))
   }
 }
 
 // With a few items that are about as steep as each other, greedy answers are often poor ones.
 test "outlines give the same answer as whole frontiers where greedy answers are poor" (seed: u32) {
   var rng = random.new(seed)
-  groups = List.filled_by(2 + rng.below(2), _ => {
+  menus = List.filled_by(2 + rng.below(2), _ => {
     cycles = List.filled_by(2 + rng.below(2), _ => 1 + rng.below(20))
     copy [Knapsack { base: 0, items: cycles.map(taken => offer(taken, taken + rng.below(3))) }][..]
   })
 
-  for budget in 0..60 { expect_same_as_whole_frontiers(groups, budget) }
+  for budget in 0..60 { expect_same_as_whole_frontiers(menus, budget) }
 }

@@ -1,7 +1,7 @@
-// Chooses among groups that each have several knapsacks, of which only one can be used.
+// Chooses from menus. A *menu* is a list of knapsacks, of which only one can be used.
 //
 // Solving a large knapsack for every number of cycles is slow, and few of them matter. So each
-// group is first outlined from greedy answers. A knapsack is then only solved where it might
+// menu is first outlined from greedy answers. A knapsack is then only solved where it might
 // improve on that outline, and be part of the best answer.
 part of knapsack
 
@@ -43,12 +43,12 @@ fn Greedy.most_saved(self, cycles: Size) -> Int {
   total.saved + Int(i128(next.saved) * (cycles - total.cycles) / next.cycles)
 }
 
-// The frontier of a group's greedy answers up to a budget, and the most that one item saves.
+// The frontier of a menu's greedy answers up to a budget, and the most that one item saves.
 pub type Outline { budget: Size, offers: List<Offer>, largest_item: Int }
 
-pub fn Outline.new(knapsacks: [Knapsack], budget: Size) -> Outline {
+pub fn Outline.new(menu: [Knapsack], budget: Size) -> Outline {
   var outline = Outline { budget, offers: [], largest_item: 0 }
-  for knapsack in knapsacks {
+  for knapsack in menu {
     greedy = Greedy(knapsack, budget)
     outline.offers = merge(outline.offers, greedy.totals, no_offer, budget)
     for item in greedy.items { outline.largest_item = max(outline.largest_item, item.saved) }
@@ -57,48 +57,48 @@ pub fn Outline.new(knapsacks: [Knapsack], budget: Size) -> Outline {
   outline
 }
 
-// Returns roughly what the groups can save.
+// Returns roughly what the menus can save.
 pub fn estimate(outlines: [Outline], budget: Size) -> Int {
   take_steepest(outlines.map(outline => outline.offers), budget).0
 }
 
-// Returns what `choose` would for the groups' whole frontiers, or none if that saves less than
-// `least`. `knapsacks_of` gives those that a group was outlined from.
+// Returns what `choose` would for the menus' whole frontiers, or none if that saves less than
+// `least`. `menu_of` gives the menu that the outline at a position was made from.
 pub fn choose_outlined(
   outlines: [Outline],
   budget: Size,
   least: Int,
-  knapsacks_of: pure fn(Size) -> List<Knapsack>,
+  menu_of: pure fn(Size) -> List<Knapsack>,
 ) -> List<Offer>? {
-  // Whichever knapsacks the groups use, nothing beats taking the steepest of all their items, with
+  // Whichever knapsacks the menus use, nothing beats taking the steepest of all their items, with
   // the last one cut down to fit. So outlines fall short by one item in all, and not by one each.
   margin = outlines.map(outline => outline.largest_item).max() else 0
-  groups = outlines.map(outline => outline.offers)
-  saved = max(total_of(try choose_at_least(groups, budget, least - margin)).saved, least)
-  price = take_steepest(groups, budget).1 else free_cycles
+  outlined = outlines.map(outline => outline.offers)
+  saved = max(total_of(try choose_at_least(outlined, budget, least - margin)).saved, least)
+  price = take_steepest(outlined, budget).1 else free_cycles
   goal = Offer { cycles: budget, saved: saved - margin }
 
-  // The group that's being filled in may have an offer above its outline, by a margin of its own.
-  bound = Bound(groups, price, Offer { ..goal, saved: goal.saved - margin })
-  offer_count = groups.sum(group => group.size)
-  frontiers = parallel.filled_by(groups.size, at => {
-    var need = Need { bound, least_profit: bound.best_profit(groups[at]) - bound.slack, goal }
-    if groups[at].size * max_large_groups >= offer_count {
-      need.others = combine(groups[..at] + groups[at + 1..], budget, bound)
+  // The menu that's being filled in may have an offer above its outline, by a margin of its own.
+  bound = Bound(outlined, price, Offer { ..goal, saved: goal.saved - margin })
+  offer_count = outlined.sum(offers => offers.size)
+  frontiers = parallel.filled_by(outlined.size, at => {
+    var need = Need { bound, least_profit: bound.best_profit(outlined[at]) - bound.slack, goal }
+    if outlined[at].size * max_large_menus >= offer_count {
+      need.others = combine(outlined[..at] + outlined[at + 1..], budget, bound)
     }
 
-    outlines[at].filled_in(knapsacks_of(at), need)
+    outlines[at].filled_in(menu_of(at), need)
   })
 
   choose_at_least(frontiers, budget, saved)
 }
 
-// A price on cycles rules out little where a few groups have most of the offers. So for each of
+// A price on cycles rules out little where a few menus have most of the offers. So for each of
 // those, it's worth adding up the outlines of all the others.
-const max_large_groups = 8
+const max_large_menus = 8
 
-// What a group's offer needs, to be part of the best answer: enough profit, and to reach the goal
-// with an offer from the frontier of the other groups, if that's known.
+// What a menu's offer needs, to be part of the best answer: enough profit, and to reach the goal
+// with an offer from the frontier of the other menus, if that's known.
 type Need { bound: Bound, least_profit: i128, goal: Offer, others: List<Offer>? = none }
 
 fn Need.is_met_by(self, offer: Offer) -> Bool {
@@ -108,10 +108,10 @@ fn Need.is_met_by(self, offer: Offer) -> Bool {
   fitting.last() is some(other) and offer.saved + other.saved >= @goal.saved
 }
 
-// Returns a frontier that has each of the group's best offers that meets the need.
-fn Outline.filled_in(self, knapsacks: [Knapsack], need: Need) -> List<Offer> {
+// Returns a frontier that has each of the menu's best offers that meets the need.
+fn Outline.filled_in(self, menu: [Knapsack], need: Need) -> List<Offer> {
   var frontier = copy @offers
-  for knapsack in knapsacks {
+  for knapsack in menu {
     if need.bound.most_profit(knapsack) < need.least_profit { continue }
     greedy = Greedy(knapsack, @budget)
 
@@ -143,6 +143,6 @@ fn Greedy.offers_reaching(self, corners: [Offer]) -> List<Offer> {
   price = @items.get(@count_within(corners[corners.size / 2].cycles)) else free_cycles
   goal = corners.min_by(corner => Bound { price }.profit(corner)) else panic("there's a corner")
   budget = corners[corners.size - 1].cycles
-  groups = [copy @totals[..1]] + @items.map(item => subsets([item], budget))
-  combine(groups, budget, Bound(groups, price, goal))
+  frontiers = [copy @totals[..1]] + @items.map(item => subsets([item], budget))
+  combine(frontiers, budget, Bound(frontiers, price, goal))
 }
