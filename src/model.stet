@@ -34,8 +34,6 @@ pub type Kind = unsigned | signed | boolean | float | pointer | choice(Size) | r
 
 pub data FieldId { record: Size, index: Size }
 
-FieldId is Ordered
-
 // An array's `width` and `default` are those of each item. A field that holds a record has the
 // width of the widest value inside, which sets its alignment. Any other field is a *plain* one.
 pub data Field {

@@ -23,19 +23,23 @@ pub fn Saving.with_changes(self, changes: [Bool]) -> Int {
   total
 }
 
-// The same for one instance, which depends on few of the fields. So it lists only the amounts that
-// aren't 0, in order, each with its field or its candidate's position.
-data Share<K> { base: Int, amounts: List<(K, Int)> }
+// The same for one instance, which depends on few of the candidates. So it lists only the amounts
+// that aren't 0, in order, each with its candidate's position.
+data Share { base: Int, amounts: List<(Size, Int)> }
 
 fn Share.least(self) -> Int { @base + @amounts.sum(((_, amount)) => min(amount, 0)) }
 
 fn Share.most(self) -> Int { @base + @amounts.sum(((_, amount)) => max(amount, 0)) }
 
-fn with_changes(share: Share<Size>, changes: [Bool]) -> Int {
+fn with_changes(share: Share, changes: [Bool]) -> Int {
   share.base + share.amounts.sum(((at, amount)) => if changes[at] { amount } else { 0 })
 }
 
-fn Saving.add(edit self, share: Share<Size>) {
+fn Share.times(self, count: Int) -> Share {
+  Share { base: @base * count, amounts: @amounts.map(((at, amount)) => (at, amount * count)) }
+}
+
+fn Saving.add(edit self, share: Share) {
   @base += share.base
   for (at, amount) in share.amounts { @by_candidate[at] += amount }
 }
@@ -43,60 +47,125 @@ fn Saving.add(edit self, share: Share<Size>) {
 // A field whose storage may change. It's an inner one if its record is held inside another.
 pub data Candidate { field: FieldId, overhead: Overhead, is_inner: Bool }
 
-// What a group of records saves, whatever changes in the other groups.
-pub type Savings {
+// Some candidates that have to be searched together, and what they save whatever else changes.
+pub type Group {
   pub readonly candidates: List<Candidate> = [],
   // What's saved if only the instances that always do better without a copy drop theirs.
   certain: Saving = Saving { base: 0, by_candidate: [] },
-  // What each of the others would save by dropping its copy. Equal ones are added together.
-  undecided: List<Share<Size>> = [],
+  // What each of the others would save by dropping its copy.
+  undecided: List<Share> = [],
 }
 
-pub fn by_group(firmware: Firmware) -> List<Savings> {
-  unchanged = firmware.records.map(record => record.fields.map(_ => Rule.original))
-  changed = firmware.records.map(record => record.fields.map(field => plan.changed_rule(field)))
-  var certain = List<(Size, Share<FieldId>)>(), counts = Map<Share<FieldId>, Int>()
-  for instance in firmware.instances {
-    if instance.is_const { continue }  // It takes its whole size in every plan.
-    (if_copied, by_zeroing) = instance_savings(firmware, instance, unchanged, changed)
-    certain.push((instance.record, if_copied))
-    if by_zeroing.least() >= 0 {
-      certain.push((instance.record, by_zeroing))
-    } else if by_zeroing.most() > 0 {
-      counts.increment(by_zeroing)
+// `amount` is what changing it is certain to save. Returns its position.
+fn Group.add_candidate(edit self, candidate: Candidate, amount: Int) -> Size {
+  @candidates.push(candidate)
+  @certain.by_candidate.push(amount)
+  @candidates.size - 1
+}
+
+// Adds what an instance would save by dropping its copy. If that never pays, it keeps the copy.
+fn Group.add_instance(edit self, take by_zeroing: Share) {
+  if by_zeroing.least() >= 0 {
+    @certain.add(by_zeroing)
+  } else if by_zeroing.most() > 0 {
+    @undecided.push(by_zeroing)
+  }
+}
+
+// Divides the firmware into groups, in the order of their first records. Two records are in one
+// group if an undecided instance depends on fields of both.
+pub fn groups(firmware: Firmware) -> List<Group> {
+  whole = one_group(firmware)
+  var joined = graph.UnionFind()
+  for share in whole.undecided {
+    first = whole.candidates[share.amounts[0].0].field.record
+    for (at, _) in share.amounts { _ = joined.union(first, whole.candidates[at].field.record) }
+  }
+
+  var numbers = Map<Size, Size>()
+  roots = joined.labels(firmware.records.size)
+  by_record = roots.map(root => numbers.get_or_insert(root, numbers.size))
+  fates = whole.candidates.map(candidate => Fate.in_part(by_record[candidate.field.record]))
+  whole.divided(numbers.size, fates)
+}
+
+// Returns what's left to decide if, of the inner candidates, just those in `changed` are. That's a
+// group with no candidates, and then one for each record that has some. Those come apart because,
+// other than inner fields, an instance only has those of its own record.
+pub fn Group.split(self, changed: Set<FieldId>) -> List<Group> {
+  var numbers = Map<Size, Size>()
+  fates = @candidates.map(each => {
+    if each.is_inner {
+      return if changed.has(each.field) { Fate.changed } else { Fate.unchanged }
+    }
+
+    Fate.in_part(numbers.get_or_insert(each.field.record, 1 + numbers.size))
+  })
+
+  @divided(1 + numbers.size, fates)
+}
+
+// When a group is divided, each candidate is either settled or left to one of the parts.
+type Fate = changed | unchanged | in_part(Size)
+
+// `fates` has one for each candidate, and mustn't leave an undecided instance in two parts. A
+// saving that belongs to no candidate or undecided instance is counted in the first part.
+fn Group.divided(self, part_count: Size, fates: [Fate]) -> List<Group> {
+  if part_count == 0 { return [] }
+  var parts = List.filled(part_count, Group {}), positions = List<Size>.filled(fates.size, 0)
+  parts[0].certain.base = @certain.base
+  for at, amount in @certain.by_candidate {
+    match fates[at] {
+      :changed => parts[0].certain.base += amount
+      :unchanged => {}
+      :in_part(number) => positions[at] = parts[number].add_candidate(@candidates[at], amount)
     }
   }
 
-  group_of = groups_of_records(firmware.records.size, counts.keys())
+  for share in @undecided {
+    var rest = Share { base: share.base, amounts: [] }, home = 0
+    for (at, amount) in share.amounts {
+      match fates[at] {
+        :changed => rest.base += amount
+        :unchanged => {}
+        :in_part(number) => {
+          home = number
+          rest.amounts.push((positions[at], amount))
+        }
+      }
+    }
+
+    parts[home].add_instance(rest)
+  }
+
+  parts
+}
+
+// Returns a group with all of the firmware's candidates. Instances that are alike count as one.
+fn one_group(firmware: Firmware) -> Group {
   held = held_records(firmware)
-  var groups = List<Savings>(), positions = Map<FieldId, Size>()
+  var whole = Group {}, positions = Map<FieldId, Size>()
   for r, record in firmware.records {
-    if group_of[r] == groups.size { groups.push(Savings {}) }
-    edit group = groups[group_of[r]]
     for index, field in record.fields {
       if plan.obstacle(field) is not none { continue }
       (id, overhead) = (FieldId { record: r, index }, plan.overhead(firmware.target, field))
-      positions[id] = group.candidates.size
-      group.candidates.push(Candidate { field: id, overhead, is_inner: held.has(r) })
-      group.certain.by_candidate.push(-overhead.code_bytes)
+      candidate = Candidate { field: id, overhead, is_inner: held.has(r) }
+      positions[id] = whole.add_candidate(candidate, -overhead.code_bytes)
     }
   }
 
-  for (record, share) in certain {
-    groups[group_of[record]].certain.base += share.base
-    for (id, amount) in share.amounts {
-      groups[group_of[id.record]].certain.by_candidate[position(positions, id)] += amount
-    }
+  unchanged = firmware.records.map(record => record.fields.map(_ => Rule.original))
+  changed = firmware.records.map(record => record.fields.map(field => plan.changed_rule(field)))
+  var counts = Map<Share, Int>()
+  for instance in firmware.instances {
+    if instance.is_const { continue }  // It takes its whole size in every plan.
+    (if_copied, by_zeroing) = instance_savings(firmware, instance, unchanged, changed, positions)
+    whole.certain.add(if_copied)
+    counts.increment(by_zeroing)
   }
 
-  for share, count in counts {
-    groups[group_of[first_record(share)]].undecided.push(Share {
-      base: share.base * count,
-      amounts: share.amounts.map(((id, amount)) => (position(positions, id), amount * count)),
-    })
-  }
-
-  groups
+  for share, count in counts { whole.add_instance(share.times(count)) }
+  whole
 }
 
 fn held_records(firmware: Firmware) -> Set<Size> {
@@ -105,31 +174,14 @@ fn held_records(firmware: Firmware) -> Set<Size> {
   }))
 }
 
-fn position(positions: Map<FieldId, Size>, id: FieldId) -> Size {
-  positions.get(id) else panic("only a candidate changes what an instance saves")
-}
-
-// An undecided instance depends on at least one field.
-fn first_record(undecided: Share<FieldId>) -> Size { undecided.amounts[0].0.record }
-
-// Returns each record's group. They're numbered in the order of their first records.
-fn groups_of_records(record_count: Size, undecided: [Share<FieldId>]) -> List<Size> {
-  var joined = graph.UnionFind()
-  for share in undecided {
-    for (id, _) in share.amounts { _ = joined.union(first_record(share), id.record) }
-  }
-
-  var numbers = Map<Size, Size>()
-  joined.labels(record_count).map(root => numbers.get_or_insert(root, numbers.size))
-}
-
 // Returns what an instance saves if it has a copy, and how much more it saves if it has none.
 fn instance_savings(
   firmware: Firmware,
   instance: Instance,
   unchanged: [List<Rule>],
   changed: [List<Rule>],
-) -> (Share<FieldId>, Share<FieldId>) {
+  positions: Map<FieldId, Size>,
+) -> (Share, Share) {
   var if_copied = Map<FieldId, Int>(), by_zeroing = Map<FieldId, Int>(), all_writes = 0
   for write in startup.writes_for(firmware, instance, unchanged) {
     bytes = startup.code_bytes(firmware, instance, write)
@@ -145,55 +197,22 @@ fn instance_savings(
 
   size = firmware.size_of(instance)
   (
-    share_of(startup.flash_today(firmware, instance) - size, if_copied),
-    share_of(size - all_writes, by_zeroing),
+    share_of(startup.flash_today(firmware, instance) - size, if_copied, positions),
+    share_of(size - all_writes, by_zeroing, positions),
   )
 }
 
-fn share_of(base: Int, amounts: Map<FieldId, Int>) -> Share<FieldId> {
-  listed = amounts.filter_map((id, amount) => if amount == 0 { none } else { (id, amount) })
+fn share_of(base: Int, amounts: Map<FieldId, Int>, positions: Map<FieldId, Size>) -> Share {
+  listed = amounts.filter_map((id, amount) => {
+    if amount == 0 { return none }
+    (positions.get(id) else panic("only a candidate changes what an instance saves"), amount)
+  })
+
   Share { base, amounts: listed.sorted() }
 }
 
-// Returns what's left to decide if, of the inner candidates, just those in `changed` are. That's a
-// group with no candidates, for what's saved anyway, and then one for each record that has some.
-pub fn Savings.split(self, changed: Set<FieldId>) -> List<Savings> {
-  is_changed = @candidates.map(each => each.is_inner and changed.has(each.field))
-  settled = Saving { base: @certain.with_changes(is_changed), by_candidate: [] }
-  var parts: List<Savings> = [Savings { certain: settled }]
-
-  // Each of the other candidates gets a part, and a position in it.
-  var places = List<(Size, Size)?>.filled(@candidates.size, none), part_of = Map<Size, Size>()
-  for at, candidate in @candidates {
-    if candidate.is_inner { continue }
-    number = part_of.get_or_insert(candidate.field.record, parts.size)
-    if number == parts.size { parts.push(Savings {}) }
-    places[at] = (number, parts[number].candidates.size)
-    parts[number].candidates.push(candidate)
-    parts[number].certain.by_candidate.push(@certain.by_candidate[at])
-  }
-
-  // Apart from inner fields, an instance only has those of its own record.
-  for share in @undecided {
-    var rest = Share<Size> { base: with_changes(share, is_changed), amounts: [] }, number = 0
-    for (at, amount) in share.amounts {
-      place = places[at] else continue
-      number = place.0
-      rest.amounts.push((place.1, amount))
-    }
-
-    if rest.least() >= 0 {
-      parts[number].certain.add(rest)
-    } else if rest.most() > 0 {
-      parts[number].undecided.push(rest)
-    }
-  }
-
-  parts
-}
-
 // Returns how much more each candidate would save, if it were changed as well as `changes`.
-pub fn Savings.one_more(self, changes: [Bool]) -> List<Int> {
+pub fn Group.one_more(self, changes: [Bool]) -> List<Int> {
   var more = copy @certain.by_candidate
   for share in @undecided {
     now = with_changes(share, changes)
@@ -208,12 +227,12 @@ const max_exhaustive = 8
 const sampled_sets = 32
 
 // Whether one of `alternatives` is exact for each set of changes. None ever overstates a saving.
-pub fn Savings.is_exhaustive(self) -> Bool {
+pub fn Group.is_exhaustive(self) -> Bool {
   min(@undecided.size, @candidates.size) <= max_exhaustive
 }
 
 // Returns what's saved for each set of undecided instances that's worth trying without copies.
-pub fn Savings.alternatives(self) -> List<Saving> {
+pub fn Group.alternatives(self) -> List<Saving> {
   sets = if @undecided.size <= min(@candidates.size, max_exhaustive) {
     all_sets(@undecided.size)
   } else {
@@ -237,7 +256,7 @@ pub fn all_sets(size: Size) -> List<List<Bool>> {
 
 // Returns ever larger sets of changes, from none to all that might pay, with the best value for its
 // cycles first. These are roughly what ever larger budgets would buy.
-fn Savings.promising_changes(self) -> List<List<Bool>> {
+fn Group.promising_changes(self) -> List<List<Bool>> {
   var hoped = copy @certain.by_candidate
   for share in @undecided {
     for (at, amount) in share.amounts { hoped[at] += max(amount, 0) }

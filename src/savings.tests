@@ -3,7 +3,7 @@ import ./reader
 import ./samples
 
 // Returns what a whole plan with these changes to its one record really saves.
-fn really_saved(firmware: Firmware, savings: Savings, changes: [Bool]) -> Int {
+fn really_saved(firmware: Firmware, savings: Group, changes: [Bool]) -> Int {
   var by_field = List.filled(firmware.records[0].fields.size, false)
   for at, candidate in savings.candidates { by_field[candidate.field.index] = changes[at] }
   totals = Plan(firmware, [by_field]).totals(firmware)
@@ -12,7 +12,7 @@ fn really_saved(firmware: Firmware, savings: Savings, changes: [Bool]) -> Int {
 
 test "the savings are those of a real plan" (seed: u32, bits: u16) {
   firmware = reader.read(samples.declarations(seed, 1, max_fields: 16, max_instances: 16))
-  savings = by_group(firmware)[0]
+  savings = groups(firmware)[0]
   changes = List.filled_by(savings.candidates.size, at => (bits >> at) & 1 == 1)
   saved = really_saved(firmware, savings, changes)
 
@@ -35,6 +35,6 @@ test "instances that are alike are decided together" {
     """)
 
   // With copies, each change only adds its code. Without, it also removes three stores of 8 bytes.
-  expect by_group(firmware)[0].alternatives()
+  expect groups(firmware)[0].alternatives()
     == [Saving { base: 0, by_candidate: [-4, -4] }, Saving { base: -24, by_candidate: [20, 20] }]
 }

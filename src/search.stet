@@ -3,7 +3,7 @@ import parallel
 import ./knapsack { Knapsack, Offer, Outline }
 import ./model { FieldId, Firmware }
 import ./plan { Plan }
-import ./savings { Candidate, Saving, Savings }
+import ./savings { Candidate, Saving, Group }
 import ./well_formed { is_well_formed }
 
 pub data Outcome {
@@ -18,7 +18,7 @@ pub fn best_plan(firmware: Firmware, budget: Size) -> Outcome {
   claim plan.leaves_visible_fields(firmware, result.plan)
   claim if is_well_formed(firmware) { plan.is_sound(firmware, result.plan) }
 
-  groups = savings.by_group(firmware)
+  groups = savings.groups(firmware)
   chosen = best_changes(groups, budget)
 
   var changes = firmware.records.map(record => List.filled(record.fields.size, false))
@@ -42,7 +42,7 @@ data Changes { fields: Set<FieldId>, cycles: Size, is_best: Bool }
 
 // Tries each set of the inner fields that join records into groups too large to search. Usually
 // there are none, and that's one trial.
-fn best_changes(groups: [Savings], budget: Size) -> Changes {
+fn best_changes(groups: [Group], budget: Size) -> Changes {
   inner = inner_fields_to_try(groups)
   joined = groups.filter(group => group.candidates.any(each => inner.has(each)))
   others = groups.filter(group => not group.candidates.any(each => inner.has(each)))
@@ -82,7 +82,7 @@ fn best_changes(groups: [Savings], budget: Size) -> Changes {
 
 const max_inner_fields = 6
 
-fn inner_fields_to_try(groups: [Savings]) -> List<Candidate> {
+fn inner_fields_to_try(groups: [Group]) -> List<Candidate> {
   inner = groups.flat_map(group => {
     if group.is_exhaustive() { [] } else { group.candidates.filter(each => each.is_inner) }
   })
@@ -93,7 +93,7 @@ fn inner_fields_to_try(groups: [Savings]) -> List<Candidate> {
 // A set of inner fields to change, the budget that it leaves, and the parts that are then apart.
 type Trial { inner: Set<FieldId>, budget: Size, outlines: List<Outline>, is_exhaustive: Bool }
 
-fn Trial.new(joined: [Savings], set: [Candidate], whole_budget: Size) -> Trial {
+fn Trial.new(joined: [Group], set: [Candidate], whole_budget: Size) -> Trial {
   (inner, budget) = (fields_of(set), Size(whole_budget - cycles_of(set)))
   parts = split(joined, inner)
   outlines = parts.map(group => outline(group, budget))
@@ -106,7 +106,7 @@ type Answer { inner: Set<FieldId>, offers: List<Offer>, total: Offer }
 // An inner field isn't changed for nothing, even if that costs nothing.
 fn Answer.rank(self) -> ((Int, Int), Int) { (@total.rank(), -@inner.size) }
 
-fn split(joined: [Savings], inner: Set<FieldId>) -> List<Savings> {
+fn split(joined: [Group], inner: Set<FieldId>) -> List<Group> {
   joined.flat_map(group => group.split(inner))
 }
 
@@ -118,10 +118,10 @@ fn fields_of(candidates: [Candidate]) -> Set<FieldId> { Set.of(candidates.map(ea
 
 fn cycles_of(candidates: [Candidate]) -> i128 { candidates.sum(each => each.overhead.cycles) }
 
-fn outline(group: Savings, budget: Size) -> Outline { Outline(knapsacks(group, budget), budget) }
+fn outline(group: Group, budget: Size) -> Outline { Outline(knapsacks(group, budget), budget) }
 
 // Returns the changes behind one of a group's offers.
-fn changes_for(group: Savings, offer: Offer) -> List<Bool> {
+fn changes_for(group: Group, offer: Offer) -> List<Bool> {
   for saving in group.alternatives() {
     alternative = knapsack_for(group, saving, offer.cycles)
     if alternative.most_saved(offer.cycles) < offer.saved { continue }
@@ -133,7 +133,7 @@ fn changes_for(group: Savings, offer: Offer) -> List<Bool> {
 }
 
 // Sampling can miss a change that pays. This makes such changes while they fit, the largest first.
-fn add_missed_changes(group: Savings, edit changes: [Bool], edit spare_cycles: Int) {
+fn add_missed_changes(group: Group, edit changes: [Bool], edit spare_cycles: Int) {
   loop {
     more = group.one_more(changes)
     missed = List.filled_by(more.size, at => at).filter(at => {
@@ -146,12 +146,12 @@ fn add_missed_changes(group: Savings, edit changes: [Bool], edit spare_cycles: I
   }
 }
 
-fn knapsacks(group: Savings, budget: Size) -> List<Knapsack> {
+fn knapsacks(group: Group, budget: Size) -> List<Knapsack> {
   group.alternatives().map(saving => knapsack_for(group, saving, budget))
 }
 
 // A candidate that's over the whole budget becomes an item that saves nothing, so it's never taken.
-fn knapsack_for(group: Savings, saving: Saving, budget: Size) -> Knapsack {
+fn knapsack_for(group: Group, saving: Saving, budget: Size) -> Knapsack {
   items = List.filled_by(group.candidates.size, at => {
     cycles = group.candidates[at].overhead.cycles
     if cycles > budget { return Offer { cycles: 0, saved: 0 } }
