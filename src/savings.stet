@@ -5,23 +5,38 @@
 // the search tries such sets of instances, and solves a knapsack for each. Records are searched
 // apart, unless one instance's copy depends on fields of both. Even those come apart, once it's
 // settled which fields of the inner records change.
+part alternatives
+
 import graph
 import ./encoding { Rule }
+import ./knapsack { Knapsack, Offer }
 import ./model { FieldId, Firmware, Instance }
 import ./plan { Overhead }
 import ./startup
 
-// Bytes of flash saved: `base`, and an amount for each candidate that's changed.
-pub data Saving { base: Int, by_candidate: List<Int> }
+// A field whose storage may change. It's an inner one if its record is held inside another.
+pub data Candidate { field: FieldId, overhead: Overhead, is_inner: Bool }
 
-pub fn Saving.with_changes(self, changes: [Bool]) -> Int {
-  var total = @base
-  for at, amount in @by_candidate {
-    if changes[at] { total += amount }
-  }
+// A set of fields to change, and the extra cycles that they take.
+pub type Changes { pub readonly fields: Set<FieldId> = Set(), pub readonly cycles: Size = 0 }
 
-  total
+pub fn Changes.new() -> Changes { Changes {} }
+
+pub fn Changes.has_room_for(self, candidate: Candidate, budget: Size) -> Bool {
+  @cycles + candidate.overhead.cycles <= budget
 }
+
+pub fn Changes.add(edit self, candidate: Candidate) {
+  @fields.add(candidate.field)
+  @cycles += Size(candidate.overhead.cycles)
+}
+
+// A set of positions in one of a group's lists. It's for this module's inner loops, which would be
+// slower if they looked up each field in Changes.
+type Mask = List<Bool>
+
+// Bytes of flash saved: `base`, and an amount for each candidate that's changed.
+data Saving { base: Int, by_candidate: List<Int> }
 
 // The same for one instance, which depends on few of the candidates. So it lists only the amounts
 // that aren't 0, in order, each with its candidate's position.
@@ -31,8 +46,8 @@ fn Share.least(self) -> Int { @base + @amounts.sum(((_, amount)) => min(amount, 
 
 fn Share.most(self) -> Int { @base + @amounts.sum(((_, amount)) => max(amount, 0)) }
 
-fn with_changes(share: Share, changes: [Bool]) -> Int {
-  share.base + share.amounts.sum(((at, amount)) => if changes[at] { amount } else { 0 })
+fn Share.with_changes(self, mask: Mask) -> Int {
+  @base + @amounts.sum(((at, amount)) => if mask[at] { amount } else { 0 })
 }
 
 fn Share.times(self, count: Int) -> Share {
@@ -44,9 +59,6 @@ fn Saving.add(edit self, share: Share) {
   for (at, amount) in share.amounts { @by_candidate[at] += amount }
 }
 
-// A field whose storage may change. It's an inner one if its record is held inside another.
-pub data Candidate { field: FieldId, overhead: Overhead, is_inner: Bool }
-
 // Some candidates that have to be searched together, and what they save whatever else changes.
 pub type Group {
   pub readonly candidates: List<Candidate> = [],
@@ -54,6 +66,10 @@ pub type Group {
   certain: Saving = Saving { base: 0, by_candidate: [] },
   // What each of the others would save by dropping its copy.
   undecided: List<Share> = [],
+}
+
+fn Group.mask_of(self, changes: Changes) -> Mask {
+  @candidates.map(candidate => changes.fields.has(candidate.field))
 }
 
 // `amount` is what changing it is certain to save. Returns its position.
@@ -89,14 +105,14 @@ pub fn groups(firmware: Firmware) -> List<Group> {
   whole.divided(numbers.size, fates)
 }
 
-// Returns what's left to decide if, of the inner candidates, just those in `changed` are. That's a
+// Returns what's left to decide if, of the inner candidates, just those in `inner` change. That's a
 // group with no candidates, and then one for each record that has some. Those come apart because,
 // other than inner fields, an instance only has those of its own record.
-pub fn Group.split(self, changed: Set<FieldId>) -> List<Group> {
+pub fn Group.split(self, inner: Changes) -> List<Group> {
   var numbers = Map<Size, Size>()
   fates = @candidates.map(each => {
     if each.is_inner {
-      return if changed.has(each.field) { Fate.changed } else { Fate.unchanged }
+      return if inner.fields.has(each.field) { Fate.changed } else { Fate.unchanged }
     }
 
     Fate.in_part(numbers.get_or_insert(each.field.record, 1 + numbers.size))
@@ -209,64 +225,4 @@ fn share_of(base: Int, amounts: Map<FieldId, Int>, positions: Map<FieldId, Size>
   })
 
   Share { base, amounts: listed.sorted() }
-}
-
-// Returns how much more each candidate would save, if it were changed as well as `changes`.
-pub fn Group.one_more(self, changes: [Bool]) -> List<Int> {
-  var more = copy @certain.by_candidate
-  for share in @undecided {
-    now = with_changes(share, changes)
-    for (at, amount) in share.amounts { more[at] += max(now + amount, 0) - max(now, 0) }
-  }
-
-  more
-}
-
-// With this many undecided instances or candidates, every set of them is tried.
-const max_exhaustive = 8
-const sampled_sets = 32
-
-// Whether one of `alternatives` is exact for each set of changes. None ever overstates a saving.
-pub fn Group.is_exhaustive(self) -> Bool {
-  min(@undecided.size, @candidates.size) <= max_exhaustive
-}
-
-// Returns what's saved for each set of undecided instances that's worth trying without copies.
-pub fn Group.alternatives(self) -> List<Saving> {
-  sets = if @undecided.size <= min(@candidates.size, max_exhaustive) {
-    all_sets(@undecided.size)
-  } else {
-    changes = if @is_exhaustive() { all_sets(@candidates.size) } else { @promising_changes() }
-    Set.of(changes.map(set => @undecided.map(share => with_changes(share, set) > 0))).keys()
-  }
-
-  sets.map(set => {
-    var total = copy @certain
-    for at, share in @undecided {
-      if set[at] { total.add(share) }
-    }
-
-    total
-  })
-}
-
-pub fn all_sets(size: Size) -> List<List<Bool>> {
-  List.filled_by(1 << size, bits => List.filled_by(size, at => (bits >> at) & 1 == 1))
-}
-
-// Returns ever larger sets of changes, from none to all that might pay, with the best value for its
-// cycles first. These are roughly what ever larger budgets would buy.
-fn Group.promising_changes(self) -> List<List<Bool>> {
-  var hoped = copy @certain.by_candidate
-  for share in @undecided {
-    for (at, amount) in share.amounts { hoped[at] += max(amount, 0) }
-  }
-
-  var order = List.filled_by(hoped.size, at => at).filter(at => hoped[at] > 0)
-  order.sort_by(at => F64(@candidates[at].overhead.cycles) / F64(hoped[at]))
-  List.filled_by(sampled_sets + 1, step => {
-    var changes = List.filled(hoped.size, false)
-    for at in order[..order.size * step / sampled_sets] { changes[at] = true }
-    changes
-  })
 }

@@ -3,28 +3,36 @@ import ./reader
 import ./samples
 
 // Returns what a whole plan with these changes to its one record really saves.
-fn really_saved(firmware: Firmware, savings: Group, changes: [Bool]) -> Int {
+fn really_saved(firmware: Firmware, group: Group, changes: [Bool]) -> Int {
   var by_field = List.filled(firmware.records[0].fields.size, false)
-  for at, candidate in savings.candidates { by_field[candidate.field.index] = changes[at] }
+  for at, candidate in group.candidates { by_field[candidate.field.index] = changes[at] }
   totals = Plan(firmware, [by_field]).totals(firmware)
   totals.flash_today - totals.flash_planned()
 }
 
+fn estimated(saving: Saving, changes: [Bool]) -> Int {
+  var total = saving.base
+  for at, amount in saving.by_candidate {
+    if changes[at] { total += amount }
+  }
+
+  total
+}
+
 test "the savings are those of a real plan" (seed: u32, bits: u16) {
   firmware = reader.read(samples.declarations(seed, 1, max_fields: 16, max_instances: 16))
-  savings = groups(firmware)[0]
-  changes = List.filled_by(savings.candidates.size, at => (bits >> at) & 1 == 1)
-  saved = really_saved(firmware, savings, changes)
+  group = groups(firmware)[0]
+  changes = List.filled_by(group.candidates.size, at => (bits >> at) & 1 == 1)
+  saved = really_saved(firmware, group, changes)
 
-  estimates = savings.alternatives().map(saving => saving.with_changes(changes))
+  estimates = group.alternatives().map(saving => estimated(saving, changes))
   expect estimates.all(estimate => estimate <= saved)
-  if savings.is_exhaustive() or not changes.has(true) { expect estimates.has(saved) }
+  if group.is_exhaustive() or not changes.has(true) { expect estimates.has(saved) }
 
-  for at, more in savings.one_more(changes) {
-    if changes[at] { continue }
+  for at, more in group.one_more(changes) {
     var with_it = copy changes
     with_it[at] = true
-    expect really_saved(firmware, savings, with_it) == saved + more
+    expect really_saved(firmware, group, with_it) == saved + more
   }
 }
 

@@ -1,9 +1,9 @@
 // Chooses which fields to change. All of the records share one budget.
 import parallel
-import ./knapsack { Knapsack, Offer, Outline }
-import ./model { FieldId, Firmware }
+import ./knapsack { Offer, Outline }
+import ./model { Firmware }
 import ./plan { Plan }
-import ./savings { Candidate, Saving, Group }
+import ./savings { Candidate, Changes, Group }
 import ./well_formed { is_well_formed }
 
 pub data Outcome {
@@ -19,67 +19,33 @@ pub fn best_plan(firmware: Firmware, budget: Size) -> Outcome {
   claim if is_well_formed(firmware) { plan.is_sound(firmware, result.plan) }
 
   groups = savings.groups(firmware)
-  chosen = best_changes(groups, budget)
-
-  var changes = firmware.records.map(record => List.filled(record.fields.size, false))
+  var (changes, is_best) = best_changes(groups, budget)
   var forgone = firmware.records.map(record => List.filled(record.fields.size, 0))
-  var spare_cycles = budget - chosen.cycles
   for group in groups {
-    var picked = group.candidates.map(candidate => chosen.fields.has(candidate.field))
-    add_missed_changes(group, edit picked, edit spare_cycles)
-    more = group.one_more(picked)
-    for at, candidate in group.candidates {
-      id = candidate.field
-      changes[id.record][id.index] = picked[at]
-      if not picked[at] { forgone[id.record][id.index] = more[at] }
-    }
+    more = group.add_missed_changes(edit changes, budget)
+    for at, each in group.candidates { forgone[each.field.record][each.field.index] = more[at] }
   }
 
-  Outcome { plan: Plan(firmware, changes), is_best: chosen.is_best, forgone }
+  var is_changed = firmware.records.map(record => List.filled(record.fields.size, false))
+  for id in changes.fields { is_changed[id.record][id.index] = true }
+  Outcome { plan: Plan(firmware, is_changed), is_best, forgone }
 }
 
-data Changes { fields: Set<FieldId>, cycles: Size, is_best: Bool }
-
-// Tries each set of the inner fields that join records into groups too large to search. Usually
-// there are none, and that's one trial.
-fn best_changes(groups: [Group], budget: Size) -> Changes {
+// Inner fields can join records into a group that's too large to search. It comes apart once it's
+// settled which of them change, so there's a *trial* for each set of such fields. Usually there are
+// none, and that's one trial. Also returns whether every set of changes was covered.
+fn best_changes(groups: [Group], budget: Size) -> (Changes, Bool) {
   inner = inner_fields_to_try(groups)
-  joined = groups.filter(group => group.candidates.any(each => inner.has(each)))
-  others = groups.filter(group => not group.candidates.any(each => inner.has(each)))
-  other_outlines = others.map(group => outline(group, budget))
-  sets = savings.all_sets(inner.size).map(set => picked_from(inner, set))
-  var trials =
-    parallel.map(sets.filter(set => cycles_of(set) <= budget), set => Trial(joined, set, budget))
+  search = Search(groups, inner, budget)
+  var trials = parallel.map(sets_within(inner, budget), set => search.trial(set))
 
   // The sooner a good answer is found, the more trials are ruled out by their outlines alone.
-  trials.sort_by_int(
-    trial => -knapsack.estimate(copy other_outlines + trial.outlines, trial.budget)
-  )
-  var best: Answer? = none
-  for trial in trials {
-    parts = split(joined, trial.inner)
-    offers = knapsack.choose_outlined(
-      copy other_outlines + trial.outlines,
-      trial.budget,
-      least: best?.total.saved else 0,  // Changing nothing saves at least that.
-      at => knapsacks(if at < others.size { others[at] } else { parts[at - others.size] }, budget),
-    ) else continue
-
-    total = knapsack.total_of(offers + [Offer { cycles: budget - trial.budget, saved: 0 }])
-    answer = Answer { inner: trial.inner, offers, total }
-    if best is not some(other) or answer.rank() > other.rank() { best = answer }
-  }
-
-  answer = best else panic("changing nothing fits")
-  var fields = copy answer.inner
-  for at, group in others + split(joined, answer.inner) {
-    fields.add_all(fields_of(picked_from(group.candidates, changes_for(group, answer.offers[at]))))
-  }
-
-  is_best = others.all(group => group.is_exhaustive()) and trials.all(trial => trial.is_exhaustive)
-  Changes { fields, cycles: answer.total.cycles, is_best }
+  trials.sort_by_int(trial => -search.estimate(trial))
+  (search.best_answer(trials).changes(), trials.all(trial => search.is_exhaustive(trial)))
 }
 
+// Each of these doubles the trials. With more, none is tried, and their groups are sampled.
+// README.md promises the best plan up to this limit and `max_exhaustive`, in alternatives.stet.
 const max_inner_fields = 6
 
 fn inner_fields_to_try(groups: [Group]) -> List<Candidate> {
@@ -90,73 +56,112 @@ fn inner_fields_to_try(groups: [Group]) -> List<Candidate> {
   if inner.size <= max_inner_fields { inner } else { [] }
 }
 
-// A set of inner fields to change, the budget that it leaves, and the parts that are then apart.
-type Trial { inner: Set<FieldId>, budget: Size, outlines: List<Outline>, is_exhaustive: Bool }
+// Returns every set of the candidates that fits the budget.
+fn sets_within(candidates: [Candidate], budget: Size) -> List<Changes> {
+  var sets: List<Changes> = [Changes()]
+  for candidate in candidates {
+    var larger = sets.filter(set => set.has_room_for(candidate, budget))
+    for edit set in larger { set.add(candidate) }
+    sets.append(larger)
+  }
 
-fn Trial.new(joined: [Group], set: [Candidate], whole_budget: Size) -> Trial {
-  (inner, budget) = (fields_of(set), Size(whole_budget - cycles_of(set)))
-  parts = split(joined, inner)
-  outlines = parts.map(group => outline(group, budget))
-  Trial { inner, budget, outlines, is_exhaustive: parts.all(group => group.is_exhaustive()) }
+  sets
 }
 
-// A trial's best offer from each group. The total counts the inner fields too.
-type Answer { inner: Set<FieldId>, offers: List<Offer>, total: Offer }
+// `joined` has the groups that each trial splits. The `others` are the same in every trial.
+type Search { budget: Size, joined: List<Group>, others: List<Outlined> }
+
+type Outlined { group: Frozen<Group>, outline: Outline }
+
+fn Search.new(groups: [Group], inner: [Candidate], budget: Size) -> Search {
+  var search = Search { budget, joined: [], others: [] }
+  for group in groups {
+    if group.candidates.any(each => inner.has(each)) {
+      search.joined.push(group)
+    } else {
+      search.others.push(Outlined { group: Frozen.of(group), outline: outline_of(group, budget) })
+    }
+  }
+
+  search
+}
+
+fn outline_of(group: Group, budget: Size) -> Outline { Outline(group.menu(budget), budget) }
+
+// A set of inner fields to change, the budget that it leaves, and an outline of each part that the
+// joined groups then split into. It doesn't keep the parts, since all of the trials are in memory
+// at once, and a part can have something for each of its record's instances.
+type Trial { inner: Changes, budget: Size, outlines: List<Outline>, is_exhaustive: Bool }
+
+fn Search.trial(self, inner: Changes) -> Trial {
+  (parts, budget) = (@parts(inner), Size(@budget - inner.cycles))
+  outlines = parts.map(part => outline_of(part, budget))
+  Trial { inner, budget, outlines, is_exhaustive: parts.all(part => part.is_exhaustive()) }
+}
+
+fn Search.parts(self, inner: Changes) -> List<Group> {
+  @joined.flat_map(group => group.split(inner))
+}
+
+// Returns all of the groups that a trial leaves to search, by splitting the joined ones again.
+fn Search.groups_in(self, trial: Trial) -> List<Outlined> {
+  var groups = copy @others
+  for at, part in take @parts(trial.inner) {
+    groups.push(Outlined { group: Frozen.of(part), outline: trial.outlines[at] })
+  }
+
+  groups
+}
+
+fn Search.estimate(self, trial: Trial) -> Int {
+  knapsack.estimate(@others.map(other => other.outline) + trial.outlines, trial.budget)
+}
+
+fn Search.is_exhaustive(self, trial: Trial) -> Bool {
+  trial.is_exhaustive and @others.all(other => other.group.is_exhaustive())
+}
+
+// A trial's best offer from each of its groups. The total counts the inner fields' cycles too.
+type Answer { inner: Changes, picks: List<(Frozen<Group>, Offer)>, total: Offer }
+
+// Of two answers with the same rank, the earlier trial's wins.
+fn Search.best_answer(self, trials: [Trial]) -> Answer {
+  var best: Answer? = none
+  for trial in trials {
+    // Changing nothing saves at least 0.
+    answer = @solve(trial, least: best?.total.saved else 0) else continue
+    if best is not some(other) or answer.rank() > other.rank() { best = answer }
+  }
+
+  best else panic("changing nothing fits")
+}
+
+// Returns none if the trial can't save as much as `least`.
+fn Search.solve(self, trial: Trial, least: Int) -> Answer? {
+  groups = @groups_in(trial)
+  outlines = groups.map(each => each.outline)
+  offers = try knapsack.choose_outlined(
+    outlines,
+    trial.budget,
+    least,
+    at => groups[at].group.menu(@budget),
+  )
+
+  Answer {
+    inner: trial.inner,
+    picks: List.filled_by(groups.size, at => (groups[at].group, offers[at])),
+    total: knapsack.total_of(offers + [Offer { cycles: trial.inner.cycles, saved: 0 }]),
+  }
+}
 
 // An inner field isn't changed for nothing, even if that costs nothing.
-fn Answer.rank(self) -> ((Int, Int), Int) { (@total.rank(), -@inner.size) }
+fn Answer.rank(self) -> ((Int, Int), Int) { (@total.rank(), -@inner.fields.size) }
 
-fn split(joined: [Group], inner: Set<FieldId>) -> List<Group> {
-  joined.flat_map(group => group.split(inner))
-}
-
-fn picked_from(candidates: [Candidate], is_picked: [Bool]) -> List<Candidate> {
-  List.filled_by(candidates.size, at => at).filter(at => is_picked[at]).map(at => candidates[at])
-}
-
-fn fields_of(candidates: [Candidate]) -> Set<FieldId> { Set.of(candidates.map(each => each.field)) }
-
-fn cycles_of(candidates: [Candidate]) -> i128 { candidates.sum(each => each.overhead.cycles) }
-
-fn outline(group: Group, budget: Size) -> Outline { Outline(knapsacks(group, budget), budget) }
-
-// Returns the changes behind one of a group's offers.
-fn changes_for(group: Group, offer: Offer) -> List<Bool> {
-  for saving in group.alternatives() {
-    alternative = knapsack_for(group, saving, offer.cycles)
-    if alternative.most_saved(offer.cycles) < offer.saved { continue }
-    changes = knapsack.best_subset(alternative.items, offer.cycles)
-    if saving.with_changes(changes) == offer.saved { return changes }
+fn Answer.changes(self) -> Changes {
+  var changes = copy @inner
+  for (group, offer) in @picks {
+    for candidate in group.candidates_for(offer) { changes.add(candidate) }
   }
 
-  panic("each offer comes from one of the group's alternatives")
-}
-
-// Sampling can miss a change that pays. This makes such changes while they fit, the largest first.
-fn add_missed_changes(group: Group, edit changes: [Bool], edit spare_cycles: Int) {
-  loop {
-    more = group.one_more(changes)
-    missed = List.filled_by(more.size, at => at).filter(at => {
-      not changes[at] and more[at] > 0 and group.candidates[at].overhead.cycles <= spare_cycles
-    })
-
-    best = missed.max_by(at => more[at]) else return
-    changes[best] = true
-    spare_cycles -= Int(group.candidates[best].overhead.cycles)
-  }
-}
-
-fn knapsacks(group: Group, budget: Size) -> List<Knapsack> {
-  group.alternatives().map(saving => knapsack_for(group, saving, budget))
-}
-
-// A candidate that's over the whole budget becomes an item that saves nothing, so it's never taken.
-fn knapsack_for(group: Group, saving: Saving, budget: Size) -> Knapsack {
-  items = List.filled_by(group.candidates.size, at => {
-    cycles = group.candidates[at].overhead.cycles
-    if cycles > budget { return Offer { cycles: 0, saved: 0 } }
-    Offer { cycles: Size(cycles), saved: saving.by_candidate[at] }
-  })
-
-  Knapsack { base: saving.base, items }
+  changes
 }
