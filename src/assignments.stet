@@ -44,13 +44,6 @@ spec fn Given.fits(self, field: Field) -> Bool {
   }
 }
 
-fn Given.uses_self(self) -> Bool {
-  match self {
-    :single(value) => value.base is :own
-    :list(values) => values.any(value => value.base is :own)
-  }
-}
-
 // Returns the values of each record where nothing is set. Its holders share them, however deep.
 fn default_values(firmware: Firmware) -> List<Frozen<List<Initial>>> {
   proved require has_sound_records(firmware)
@@ -187,8 +180,3 @@ fn plain_initial(field: Field, assignments: [Frozen<Assignment>], offset: Size) 
 }
 
 fn set_twice(name: Word) -> Mistake { mistake(name, "{name.text} is set twice") }
-
-// Makes a pointer from the instance's element into one from the record at this offset inside it.
-fn seen_from(offset: Size, value: Value) -> Value {
-  if value.base is :own { Value { base: :own, bits: value.bits -% u64(offset) } } else { value }
-}

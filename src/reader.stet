@@ -1,9 +1,9 @@
 // Turns a file of declarations into Firmware, and refuses one that doesn't make sense.
-part assignments, constants, nesting, pin_lemmas, values
+part assignments, constants, nesting, pin_lemmas, self_pointers, values
 
 import graph
 import scan
-import ./encoding { Value, Width }
+import ./encoding { Base, Value, Width }
 import ./model { Choice, Field, FieldId, Firmware, Initial, Instance, Kind, Record, Run, Target }
 import ./syntax { Indexed, Literal, Word }
 import ./well_formed {

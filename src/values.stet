@@ -35,19 +35,20 @@ fn Reader.add_values(
     at == index or identical(@firmware.instances[at], other)
   }
 
+  record = @firmware.instances[index].record
   var assignments = List<Frozen<Assignment>>(), seen = Set<List<Step>>()
   for (path, initializer) in declared.values {
-    steps = @steps(@firmware.instances[index].record, path)
+    steps = @steps(record, path)
     name = path[path.size - 1].name
     if seen.has(steps) { fail set_twice(name) }
     seen.add(steps)
     field = @firmware.field(steps[steps.size - 1].field)
-    given = @given(index, field, name, initializer, @reaches_several(steps))
+    given = @respelled(index, steps, @given(record, field, name, initializer))
     assignments.push(Frozen.of(Assignment { steps, name, given }))
   }
 
   layouts = Layouts { records: @firmware.records, defaults }
-  values = layouts.values(@firmware.instances[index].record, assignments, depth: 0, offset: 0)
+  values = layouts.values(record, assignments, depth: 0, offset: 0)
   @firmware.instances[index].values = values
 }
 
@@ -84,67 +85,24 @@ fn Reader.steps(self, record: Size, path: [Indexed]) -> List<Step> {
   steps
 }
 
-// Whether a path leads to more than one inner element.
-fn Reader.reaches_several(self, steps: [Step]) -> Bool {
-  steps.any(step => {
-    field = @firmware.field(step.field)
-    not field.is_plain() and step.index is none and field.item_count() > 1
-  })
-}
-
+// `record` is what `self` is.
 fn Reader.given(
   self,
-  index: Size,
+  record: Size,
   field: Field,
   name: Word,
   initializer: syntax.Initializer,
-  is_shared: Bool,
 ) -> Given {
   claim if succeeds { result.fits(field) }
 
   match initializer {
-    :single(literal) => :single(@instance_value(index, field, literal, is_shared))
+    :single(literal) => :single(@value(record, field, literal))
     :list(items) => {
       length = field.length else fail mistake(name, "{name.text} isn't an array")
       if items.size > length { fail mistake(name, "{name.text} has more values than items") }
-      :list(items.map(item => @instance_value(index, field, item, is_shared)))
+      :list(items.map(item => @value(record, field, item)))
     }
   }
-}
-
-// A single instance's own name and `self` are one address. If several inner elements share a value,
-// it's spelled by the name, which reads the same in them all. Otherwise, where the field's default
-// uses one of the two, a value is respelled to match, so that it's known for the default.
-fn Reader.instance_value(
-  self,
-  index: Size,
-  field: Field,
-  literal: Literal,
-  is_shared: Bool,
-) -> Value {
-  claim if succeeds { can_hold(field, result) }
-
-  instance = @firmware.instances[index]
-  value = @value(instance.record, field, literal)
-  if instance.element_count() > 1 { return value }
-
-  // A const instance has no writes to share, and the name could pin the field.
-  if is_shared and not instance.is_const {
-    return if value.base is :own { Value { base: :symbol(index), bits: value.bits } } else { value }
-  }
-
-  if field.default.base is :own and value.base == :symbol(index) {
-    return Value { base: :own, bits: value.bits }
-  }
-
-  // In a const instance any other offset is respelled too, so that it doesn't pin the field.
-  if value.base is :own
-      and field.default.base == :symbol(index)
-      and (instance.is_const or value.bits == field.default.bits) {
-    return Value { base: :symbol(index), bits: value.bits }
-  }
-
-  value
 }
 
 fn Reader.value(self, record: Size, field: Field, literal: Literal) -> Value {
