@@ -46,7 +46,8 @@ pub data Field {
   default: Value = Value { bits: 0 },
   is_visible: Bool,
   visible_in: FieldId? = none,  // The outer field that makes it visible, if it isn't marked itself.
-  is_pointed_at: Bool,  // Whether a declared pointer names it, and so gets around its accessors.
+  // Whether a declared pointer names it, and so gets around its accessors.
+  is_pointed_at: Bool = false,
   // The first const instance that would need a write at startup if this pointer were changed.
   pinned_by: Size? = none,
   usage: Usage?,

@@ -1,5 +1,5 @@
 // Turns a file of declarations into Firmware, and refuses one that doesn't make sense.
-part assignments, constants, nesting, pin_lemmas, self_pointers, values
+part assignments, constants, nesting, pin_lemmas, pointers, self_pointers, values
 
 import graph
 import scan
@@ -21,6 +21,7 @@ type Reader {
   firmware: Firmware = Firmware {},
   names: Map<Text, Meaning> = Map(),
   field_indexes: List<Map<Text, Size>> = [],
+  pointed_at: Set<FieldId> = Set(),  // The plain fields that the pointers so far have named.
 }
 
 type Meaning = choice(Size) | record(Size) | instance(Size) | extern(Size)
@@ -43,10 +44,7 @@ fn Reader.add_file(edit self, file: syntax.File) {
 
   @add_settings(file.settings)
   for choice in file.choices { @add_choice(choice) }
-  pointed_at = fields_pointed_at(file)
-  for position in @inner_first(file.records) {
-    @add_record(file.records[position], position, pointed_at)
-  }
+  for position in @inner_first(file.records) { @add_record(file.records[position], position) }
 
   @add_instances(file.instances)
   for name in file.externs {
@@ -68,6 +66,7 @@ fn Reader.add_file(edit self, file: syntax.File) {
     @add_values(index, instance, defaults)
   }
 
+  mark_pointed_at(edit @firmware, @pointed_at)
   pin_fields(edit @firmware)
 }
 
@@ -179,12 +178,7 @@ fn integer_bits(word: Word, number: i128, is_signed: Bool, width: Width) -> u64 
 }
 
 // Lays the fields out as C does: in order, each aligned to its width, with padding at the end.
-fn Reader.add_record(
-  edit self,
-  declared: syntax.Record,
-  position: Size,
-  pointed_at: Set<FieldName>,
-) {
+fn Reader.add_record(edit self, declared: syntax.Record, position: Size) {
   claim if succeeds and has_sound_records(old @firmware) { has_sound_records(@firmware) }
 
   @declare(declared.name, :record(@firmware.records.size))
@@ -215,10 +209,6 @@ fn Reader.add_record(
       length: field.kind.index,
       offset,
       is_visible: field.is_visible or declared.is_visible,
-      is_pointed_at: pointed_at.has(FieldName {
-        record: declared.name.text,
-        field: field.name.text,
-      }),
       usage: field.usage,
     })
   }

@@ -43,7 +43,8 @@ fn Reader.add_values(
     if seen.has(steps) { fail set_twice(name) }
     seen.add(steps)
     field = @firmware.field(steps[steps.size - 1].field)
-    given = @respelled(index, steps, @given(record, field, name, initializer))
+    as_declared = @given(record, field, name, initializer)
+    given = @respelled(index, steps, as_declared)
     assignments.push(Frozen.of(Assignment { steps, name, given }))
   }
 
@@ -87,7 +88,7 @@ fn Reader.steps(self, record: Size, path: [Indexed]) -> List<Step> {
 
 // `record` is what `self` is.
 fn Reader.given(
-  self,
+  edit self,
   record: Size,
   field: Field,
   name: Word,
@@ -105,7 +106,7 @@ fn Reader.given(
   }
 }
 
-fn Reader.value(self, record: Size, field: Field, literal: Literal) -> Value {
+fn Reader.value(edit self, record: Size, field: Field, literal: Literal) -> Value {
   claim if succeeds { can_hold(field, result) }
 
   match literal {
@@ -148,42 +149,6 @@ fn float_bits(text: Str, width: Width) -> u64? {
     "nan" => if is_single { 0x7fc0_0000 } else { 0x7ff8_0000_0000_0000 }
     else => if is_single { u64((try text.to_f32()).bits()) } else { (try text.to_float()).bits() }
   }
-}
-
-fn Reader.address(self, own_record: Size, target: Indexed, path: [Indexed]) -> Value {
-  if target.name.text == "self" {
-    _ = checked_index(target, none, may_be_past_end: false)
-    return Value { base: :own, bits: u64(@offset_in(own_record, path)) }
-  }
-
-  match @names.get(target.name.text) {
-    some(:instance(index)) => {
-      instance = @firmware.instances[index]
-      element = checked_index(target, instance.length, may_be_past_end: path.is_empty())
-      start = element * @firmware.records[instance.record].size
-      Value { base: :symbol(index), bits: u64(start + @offset_in(instance.record, path)) }
-    }
-    some(:extern(index)) => {
-      if target.index is not none or not path.is_empty() {
-        fail mistake(target.name, "the layout of {target.name.text} isn't known")
-      }
-
-      Value { base: :symbol(@firmware.instances.size + index), bits: 0 }
-    }
-    else => fail mistake(target.name, "there's no instance or extern named {target.name.text}")
-  }
-}
-
-// In a pointer's path, a missing index means the first element.
-fn Reader.offset_in(self, record: Size, path: [Indexed]) -> Size {
-  var offset: Size = 0
-  for at, id in @fields_along(record, path) {
-    field = @firmware.field(id)
-    index = checked_index(path[at], field.length, may_be_past_end: at == path.size - 1)
-    offset += field.offset + index * field.item_size
-  }
-
-  offset
 }
 
 // Returns the field that each step of a path names.
@@ -230,64 +195,4 @@ fn checked_index(indexed: Indexed, length: Size?, may_be_past_end: Bool) -> Size
   }
 
   index
-}
-
-type FieldName { record: Text, field: Text }
-
-// The record that each instance is, and that each record-typed field is.
-type RecordNames { of_instances: Map<Text, Text>, of_fields: Map<FieldName, Text> }
-
-fn RecordNames.new(file: syntax.File) -> RecordNames {
-  records = Set.of(file.records.map(record => record.name.text))
-  var of_fields = Map<FieldName, Text>()
-  for record in file.records {
-    for field in record.fields {
-      if not records.has(field.kind.name.text) { continue }
-      of_fields[FieldName { record: record.name.text, field: field.name.text }] =
-        field.kind.name.text
-    }
-  }
-
-  of_instances = Map.of(file.instances, each => (each.variable.name.text, each.record.text))
-  RecordNames { of_instances, of_fields }
-}
-
-// Returns each plain field that a default or an initial value takes the address of.
-fn fields_pointed_at(file: syntax.File) -> Set<FieldName> {
-  records = RecordNames(file)
-  var named = Set<FieldName>()
-  for record in file.records {
-    named.extend(record.fields.filter_map(field => {
-      field_named(try field.default, record.name.text, records)
-    }))
-  }
-
-  for instance in file.instances {
-    own = instance.record.text
-    for (_, initializer) in instance.values {
-      match initializer {
-        :single(literal) => if field_named(literal, own, records) is some(name) { named.add(name) }
-        :list(items) => named.extend(items.filter_map(item => field_named(item, own, records)))
-      }
-    }
-  }
-
-  named
-}
-
-// `own` is the record that `self` is. A path that makes no sense is refused when the value is read.
-fn field_named(literal: Literal, own: Str, records: RecordNames) -> FieldName? {
-  :address(target, path) = literal else return none
-  var record: Str = if target.name.text == "self" {
-    own
-  } else {
-    try records.of_instances.get(target.name.text)
-  }
-
-  for step in path {
-    name = FieldName { record, field: step.name.text }
-    record = records.of_fields.get(name) else return name
-  }
-
-  none
 }
