@@ -45,5 +45,5 @@ fn expression(firmware: Firmware, width: Width, input: Str, steps: [Step]) -> Te
 }
 
 fn distance(firmware: Firmware, width: Width, origin: Value) -> Text {
-  sum(firmware, width, Stored { bits: origin.bits, plus: origin.base }, "self")
+  sum(firmware, width, Stored { bits: origin.bits, plus: origin.base }, () => "self")
 }

@@ -18,12 +18,11 @@ fn add_definition(
 
   out.add("{variable(firmware, instance)} = \{\n")
   for at in 0..instance.element_count() {
-    element = if instance.length is none { "" } else { "[{at}]" }
     var fills = List<Fill>()
     for write in writes {
       member = members[write.field.record][write.field.index]
-      for route in take routes(firmware, "{instance.name}{element}", write) {
-        fills.push(Fill { path: "{element}{route.members}.{member.name}", route, member, write })
+      for route in take routes(firmware, Route(instance, :index(at)), write) {
+        fills.push(Fill { route, member, write })
       }
     }
 
@@ -35,12 +34,20 @@ fn add_definition(
 }
 
 // Returns a route to each record that a write reaches in one element.
-fn routes(firmware: Firmware, element: Str, write: Write) -> List<Route> {
-  var reached: List<Route> = [Route { element }]
+fn routes(firmware: Firmware, take element: Route, write: Write) -> List<Route> {
+  var reached: List<Route> = [element]
   for span in reverse write.within {
+    field = firmware.field(span.field)
+
+    // This is the usual case. Extending the routes, and not copying them, keeps deep nesting quick.
+    if span.count == 1 {
+      for edit route in reached { route.enter(field, span.first) }
+      continue
+    }
+
     reached = reached.flat_map(outer => List.filled_by(span.count, at => {
       var route = copy outer
-      route.enter(firmware.field(span.field), span.first + at)
+      route.enter(field, span.first + at)
       route
     }))
   }
@@ -48,44 +55,50 @@ fn routes(firmware: Firmware, element: Str, write: Write) -> List<Route> {
   reached
 }
 
-// What one write puts in one plain field of an initial copy. `path` is the field's designator.
-data Fill { path: Text, route: Route, member: read Member, write: read Write }
+// What one write puts in one plain field of an initial copy.
+data Fill { route: Route, member: read Member, write: read Write }
 
-// Adds fills that are in order, and whose paths agree up to `from`. Each array or record is named
-// just once, with braces around its parts, since gcc copies all of it each time that it's named.
+// A fill's designator is its route's selectors, and then its member.
+fn Fill.selector_count(self) -> Size { @route.selectors.size + 1 }
+
+fn Fill.selector(self, at: Size) -> Selector {
+  if at < @route.selectors.size { @route.selectors[at] } else { :member(@member.name) }
+}
+
+// Adds fills that are in order, and have the same first `from` selectors. Each array or record is
+// named just once, with braces around its parts, since gcc copies all of it each time that it's
+// named.
 fn add_fills(edit out: Text, firmware: Firmware, fills: [Fill], from: Size, indent: Str) {
-  for group in fills.chunks_by(fill => step_at(fill.path, from)) {
-    (first, last) = (group[0], group[group.size - 1])
+  for chunk in fills.chunks_by(fill => fill.selector(from)) {
+    (first, last) = (chunk[0], chunk[chunk.size - 1])
+    out.add(indent)
     var end = from
-    while end < first.path.size and step_at(first.path, end) == step_at(last.path, end) {
-      end += step_at(first.path, end).size
+    while end < first.selector_count() and first.selector(end) == last.selector(end) {
+      first.selector(end).add_to(edit out)
+      end += 1
     }
 
-    out.add("{indent}{first.path[from..end]} = ")
-    if end < first.path.size {
-      out.add("\{\n")
-      add_fills(edit out, firmware, group, end, "{indent}  ")
+    if end < first.selector_count() {
+      out.add(" = \{\n")
+      add_fills(edit out, firmware, chunk, end, "{indent}  ")
       out.add("{indent}},\n")
-    } else if first.member.field.length is none {
-      out.add("{first.value(firmware, 0)},\n")
     } else {
-      out.add("\{\n")
-      for fill in group {
-        for at in 0..fill.write.count() {
-          out.add("{indent}  [{fill.write.first + at}] = {fill.value(firmware, at)},\n")
-        }
-      }
-
-      out.add("{indent}},\n")
+      add_field(edit out, firmware, chunk, indent)
     }
   }
 }
 
-const step_starts = ascii_set(".[")
+// Adds what follows a plain field's designator. Only an array has more than one fill.
+fn add_field(edit out: Text, firmware: Firmware, fills: [Fill], indent: Str) {
+  if fills[0].member.field.length is none { return out.add(" = {fills[0].value(firmware, 0)},\n") }
+  out.add(" = \{\n")
+  for fill in fills {
+    for at in 0..fill.write.count() {
+      out.add("{indent}  [{fill.write.first + at}] = {fill.value(firmware, at)},\n")
+    }
+  }
 
-// Returns the `.name` or the `[index]` that starts at this position in a designator.
-fn step_at(path: Str, at: Size) -> Str {
-  path[at..at + 1 + (path[at + 1..].find_in(step_starts) else path.size - at - 1)]
+  out.add("{indent}},\n")
 }
 
 fn Fill.value(self, firmware: Firmware, position: Size) -> Text {

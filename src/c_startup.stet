@@ -9,10 +9,9 @@ const writes_between_barriers = 32
 fn add_write(edit out: Text, firmware: Firmware, instance: Instance, member: Member, write: Write) {
   proved require not instance.is_const
 
-  var loops = "", route = Route { element: instance.name }
+  var loops = "", route = Route(instance, :looped("az_e"))
   if instance.length is some(length) {
     loops.add("for (size_t az_e = 0; az_e < {length}; az_e++) ")
-    route.element.add("[az_e]")
   }
 
   // No option can be hidden by one of these counters, since an option can't start with a digit.
@@ -25,7 +24,7 @@ fn add_write(edit out: Text, firmware: Firmware, instance: Instance, member: Mem
     route.enter(firmware.field(span.field), span.first, counter)
   }
 
-  var place = "{route.element}{route.members}.{member.name}"
+  var place = "{route.record()}.{member.name}"
   if write.count() > 1 or write.contents is :table(_) {
     loops.add("for (size_t az_i = 0; az_i < {write.count()}; az_i++) ")
     place.add("[{write.first} + az_i]")

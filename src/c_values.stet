@@ -1,32 +1,63 @@
 // Spells places and stored values in C, for both the initializers and the startup.
 part of c_header
 
-// The way from an instance's element to a record that's inside it, or is the element itself.
+// One `.member` or `[index]` of a place. In a loop, the index is an expression.
+type Selector = member(Str) | index(Size) | looped(Text)
+
+fn Selector.add_to(self, edit out: Text) {
+  match self {
+    :member(name) => out.add(".{name}")
+    :index(index) => out.add("[{index}]")
+    :looped(index) => out.add("[{index}]")
+  }
+}
+
+// The way from an instance to one of its elements, or to a record inside that.
 data Route {
-  element: Text,
-  members: Text = "",
-  offset: Size = 0,
+  instance: read Instance,
+  selectors: List<Selector> = [],
+  offset: Size = 0,         // From the start of the element.
   loop_offsets: Text = "",  // What each loop on the way adds to the offset.
 }
 
-fn Route.address(self) -> Text { "&{@element}{@members}" }
+// `element` picks one, if the instance is an array.
+fn Route.new(instance: Instance, take element: Selector) -> Route {
+  Route { instance, selectors: if instance.length is none { [] } else { [element] } }
+}
+
+fn Route.element(self) -> Text {
+  @text_of(if @instance.length is none { 0 } else { 1 })
+}
+
+fn Route.record(self) -> Text { @text_of(@selectors.size) }
+
+fn Route.text_of(self, selector_count: Size) -> Text {
+  var text = copy @instance.name
+  for selector in @selectors[..selector_count] { selector.add_to(edit text) }
+  text
+}
 
 // With a loop's counter, it goes to the element that's so many after `index`.
 fn Route.enter(edit self, field: Field, index: Size, counter: Str? = none) {
-  @members.add(".{field.name}")
+  from field
+
+  @selectors.push(:member(field.name))
   @offset += field.offset_of(index)
   if counter is some(name) {
-    @members.add("[{index} + {name}]")
+    @selectors.push(:looped("{index} + {name}"))
     @loop_offsets.add(" + {name} * {field.item_size}")
   } else if field.length is not none {
-    @members.add("[{index}]")
+    @selectors.push(:index(index))
   }
 }
 
 // Returns an expression of the member's type. `route` leads to the member's record.
 fn literal(firmware: Firmware, member: Member, stored: Stored, route: Route) -> Text {
   field = member.field
-  if member.rule is not :original { return sum(firmware, field.width, stored, route.address()) }
+  if member.rule is not :original {
+    return sum(firmware, field.width, stored, () => "&{route.record()}")
+  }
+
   match field.kind {
     :unsigned => "{stored.bits}u"
     :signed => signed_literal(stored.bits, field.width)
@@ -42,24 +73,25 @@ fn literal(firmware: Firmware, member: Member, stored: Stored, route: Route) -> 
       // It starts from the whole element, since C doesn't let a pointer leave an inner record.
       :own => {
         offset = route.offset + signed(stored.bits, :eight)
-        "(char *)&{route.element} + {offset}{route.loop_offsets}"
+        "(char *)&{route.element()} + {offset}{route.loop_offsets}"
       }
     }
     :record(_) => panic("only a plain field is written")
   }
 }
 
-fn sum(firmware: Firmware, width: Width, stored: Stored, own: Str) -> Text {
+// `own` gives the address of the field's record, which few values need.
+fn sum(firmware: Firmware, width: Width, stored: Stored, own: fn() -> Text) -> Text {
   var text = "{hex(stored.bits, width)}u"
   if pointer_to(firmware, stored.plus, own) is some(base) { text.add(" + (uintptr_t){base}") }
   if pointer_to(firmware, stored.minus, own) is some(base) { text.add(" - (uintptr_t){base}") }
   text
 }
 
-fn pointer_to(firmware: Firmware, base: Base, own: Str) -> Text? {
+fn pointer_to(firmware: Firmware, base: Base, own: fn() -> Text) -> Text? {
   match base {
     :nothing => none
-    :own => own
+    :own => own()
     :symbol(index) => "&{firmware.symbol_name(index)}"
   }
 }
