@@ -60,21 +60,8 @@ pub fn generate(firmware: Firmware, plan: Plan) -> Text fails c_names.Clash {
     add_definition(edit out, firmware, instance, members, plan.startups[at])
   }
 
-  out.add("\nvoid allzero_startup(void) \{\n")
-  var write_count = 0
-  for at, instance in firmware.instances {
-    prove if instance.is_const { plan.startups[at].writes_in_code().is_empty() } by {
-      guarantees.nothing_writes_to_a_const_instance(firmware, plan, at)
-    }
-
-    for write in plan.startups[at].writes_in_code() {
-      if write_count > 0 and write_count % writes_between_barriers == 0 { out.add(barrier) }
-      write_count += 1
-      add_write(edit out, firmware, instance, members[write.field.record][write.field.index], write)
-    }
-  }
-
-  out + "}\n#endif\n#endif\n"
+  add_startup(edit out, firmware, plan, members)
+  out + "#endif\n#endif\n"
 }
 
 fn variable(firmware: Firmware, instance: Instance) -> Text {

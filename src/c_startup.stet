@@ -6,7 +6,38 @@ part of c_header
 const barrier = "#ifdef __GNUC__\n  __asm__ volatile(\"\" ::: \"memory\");\n#endif\n"
 const writes_between_barriers = 32
 
-fn add_write(edit out: Text, firmware: Firmware, instance: Instance, member: Member, write: Write) {
+fn add_startup(edit out: Text, firmware: Firmware, plan: Plan, members: [List<Member>]) {
+  proved require is_sound(firmware, plan)
+
+  out.add("\nvoid allzero_startup(void) \{\n")
+  for at, batch in statements(firmware, plan, members).chunks(writes_between_barriers).list() {
+    if at > 0 { out.add(barrier) }
+    for text in batch { out.add(text) }
+  }
+
+  out.add("}\n")
+}
+
+// Returns a statement for each write that the startup's code makes.
+fn statements(firmware: Firmware, plan: Plan, members: [List<Member>]) -> List<Text> {
+  proved require is_sound(firmware, plan)
+
+  var found = List<Text>()
+  for at, instance in firmware.instances {
+    prove if instance.is_const { plan.startups[at].writes_in_code().is_empty() } by {
+      guarantees.nothing_writes_to_a_const_instance(firmware, plan, at)
+    }
+
+    for write in plan.startups[at].writes_in_code() {
+      member = members[write.field.record][write.field.index]
+      found.push(statement(firmware, instance, member, write))
+    }
+  }
+
+  found
+}
+
+fn statement(firmware: Firmware, instance: Instance, member: Member, write: Write) -> Text {
   proved require not instance.is_const
 
   var loops = "", route = Route(instance, :looped("az_e"))
@@ -33,15 +64,11 @@ fn add_write(edit out: Text, firmware: Firmware, instance: Instance, member: Mem
   }
 
   match write.contents {
-    :repeat(_, stored) => {
-      out.add("  {loops}{place} = {literal(firmware, member, stored, route)};\n")
-    }
+    :repeat(_, stored) => "  {loops}{place} = {literal(firmware, member, stored, route)};\n"
     :table(items) => {
       values = items.map(bits => literal(firmware, member, Stored { bits }, route)).join(", ")
-      out.add(
-        "  \{\n    static {member_type(firmware, member)} const az_table[] = \{ {values} };\n"
-      )
-      out.add("    {loops}{place} = az_table[az_i];\n  }\n")
+      definition = "static {member_type(firmware, member)} const az_table[] = \{ {values} };"
+      "  \{\n    {definition}\n    {loops}{place} = az_table[az_i];\n  }\n"
     }
   }
 }
