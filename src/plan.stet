@@ -1,25 +1,29 @@
 // What changing a field means and costs, and the plan that follows from a set of changes.
 import ./encoding { Rule }
-import ./model { Field, Firmware, Instance, Record, Target }
+import ./model { Field, FieldId, Firmware, Instance, Record, Target }
 import ./prices
 import ./startup { Startup, all_suit, produce_all }
 import ./well_formed { can_hold, is_well_formed, suits }
 
 // Why a field's storage can't change, whatever the budget.
-pub table Obstacle | reason: Str {
-  visible          | "visible"
-  already_zero     | "its default is already zero"
-  pointed_at       | "a declared pointer points at it"
-  uncounted        | "it has no access counts"
-  pinned           | "it would take a write to a const instance"
-}
+pub type Obstacle =
+  | visible
+  | visible_in(outer: FieldId)
+  | already_zero
+  | pointed_at
+  | uncounted
+  | pinned_by(instance: Size)
 
+// If there are several, it's the first of these that the report gives.
 pub fn obstacle(field: Field) -> Obstacle? {
-  if field.is_visible { return :visible }
+  if field.is_visible {
+    return if field.visible_in is some(outer) { :visible_in(outer) } else { :visible }
+  }
+
   if field.default.is_zero() { return :already_zero }
   if field.is_pointed_at { return :pointed_at }
   if field.usage is none { return :uncounted }
-  if field.pinned_by is not none { return :pinned }
+  if field.pinned_by is some(instance) { return :pinned_by(instance) }
   none
 }
 

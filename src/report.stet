@@ -2,7 +2,7 @@
 import unicode
 import ./encoding { Base, Rule, Stored, Value, Width }
 import ./model { Field, Firmware, Initial, Instance }
-import ./plan
+import ./plan { Obstacle }
 import ./search { Outcome }
 import ./spelling { brackets, float_text, hex, signed }
 import ./startup { Startup }
@@ -101,21 +101,21 @@ fn row(firmware: Firmware, field: Field, rule: Rule, forgone: Int) -> List<Text>
 }
 
 fn why_unchanged(firmware: Firmware, field: Field, forgone: Int) -> Text {
-  if field.visible_in is some(outer) {
-    return "visible in {firmware.records[outer.record].name}.{firmware.field(outer).name}"
-  }
-
-  if plan.obstacle(field) is some(obstacle) {
-    if obstacle is :pinned and field.pinned_by is some(at) {
-      return "{obstacle.reason} ({firmware.instances[at].name})"
-    }
-
-    return obstacle.reason
-  }
-
+  if plan.obstacle(field) is some(obstacle) { return obstacle_text(firmware, obstacle) }
   if forgone <= 0 { return "changing it alone saves no flash" }
   cycles = plan.overhead(firmware.target, field).cycles
   "saving {forgone.with_noun("byte")} would take {cycles} more cycles"
+}
+
+fn obstacle_text(firmware: Firmware, obstacle: Obstacle) -> Text {
+  match obstacle {
+    :visible => "visible"
+    :visible_in(id) => "visible in {firmware.records[id.record].name}.{firmware.field(id).name}"
+    :already_zero => "its default is already zero"
+    :pointed_at => "a declared pointer points at it"
+    :uncounted => "it has no access counts"
+    :pinned_by(at) => "it would take a write to a const instance ({firmware.instances[at].name})"
+  }
 }
 
 fn rule_text(firmware: Firmware, field: Field, rule: Rule) -> Text {
