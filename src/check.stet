@@ -20,7 +20,7 @@ pub type Fault =
 pub fn verify(firmware: Firmware, plan: Plan, budget: Size) -> List<Int> fails Fault {
   claim if succeeds { plan.totals(firmware).cycles <= budget }
   claim if succeeds {
-    plan.totals(firmware).flash_planned() <= plan.totals(firmware).flash_today
+    plan.totals(firmware).planned.total() <= plan.totals(firmware).today.total()
   }
 
   // The same again, without the planner's arithmetic.
@@ -36,7 +36,7 @@ pub fn verify(firmware: Firmware, plan: Plan, budget: Size) -> List<Int> fails F
 
   totals = plan.totals(firmware)
   if totals.cycles > budget { fail :over_budget }
-  if totals.flash_planned() > totals.flash_today { fail :more_flash }
+  if totals.planned.total() > totals.today.total() { fail :more_flash }
   for r, record in firmware.records {
     refuse_overlaps(record)
     for f, field in record.fields {

@@ -271,7 +271,7 @@ pub proof fn a_const_instance_takes_its_whole_size(firmware: Firmware, plan: Pla
 
   claim prices.instance_today(firmware, instance) == size
   claim prices.instance_planned(firmware, instance, plan.startups[at]) == size
-  claim plan.startups[at].flash == size
+  claim plan.startups[at].flash() == size
 
   nothing_writes_to_a_const_instance(firmware, plan, at)
 }

@@ -145,48 +145,53 @@ pub spec fn starts(
   instance: Instance,
   startup: Startup,
 ) -> Bool {
-  startup.flash == prices.instance_planned(firmware, instance, startup)
+  startup.flash() == prices.instance_planned(firmware, instance, startup)
     and (startup.is_copied or not instance.is_const)
     and produce_all(startup.writes, firmware.records, rules, instance.record, instance.values)
 }
 
-pub data Totals {
-  flash_today: Int = 0,
-  startup_flash: Int = 0,
-  code_bytes: Int = 0,
-  cycles: i128 = 0,
+// Bytes of flash, by what takes them.
+pub data Flash { constants: Int = 0, copies: Int = 0, startup_code: Int = 0, access_code: Int = 0 }
+
+pub fn Flash.for_instances(self) -> Int { @constants + @copies + @startup_code }
+
+pub fn Flash.total(self) -> Int { @for_instances() + @access_code }
+
+fn Flash.add_copy(edit self, instance: Instance, bytes: Size) {
+  if instance.is_const { @constants += bytes } else { @copies += bytes }
 }
 
-pub fn Totals.flash_planned(self) -> Int { @startup_flash + @code_bytes }
+pub data Totals { today: Flash = Flash {}, planned: Flash = Flash {}, cycles: i128 = 0 }
 
 pub fn Plan.totals(self, firmware: Firmware) -> Totals {
   claim result.cycles == prices.extra_cycles(firmware.target, firmware.records, @rules)
-  claim result.code_bytes == prices.access_flash(firmware.target, firmware.records, @rules)
+  claim result.planned.access_code == prices.access_flash(firmware.target, firmware.records, @rules)
   claim if is_sound(firmware, self) {
-    result.flash_today == prices.flash_today(firmware)
-      and result.startup_flash == prices.startup_flash(firmware, @startups)
+    result.today.total() == prices.flash_today(firmware)
+      and result.planned.for_instances() == prices.startup_flash(firmware, @startups)
   }
 
   var totals = Totals {}
   for at, instance in firmware.instances {
     invariant if is_sound(firmware, self) {
-      totals.flash_today
+      totals.today.total()
           == firmware.instances[..at].sum(done => prices.instance_today(firmware, done))
-        and totals.startup_flash == range_list(0, at)
+        and totals.planned.for_instances() == range_list(0, at)
           .sum(done => prices.instance_planned(firmware, firmware.instances[done], @startups[done]))
     }
 
-    totals.flash_today += startup.flash_today(firmware, instance)
-    totals.startup_flash += @startups[at].flash
+    totals.today.add_copy(instance, startup.flash_today(firmware, instance))
+    totals.planned.add_copy(instance, @startups[at].copy_flash)
+    totals.planned.startup_code += @startups[at].code_flash
   }
 
   for r, record in firmware.records {
     invariant totals.cycles == prices.extra_cycles(firmware.target, firmware.records[..r], @rules)
-    invariant totals.code_bytes
+    invariant totals.planned.access_code
       == prices.access_flash(firmware.target, firmware.records[..r], @rules)
 
     added = record_overhead(firmware.target, record, @rules[r])
-    totals.code_bytes += added.code_bytes
+    totals.planned.access_code += added.code_bytes
     totals.cycles += added.cycles
   }
 

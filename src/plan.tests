@@ -29,11 +29,10 @@ test "each kind of field has its rule, and one with an obstacle never changes" {
 test "the totals, worked by hand" {
   firmware = reader.read(declarations)
   expect Plan(firmware, [List.filled(7, false)]).totals(firmware)
-    == Totals { flash_today: 24, startup_flash: 24 }
+    == Totals { today: Flash { copies: 24 }, planned: Flash { copies: 24 } }
   expect Plan(firmware, [List.filled(7, true)]).totals(firmware) == Totals {
-    flash_today: 24,
-    startup_flash: 2 * 8,
-    code_bytes: 3 * 4 * 2 + 4 + 8 + 6,
+    today: Flash { copies: 24 },
+    planned: Flash { startup_code: 2 * 8, access_code: 3 * 4 * 2 + 4 + 8 + 6 },
     cycles: 11 * 2 + 100 + 3000 + 20000,
   }
 }

@@ -2,7 +2,7 @@
 import unicode
 import ./encoding { Base, Rule, Stored, Value, Width }
 import ./model { Field, Firmware, Initial, Instance }
-import ./plan { Obstacle }
+import ./plan { Obstacle, Totals }
 import ./search { Outcome }
 import ./spelling { brackets, float_text, hex, signed }
 import ./startup { Startup }
@@ -164,7 +164,7 @@ fn add_startup(edit out: Text, firmware: Firmware, instance: Instance, startup: 
 }
 
 fn startup_summary(instance: Instance, startup: Startup) -> Text {
-  flash = "{startup.flash.with_noun("byte")} of flash"
+  flash = "{startup.flash().with_noun("byte")} of flash"
   if instance.is_const { return "constant, at {flash}" }
   if startup.writes.is_empty() { return "nothing to write" }
   opening = if startup.is_copied { "an initial copy is smallest, at " } else { "" }
@@ -178,28 +178,22 @@ fn items_text(field: Field, first: Size, count: Size) -> Text {
 }
 
 fn add_cost(edit out: Text, firmware: Firmware, outcome: Outcome, budget: Size) {
-  totals = outcome.plan.totals(firmware)
-  var constants = 0, copied = 0
-  for at, instance in firmware.instances {
-    if instance.is_const {
-      constants += firmware.size_of(instance)
-    } else if outcome.plan.startups[at].is_copied {
-      copied += firmware.size_of(instance)
-    }
+  Totals { today, planned, cycles } = outcome.plan.totals(firmware)
+  var rows: List<List<Text>> = [["bytes of flash", "today", "planned"]]
+  if today.constants > 0 {
+    rows.push(cost_row("  constants", today.constants, planned.constants))
   }
 
-  var rows: List<List<Text>> = [["bytes of flash", "today", "planned"]]
-  if constants > 0 { rows.push(cost_row("  constants", constants, constants)) }
   rows += [
-    cost_row("  initial copies", totals.flash_today - constants, copied),
-    cost_row("  startup writes", 0, totals.startup_flash - constants - copied),
-    cost_row("  code at accesses", 0, totals.code_bytes),
-    cost_row("  total", totals.flash_today, totals.flash_planned()),
+    cost_row("  initial copies", today.copies, planned.copies),
+    cost_row("  startup writes", today.startup_code, planned.startup_code),
+    cost_row("  code at accesses", today.access_code, planned.access_code),
+    cost_row("  total", today.total(), planned.total()),
   ]
 
   out.add(unicode.format_table(rows, [:left, :right, :right]))
-  saved = totals.flash_today - totals.flash_planned()
-  out.add("Saves {saved.with_noun("byte")} for {Int(totals.cycles).with_noun("extra cycle")}, ")
+  saved = today.total() - planned.total()
+  out.add("Saves {saved.with_noun("byte")} for {Int(cycles).with_noun("extra cycle")}, ")
   out.add("out of a budget of {budget.with_commas()}.\n")
   out.add(
     if outcome.is_best {

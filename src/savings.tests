@@ -7,7 +7,7 @@ fn really_saved(firmware: Firmware, group: Group, changes: [Bool]) -> Int {
   var by_field = List.filled(firmware.records[0].fields.size, false)
   for at, candidate in group.candidates { by_field[candidate.field.index] = changes[at] }
   totals = Plan(firmware, [by_field]).totals(firmware)
-  totals.flash_today - totals.flash_planned()
+  totals.today.total() - totals.planned.total()
 }
 
 fn estimated(saving: Saving, changes: [Bool]) -> Int {

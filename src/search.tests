@@ -93,7 +93,7 @@ fn plain_best(take firmware: Firmware, budget: Size) -> (Int, i128) {
     tried = Plan(firmware, changes)
     if writes_to_a_constant(firmware, tried) { continue }
     totals = tried.totals(firmware)
-    if totals.cycles <= budget { results.push((totals.flash_planned(), totals.cycles)) }
+    if totals.cycles <= budget { results.push((totals.planned.total(), totals.cycles)) }
   }
 
   results.min() else panic("changing nothing fits")
@@ -113,7 +113,7 @@ fn expect_best_plan(declarations: Str, budget: Size) {
   totals = outcome.plan.totals(firmware)
   _ = check.verify(firmware, outcome.plan, budget)
   expect outcome.is_best
-  expect (totals.flash_planned(), totals.cycles) == plain_best(firmware, budget)
+  expect (totals.planned.total(), totals.cycles) == plain_best(firmware, budget)
 }
 
 test "no other set of changes does better" (seed: u32, budget: u8, is_one_record: Bool) {
@@ -193,13 +193,13 @@ fn expect_no_single_change_is_better(firmware: Firmware) {
   for budget in [10, 100, 1000] {
     chosen = best_plan(firmware, budget).plan
     _ = check.verify(firmware, chosen, budget)
-    flash = chosen.totals(firmware).flash_planned()
+    flash = chosen.totals(firmware).planned.total()
     for r, record in firmware.records {
       for f in 0..record.fields.size {
         var changes = chosen.rules.map(rules => rules.map(rule => rule is not :original))
         changes[r][f] = true
         other = Plan(firmware, changes).totals(firmware)
-        expect other.cycles > budget or other.flash_planned() >= flash
+        expect other.cycles > budget or other.planned.total() >= flash
       }
     }
   }

@@ -186,7 +186,9 @@ pub fn Write.needs_code(self) -> Bool { @contents is :repeat(_, stored) and stor
 
 // How an instance starts. If that takes less flash, it keeps an initial copy, which then makes all
 // of the writes that don't need code. A const instance is such a copy, which is read where it lies.
-pub data Startup { is_copied: Bool, writes: List<Write>, flash: Int }
+pub data Startup { is_copied: Bool, writes: List<Write>, copy_flash: Size, code_flash: Int }
+
+pub fn Startup.flash(self) -> Int { @copy_flash + @code_flash }
 
 pub fn Startup.is_in_copy(self, write: Write) -> Bool { @is_copied and not write.needs_code() }
 
@@ -204,13 +206,13 @@ pub fn Startup.writes_in_code(self) -> List<Write> {
 }
 
 // The flash that some writes take in an instance that's zeroed, and in one that's copied.
-data Flash { if_zeroed: Int, if_copied: Int }
+data CodeFlash { if_zeroed: Int, if_copied: Int }
 
 // `rules` has a rule for each field of each record.
 pub fn plan(firmware: Firmware, instance: Instance, rules: [List<Rule>]) -> Startup {
   require instance.record < firmware.records.size
 
-  claim result.flash == prices.instance_planned(firmware, instance, result)
+  claim result.flash() == prices.instance_planned(firmware, instance, result)
   claim if instance.is_const { result.is_copied }
   claim if all_suit(firmware.records, rules) and has_sound_values(firmware.records, instance) {
     produce_all(result.writes, firmware.records, rules, instance.record, instance.values)
@@ -218,10 +220,12 @@ pub fn plan(firmware: Firmware, instance: Instance, rules: [List<Rule>]) -> Star
 
   var writes = writes_for(firmware, instance, rules)
   writes.sort_by_int(write => write.offset(firmware))
-  flash = flash_of(firmware, instance, writes)
-  with_copy = firmware.size_of(instance) + flash.if_copied
-  is_copied = instance.is_const or with_copy <= flash.if_zeroed
-  Startup { is_copied, writes, flash: if is_copied { with_copy } else { flash.if_zeroed } }
+  (size, code) = (firmware.size_of(instance), flash_of(firmware, instance, writes))
+  if instance.is_const or size + code.if_copied <= code.if_zeroed {
+    Startup { is_copied: true, writes, copy_flash: size, code_flash: code.if_copied }
+  } else {
+    Startup { is_copied: false, writes, copy_flash: 0, code_flash: code.if_zeroed }
+  }
 }
 
 // Today, as in C, an instance has a whole initial copy unless it's all zero and isn't const.
@@ -260,7 +264,7 @@ fn is_all_zero(records: [Record], record: Size, values: [Initial]) -> Bool {
   true
 }
 
-fn flash_of(firmware: Firmware, instance: Instance, writes: [Write]) -> Flash {
+fn flash_of(firmware: Firmware, instance: Instance, writes: [Write]) -> CodeFlash {
   claim result.if_zeroed == writes.sum(write => prices.write_flash(firmware, instance, write))
   claim result.if_copied == writes.sum(write => if write.needs_code() {
     prices.write_flash(firmware, instance, write)
@@ -268,7 +272,7 @@ fn flash_of(firmware: Firmware, instance: Instance, writes: [Write]) -> Flash {
     0
   })
 
-  var flash = Flash { if_zeroed: 0, if_copied: 0 }
+  var flash = CodeFlash { if_zeroed: 0, if_copied: 0 }
   for write in writes {
     bytes = code_bytes(firmware, instance, write)
     flash.if_zeroed += bytes

@@ -13,9 +13,9 @@ fn repeat(first: Size, count: Size, bits: u64) -> Write {
 
 test "a default needs a write only in its original encoding" {
   expect start("u32 = 9", "x: R;")
-    == Startup { is_copied: false, writes: [repeat(0, 1, 9)], flash: 8 }
+    == Startup { is_copied: false, writes: [repeat(0, 1, 9)], copy_flash: 0, code_flash: 8 }
   expect start("u32 = 9", "x: R;", :relative(Value { bits: 9 }))
-    == Startup { is_copied: false, writes: [], flash: 0 }
+    == Startup { is_copied: false, writes: [], copy_flash: 0, code_flash: 0 }
 }
 
 test "a declared zero needs a write once zero stands for the default" {
@@ -26,22 +26,22 @@ test "a declared zero needs a write once zero stands for the default" {
 test "an array is written by runs or by a table, whichever is smaller" {
   sparse = start("u32[50] = 7", "x: R \{ f = [1, 0, 0, 0, 0, 0, 2, 2, 2]; }")
   expect sparse.writes == [repeat(0, 1, 1), repeat(6, 3, 2), repeat(9, 41, 7)]
-  expect sparse.flash == 8 + 16 + 16
+  expect sparse.flash() == 8 + 16 + 16
 
   dense = start("u8[50]", "x: R \{ f = [0, 1, 2, 0, 3, 0]; }")
   expect dense.writes
     == [Write { field: FieldId { record: 0, index: 0 }, first: 1, contents: :table([1, 2, 0, 3]) }]
-  expect dense.flash == 16 + 4
+  expect dense.flash() == 16 + 4
 }
 
 test "a wide value takes two stores, and an array of records takes a loop" {
-  expect start("u64 = 1", "x: R;").flash == 16
-  expect start("u8 = 1", "x[100]: R;").flash == 16
+  expect start("u64 = 1", "x: R;").flash() == 16
+  expect start("u8 = 1", "x[100]: R;").flash() == 16
 }
 
 test "a small instance keeps its initial copy" {
   small = start("u8 = 1", "x: R;", buffer: 2)
-  expect small.is_copied and small.flash == 3 and small.writes_in_code().is_empty()
+  expect small.is_copied and small.flash() == 3 and small.writes_in_code().is_empty()
 }
 
 test "a copy can't hold the distance between two addresses" {
@@ -52,7 +52,7 @@ test "a copy can't hold the distance between two addresses" {
 
   rules = [Rule.relative(Value { base: :own, bits: 0 }), :original, :original]
   startup = plan(firmware, firmware.instances[0], [rules])
-  expect startup.is_copied and startup.flash == 8 + 8
+  expect startup.is_copied and startup.flash() == 8 + 8
   expect startup.writes_in_code().map(write => write.field.index) == [0]
 }
 
@@ -77,7 +77,7 @@ test "a write takes one more loop for each inner array that it runs over" {
     """)
 
   rules = firmware.records.map(record => record.fields.map(_ => Rule.original))
-  expect firmware.instances.map(instance => plan(firmware, instance, rules).flash)
+  expect firmware.instances.map(instance => plan(firmware, instance, rules).flash())
     == [8 + 16, 24 + 32]
   expect firmware.instances.map(instance => flash_today(firmware, instance)) == [400, 1600]
 }
@@ -87,5 +87,5 @@ test "a const instance takes its whole size, today and planned, even if it's all
     reader.read("record R \{ a: u8 = {each(0, 1)}; buffer: u8[99]; } instance x[3]: R const;")
   startup = plan(firmware, firmware.instances[0], [[:original, :original]])
   expect flash_today(firmware, firmware.instances[0]) == 300
-  expect startup.flash == 300 and startup.writes_in_code().is_empty()
+  expect startup.flash() == 300 and startup.writes_in_code().is_empty()
 }
