@@ -4,7 +4,7 @@ import io
 import system
 import ./c_header
 import ./check
-import ./guarantees  // Nothing calls it, but its proofs are part of the program.
+import ./guarantees  // This keeps its proofs in the program, whether or not other modules use them.
 import ./reader
 import ./report
 import ./search

@@ -1,5 +1,5 @@
 // Turns a file of declarations into Firmware, and refuses one that doesn't make sense.
-part assignments, constants, nesting, pin_lemmas, pointers, self_pointers, values
+part assignments, nesting, pin_lemmas, pinning, pointers, self_pointers, values
 
 import graph
 import scan
