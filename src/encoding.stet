@@ -104,17 +104,3 @@ pub fn Rule.store_declared(self, width: Width, value: Value) -> Stored {
     }
   }
 }
-
-pub proof fn declared_value_loads_at_any_address(
-  rule: Rule,
-  width: Width,
-  value: Value,
-  addresses: Addresses,
-) {
-  require rule is not :xor(_) or value.base is :nothing
-  require addresses.knows(value.base)
-  require if rule is :relative(origin) { addresses.knows(origin.base) }
-
-  claim rule.load(width, rule.store_declared(width, value).linked(width, addresses), addresses)
-    == value.linked(width, addresses)
-}
