@@ -1,7 +1,5 @@
 """Generates random declarations, along with the layout and the values that they declare."""
-import os
 import struct
-import subprocess
 from types import SimpleNamespace as Item
 
 CHOICES = {
@@ -220,9 +218,4 @@ def generate(rng, pointer_size, record_count=3, max_align=None, is_nested=False,
         + "extern handler;\n"
         + "".join(item.text for item in records + instances)
     )
-
-    def run(*options):
-        command = [os.environ["PROGRAM"], *options]
-        return subprocess.check_output(command, input=text, text=True)
-
-    return Item(settings=settings, records=records, instances=instances, run=run)
+    return Item(settings=settings, records=records, instances=instances, text=text)

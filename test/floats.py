@@ -9,13 +9,9 @@ import subprocess
 from fractions import Fraction
 
 from compiler import cc, prepare_32_bits
+from program import run
 
 X87 = prepare_32_bits()
-
-
-def run(declarations, *options):
-    command = [os.environ["PROGRAM"], *options]
-    return subprocess.check_output(command, input=declarations, text=True)
 
 
 def expect_bits(declarations, expected, flags):

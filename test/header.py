@@ -11,6 +11,7 @@ from concurrent.futures import ThreadPoolExecutor
 import firmware
 import report
 from compiler import cc, prepare_32_bits
+from program import run
 
 # 32-bit x86 stands in for a Cortex-M. It's kept off the x87, which changes a signaling NaN.
 FLAGS = {
@@ -144,7 +145,7 @@ def expect_reported_code(header, printed):
 def try_header(seed, pointer_size, max_align, optimization, is_nested, has_const):
     rng, name = random.Random(seed), f"pointer{pointer_size}-align{max_align}{optimization}-{seed}"
     declared = firmware.generate(rng, pointer_size, 12, max_align, is_nested, has_const)
-    printed, header = report.read(declared), declared.run("--header")
+    printed, header = report.read(declared, run(declared.text)), run(declared.text, "--header")
     expect_reported_code(header, printed)
     addresses, script = place(rng, declared)
     with open(f"{name}.ld", "w") as file:

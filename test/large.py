@@ -1,18 +1,16 @@
 #!/usr/bin/env python3
 """Runs the built program on far more than a microcontroller holds."""
-import os
 import random
-import subprocess
 
 import firmware
+from program import run
 
 
-def run(text, *options):
-    command = [os.environ["PROGRAM"], *options]
-    return subprocess.check_output(command, input=text, text=True, timeout=120)
+def drawn(**shape):
+    return firmware.generate(random.Random(0), 4, **shape).text
 
 
-assert "\nPassed" in firmware.generate(random.Random(0), 4, record_count=5000).run()
+assert "\nPassed" in run(drawn(record_count=5000))
 
 # Equal fields are the knapsack's worst case, since the bound can rule out none of them. Each record
 # saves 4 * (120 - 80) = 160 bytes by dropping its copies, and each change 4 * 8 - 4 = 28 more.
@@ -32,10 +30,10 @@ report = run("""
 """)
 assert "image: nothing to write" in report and "268,435,456 values as declared" in report
 
-assert "\nPassed" in firmware.generate(random.Random(0), 4, record_count=2000, is_nested=True).run()
+assert "\nPassed" in run(drawn(record_count=2000, is_nested=True))
 
-declared = firmware.generate(random.Random(0), 4, record_count=2000, is_nested=True, has_const=True)
-assert "\nPassed" in declared.run() and "\nconst R" in declared.run("--header")
+declarations = drawn(record_count=2000, is_nested=True, has_const=True)
+assert "\nPassed" in run(declarations) and "\nconst R" in run(declarations, "--header")
 
 # A const instance's contents are all in the header, unless they're zero.
 flash = """

@@ -1,11 +1,10 @@
 #!/usr/bin/env python3
 """Declares things with awkward names. Each header has to be refused for a clash, or else compile."""
 import itertools
-import os
 import re
-import subprocess
 
 from compiler import HOST_SETTINGS, cc
+from program import attempt
 
 # A field that changes, since that costs nothing and saves a store.
 CHANGED = "u8 = 1 reads 0 writes 0 sites 0"
@@ -13,8 +12,7 @@ CHANGED = "u8 = 1 reads 0 writes 0 sites 0"
 
 def header_for(declarations):
     """Returns None if it's refused for a clash."""
-    command, text = [os.environ["PROGRAM"], "--header"], HOST_SETTINGS + declarations
-    ran = subprocess.run(command, input=text, text=True, capture_output=True)
+    ran = attempt(HOST_SETTINGS + declarations, "--header")
     if ran.returncode == 0:
         return ran.stdout
     assert (ran.returncode, ran.stdout) == (1, ""), (declarations, ran)

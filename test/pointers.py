@@ -2,10 +2,10 @@
 """Reads and writes through the pointers that the header's getters return, in optimized code. A
 pointer can have the right bits, and still be taken by the compiler to point somewhere else."""
 import itertools
-import os
 import subprocess
 
 from compiler import HOST_SETTINGS, cc
+from program import run
 
 DEFAULTS = ["&fallback", "&self.items", "&y.items[1]", "0x4000"]
 RECORDS = ["x", "local_record"]
@@ -67,8 +67,7 @@ for default in DEFAULTS:
         record R {{ target: ptr = {default} reads 0 writes 0 sites 0; items: i32[16]; }}
         instance x: R {{ target = &other; }} instance y: R; instance z: R;
     """
-    command = [os.environ["PROGRAM"], "--header"]
-    header = subprocess.check_output(command, input=HOST_SETTINGS + declarations, text=True)
+    header = run(HOST_SETTINGS + declarations, "--header")
     assert "target_stored" in header, header
 
     for flags in [["-O0"], ["-O1"], ["-O2"], ["-Os"], ["-O2", "-DWITHOUT_GNU_C"]]:

@@ -7,6 +7,7 @@ import re
 
 import firmware
 import report
+from program import run
 
 
 def follow(record, write):
@@ -227,7 +228,7 @@ for seed in range(600):
     is_nested, has_const = 200 <= seed < 500, seed >= 400
     pointer_size, record_count = rng.choice([2, 4, 8]), 6 if is_nested else 3
     declared = firmware.generate(rng, pointer_size, record_count, None, is_nested, has_const)
-    printed = report.read(declared)
+    printed = report.read(declared, run(declared.text))
     addresses = {name: rng.getrandbits(64) for name in [*printed.startups, "handler"]}
     replay(declared, printed, addresses)
     for record in declared.records:

@@ -59,9 +59,9 @@ def read_startup(heading, lines):
     )
 
 
-def read(declared):
+def read(declared, text):
     """Returns each record's rules by field, each instance's startup, and the section on cost."""
-    parts = re.split(r"^(?:STARTUP WRITES|COST|CHECK)\b.*", declared.run(), flags=re.MULTILINE)
+    parts = re.split(r"^(?:STARTUP WRITES|COST|CHECK)\b.*", text, flags=re.MULTILINE)
     tables = sections(parts[0], r"^(\w+), [\d,]+ bytes?:")
     startups = sections(parts[1], r"^(\w+)(?:\[\d+\])?: ")
     return Item(

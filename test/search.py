@@ -1,11 +1,11 @@
 #!/usr/bin/env python3
 """Runs the search on large files that it has to search in full. It has to be quick, and where a
 plain search can finish, the two have to agree."""
-import os
 import random
 import re
-import subprocess
 from types import SimpleNamespace as Item
+
+from program import run
 
 # Each takes a few seconds at most. The rest is for a slow or busy machine.
 TIME_LIMIT = 30
@@ -14,8 +14,7 @@ STORE_BYTES = 7
 
 def best_plan(text, budget):
     """Returns the bytes saved and the extra cycles."""
-    command = [os.environ["PROGRAM"], "--budget", str(budget)]
-    report = subprocess.check_output(command, input=text, text=True, timeout=TIME_LIMIT)
+    report = run(text, "--budget", str(budget), time_limit=TIME_LIMIT)
     assert "\nNo other set of changes within the budget saves more.\n" in report
     found = re.search(r"^Saves (\d+) bytes? for (\d+) extra", report.replace(",", ""), re.MULTILINE)
     return int(found[1]), int(found[2])

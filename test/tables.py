@@ -6,6 +6,7 @@ import random
 import subprocess
 
 from compiler import HOST_SETTINGS, STRICT, cc
+from program import run
 
 
 def memory_to_compile(source):
@@ -18,8 +19,7 @@ def memory_to_compile(source):
 
 
 def expect_cheap(declarations, size):
-    command = [os.environ["PROGRAM"], "--header"]
-    header = subprocess.check_output(command, input=HOST_SETTINGS + declarations, text=True)
+    header = run(HOST_SETTINGS + declarations, "--header")
     by_hand = f"const unsigned char table[] = {{ {'255, ' * size} }};"
     ratio = memory_to_compile(f"extern char handler;\n{header}") / memory_to_compile(by_hand)
     assert ratio < 4, f"{ratio:.0f} times the memory of a handwritten table: {declarations[:200]}"

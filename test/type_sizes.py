@@ -2,17 +2,16 @@
 """Some compilers have types of other sizes, such as avr-gcc's 4-byte double. A header that uses
 such a type mustn't compile."""
 import itertools
-import os
 import subprocess
 
 from compiler import HOST_SETTINGS, STRICT
+from program import run
 
 
 def compiles(fields, c_type, replacement):
     """Returns whether the header passes its assertions, when a macro replaces one of C's types."""
     declarations = f"record R {{ {fields} buffer: u8[64]; }} instance x: R; instance y: R;"
-    command = [os.environ["PROGRAM"], "--header"]
-    header = subprocess.check_output(command, input=HOST_SETTINGS + declarations, text=True)
+    header = run(HOST_SETTINGS + declarations, "--header")
     includes = "".join(line + "\n" for line in header.splitlines() if line.startswith("#include"))
     source = f"{includes}#undef {c_type}\n#define {c_type} {replacement}\n{header}"
     command = ["cc", *STRICT, "-DALLZERO_DEFINE", "-fsyntax-only", "-x", "c", "-"]
