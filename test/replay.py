@@ -97,9 +97,11 @@ def write_to(instance, startup, slot, index):
 
 def check_paths(instance, startup):
     """What one path gives several inner elements reads the same in them all, so that they share it.
-    Only self can differ, in a const instance or in one with several elements."""
+    Only self can differ, in a const instance or in one with several elements. For each shared
+    pointer into the instance, returns whether it and its default were declared from self."""
+    spellings = set()
     if instance.is_const or (instance.length or 1) > 1:
-        return
+        return spellings
     for slots, listed in instance.paths:
         for index, value in enumerate(listed if len(slots) > 1 else []):
             writes = [write_to(instance, startup, slot, index) for slot in slots]
@@ -108,6 +110,7 @@ def check_paths(instance, startup):
             if value.base in ["self", instance.name] and writes[0] and writes[0].loaded:
                 assert writes[0].loaded.startswith(f"&{instance.name}"), writes[0]
                 spellings.add((value.base == "self", slots[0].field.default.base == "self"))
+    return spellings
 
 
 def check_rules(record, rules, addresses):
@@ -141,8 +144,9 @@ def moves_with_the_linker(instance, slot):
 
 
 def check_pins(declared, printed):
-    """A field is only said to be kept by a const instance if that's the first one to need it."""
-    first = {}
+    """A field is only said to be kept by a const instance if that's the first one to need it.
+    Returns the instances that are named."""
+    first, pinning = {}, set()
     for instance in declared.instances:
         for slot in instance.slots:
             if instance.is_const and moves_with_the_linker(instance, slot):
@@ -152,6 +156,7 @@ def check_pins(declared, printed):
             if not rule.is_changed and rule.pinned_by:
                 assert rule.pinned_by == first[record, field], (record, field)
                 pinning.add(rule.pinned_by)
+    return pinning
 
 
 def words(settings, field):
@@ -221,6 +226,7 @@ def recount(declared, printed):
     assert numbers == [*table, today - planned, cycles, budget], printed.cost
 
 
+# These gather what the drawn files came to, to show at the end that each kind was checked.
 seen, inner_loops, pinning, spellings = set(), set(), set(), set()
 for seed in range(600):
     print("seed", seed)
@@ -234,9 +240,9 @@ for seed in range(600):
     for record in declared.records:
         check_rules(record, printed.rules[record.name], addresses)
     for instance in declared.instances:
-        check_paths(instance, printed.startups[instance.name])
+        spellings |= check_paths(instance, printed.startups[instance.name])
     check_targets(declared, printed)
-    check_pins(declared, printed)
+    pinning |= check_pins(declared, printed)
     recount(declared, printed)
     for startup in printed.startups.values():
         seen |= {(startup.is_copied, w.is_after_copy, w.is_table) for w in startup.writes}

@@ -12,8 +12,8 @@ TIME_LIMIT = 30
 STORE_BYTES = 7
 
 
-def best_plan(text, budget):
-    """Returns the bytes saved and the extra cycles."""
+def reported_plan(text, budget):
+    """Returns the bytes saved and the extra cycles, of a plan that the report calls the best."""
     report = run(text, "--budget", str(budget), time_limit=TIME_LIMIT)
     assert "\nNo other set of changes within the budget saves more.\n" in report
     found = re.search(r"^Saves (\d+) bytes? for (\d+) extra", report.replace(",", ""), re.MULTILINE)
@@ -114,9 +114,9 @@ def plain_search(drawn):
     ]
 
 
-def expect_best_plans(drawn):
-    """A larger budget can't save less."""
-    saved = [best_plan(drawn.text, budget)[0] for budget in drawn.budgets]
+def expect_more_budget_saves_no_less(drawn):
+    """For a file that's too large for the plain search, so there's no best plan to compare with."""
+    saved = [reported_plan(drawn.text, budget)[0] for budget in drawn.budgets]
     assert saved == sorted(saved) and saved[-1] > 0, saved
 
 
@@ -127,19 +127,20 @@ fields = "".join(
 presets = f"set store_bytes = 7; set number_bytes = 3; record Params {{ {fields} }}" + "".join(
     f"instance set{at}: Params {{ p{at} = 2; }}" for at in range(8)
 )
-assert best_plan(presets, 99_000_000) == (73_430, 1_878_000)
-assert best_plan(presets, 900_000) == (15_839, 899_991)
+assert reported_plan(presets, 99_000_000) == (73_430, 1_878_000)
+assert reported_plan(presets, 900_000) == (15_839, 899_991)
 
 # The instances are nearly alike or far apart. Where a change adds no code, many plans nearly tie.
 for seed, (rate, number_bytes) in enumerate([(0, 0), (0.02, 3), (0.2, 1)]):
-    expect_best_plans(drawn_file(seed, 0, [(3000, 8)], rate, number_bytes))
+    expect_more_budget_saves_no_less(drawn_file(seed, 0, [(3000, 8)], rate, number_bytes))
 
 # These are all at the limit that README.md gives.
 for seed in range(3):
     drawn = drawn_file(seed, 6, [(8, 12), (10, 8), (8, 9), (9, 8), (3, 20)], rate=0.15)
-    assert [best_plan(drawn.text, budget) for budget in drawn.budgets] == plain_search(drawn), seed
+    reported = [reported_plan(drawn.text, budget) for budget in drawn.budgets]
+    assert reported == plain_search(drawn), seed
 
-expect_best_plans(drawn_file(0, 6, [(8, 100)] * 30, rate=0.15))
-expect_best_plans(drawn_file(0, 6, [(50, 8)] * 30, rate=0.1))
-expect_best_plans(drawn_file(0, 6, [(1000, 8), (8, 20)], rate=0.02))
-expect_best_plans(drawn_file(0, 6, [(1000, 8)] * 3, rate=0.02))
+expect_more_budget_saves_no_less(drawn_file(0, 6, [(8, 100)] * 30, rate=0.15))
+expect_more_budget_saves_no_less(drawn_file(0, 6, [(50, 8)] * 30, rate=0.1))
+expect_more_budget_saves_no_less(drawn_file(0, 6, [(1000, 8), (8, 20)], rate=0.02))
+expect_more_budget_saves_no_less(drawn_file(0, 6, [(1000, 8)] * 3, rate=0.02))
