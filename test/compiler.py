@@ -26,9 +26,21 @@ def prepare_32_bits():
     return "-m32 -malign-double -ffreestanding -nostdlib -static -Ilibc".split()
 
 
-def cc(*arguments, source):
-    """Returns what the compiler prints, and fails if it refuses the source."""
+def cc_command(*arguments):
+    """Returns the command for a strict compile. The script is skipped if there's no compiler."""
     if not shutil.which("cc"):
         skip("there's no C compiler")
-    command = ["cc", *STRICT, *arguments, "-x", "c", "-"]
-    return subprocess.check_output(command, input=source, text=True)
+    return ["cc", *STRICT, *arguments]
+
+
+def cc(*arguments, source):
+    """Returns what the compiler prints, and fails if it refuses the source."""
+    return subprocess.check_output(cc_command(*arguments, "-x", "c", "-"), input=source, text=True)
+
+
+def run_with_harness(name, flags, source, time_limit):
+    """Builds and runs a program that defines a header's instances and includes harness.h."""
+    # The harness uses GNU C, and may have no C library to check the stack.
+    harness = [f"-I{os.path.dirname(__file__)}", "-Wno-pedantic", "-fno-stack-protector"]
+    cc(*flags, *harness, "-DALLZERO_DEFINE", "-o", name, source=source)
+    subprocess.run([f"./{name}"], check=True, timeout=time_limit)

@@ -2,13 +2,11 @@
 """Runs the header as strict C11 on the x87, where a compiler reads a decimal constant as a long
 double and then rounds it again. Each float still has to start with the report's bits."""
 import math
-import os
 import random
 import struct
-import subprocess
 from fractions import Fraction
 
-from compiler import cc, prepare_32_bits
+from compiler import prepare_32_bits, run_with_harness
 from program import run
 
 X87 = prepare_32_bits()
@@ -24,9 +22,7 @@ def expect_bits(declarations, expected, flags):
         #include "harness.h"
         int main(void) {{ allzero_startup(); {checks} return 0; }}
     """
-    flags = [*flags, "-DALLZERO_DEFINE", f"-I{os.path.dirname(__file__)}", "-fno-stack-protector"]
-    cc(*flags, "-Wno-pedantic", "-Wno-unused-function", "-o", "floats", source=source)
-    subprocess.run(["./floats"], check=True, timeout=60)
+    run_with_harness("floats", [*flags, "-Wno-unused-function"], source, time_limit=60)
 
 
 calibration = "set budget = 0; record Cal { gain: f64 = 0.002877; } instance cal: Cal;"

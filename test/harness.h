@@ -1,5 +1,6 @@
-// The checks that header.py runs on a header. With 4-byte pointers there's no C library, so this
-// file has the little that's needed of one, for 32-bit x86 Linux.
+// Checks to run on a header, for header.py and floats.py. They build it by run_with_harness, in
+// compiler.py. With 4-byte pointers there's no C library, so this file has the little that's needed
+// of one, for 32-bit x86 Linux.
 #include <stdbool.h>
 #include <stddef.h>
 #include <stdint.h>

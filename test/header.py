@@ -2,15 +2,13 @@
 """Compiles and runs the header for random declarations, with each pointer size and max_align, and
 with the instances at random addresses. C itself checks the initial state and the accessors."""
 import itertools
-import os
 import random
 import re
-import subprocess
 from concurrent.futures import ThreadPoolExecutor
 
 import firmware
 import report
-from compiler import cc, prepare_32_bits
+from compiler import cc, prepare_32_bits, run_with_harness
 from program import run
 
 # 32-bit x86 stands in for a Cortex-M. It's kept off the x87, which changes a signaling NaN.
@@ -151,19 +149,17 @@ def try_header(seed, pointer_size, max_align, optimization, is_nested, has_const
     with open(f"{name}.ld", "w") as file:
         file.write(script)
 
-    flags = [*FLAGS[pointer_size], "-DALLZERO_DEFINE", f"-I{os.path.dirname(__file__)}"]
+    flags = FLAGS[pointer_size]
     header = f"#pragma pack(push, {max_align})\n{header}#pragma pack(pop)\n"
     if pointer_size == 2:
         header = with_short_pointers(header, addresses)
     else:
-        cc(*flags, "-fsyntax-only", source=f"extern char handler;\n{header}")
+        cc(*flags, "-DALLZERO_DEFINE", "-fsyntax-only", source=f"extern char handler;\n{header}")
 
-    # Strict C11 has no pointer from a function to data, and the harness uses GNU C.
-    flags += ["-std=gnu11", "-Wno-pedantic", optimization, "-fno-stack-protector"]
-    flags += ["-fno-pie", "-no-pie", "-fdata-sections", f"-Wl,-T,{name}.ld"]
+    # Strict C11 has no pointer from a function to data.
+    linking = ["-fno-pie", "-no-pie", "-fdata-sections", f"-Wl,-T,{name}.ld"]
     source = f"void handler(void);\n{header}{checks(declared, printed, addresses)}"
-    cc(*flags, "-o", name, source=source)
-    subprocess.run([f"./{name}"], check=True, timeout=120)
+    run_with_harness(name, [*flags, "-std=gnu11", optimization, *linking], source, time_limit=120)
 
 
 settings = list(itertools.product([2, 4, 8], [1, 2, 4, 8], ["-O0", "-O2"]))

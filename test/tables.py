@@ -5,14 +5,14 @@ import os
 import random
 import subprocess
 
-from compiler import HOST_SETTINGS, STRICT, cc
+from compiler import HOST_SETTINGS, cc_command
 from program import run
 
 
 def memory_to_compile(source):
     with open("table.c", "w") as file:
         file.write(source)
-    compiler = subprocess.Popen(["cc", *STRICT, "-Os", "-DALLZERO_DEFINE", "-c", "table.c"])
+    compiler = subprocess.Popen(cc_command("-Os", "-DALLZERO_DEFINE", "-c", "table.c"))
     _, status, usage = os.wait4(compiler.pid, 0)
     assert status == 0
     return usage.ru_maxrss
@@ -46,7 +46,6 @@ def shapes(size):
     yield f"{pair} {rows} record In {{ rows: Row[2]; }} record R {{ inside: In; }}", ""
 
 
-cc("-fsyntax-only", source="int is_there_a_compiler;")
 expect_cheap("record Font { glyphs: u8[8192] = 0xff; } instance font: Font const;", 8192)
 
 # The small size comes first, so that a fault is found before it takes all of the machine's memory.

@@ -4,7 +4,7 @@ such a type mustn't compile."""
 import itertools
 import subprocess
 
-from compiler import HOST_SETTINGS, STRICT
+from compiler import HOST_SETTINGS, cc_command
 from program import run
 
 
@@ -14,7 +14,7 @@ def compiles(fields, c_type, replacement):
     header = run(HOST_SETTINGS + declarations, "--header")
     includes = "".join(line + "\n" for line in header.splitlines() if line.startswith("#include"))
     source = f"{includes}#undef {c_type}\n#define {c_type} {replacement}\n{header}"
-    command = ["cc", *STRICT, "-DALLZERO_DEFINE", "-fsyntax-only", "-x", "c", "-"]
+    command = cc_command("-DALLZERO_DEFINE", "-fsyntax-only", "-x", "c", "-")
     ran = subprocess.run(command, input=source, text=True, capture_output=True)
     assert ran.returncode == 0 or "static assertion failed" in ran.stderr, ran.stderr
     return ran.returncode == 0
