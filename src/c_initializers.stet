@@ -11,31 +11,47 @@ fn add_definition(
   if not startup.is_copied { return out.add("{variable(firmware, instance)};\n") }
   writes = startup.writes_in_copy()
 
-  // C11 has no empty braces, and with no initializer a const instance could be put in RAM.
+  // C11 has no empty braces, and with no initializer a const instance could be put in RAM. Any
+  // other instance only keeps its copy if that has a write in it.
   if instance.is_const and writes.is_empty() {
     return out.add("{variable(firmware, instance)} = \{0};\n")
   }
 
   out.add("{variable(firmware, instance)} = \{\n")
-  for at in 0..instance.element_count() {
-    var fills = List<Fill>()
-    for write in writes {
-      member = members[write.field.record][write.field.index]
-      for route in take routes(firmware, Route(instance, :index(at)), write) {
-        fills.push(Fill { route, member, write })
-      }
+  if instance.length is some(length) {
+    for at in 0..length {
+      out.add("  [{at}]")
+      fills = fills_in(firmware, "{instance.name}[{at}]", members, writes)
+      add_part(edit out, firmware, fills, from: 0, indent: "  ")
     }
-
-    fills.sort_by_int(fill => fill.route.offset + fill.member.field.offset_of(fill.write.first))
-    add_fills(edit out, firmware, fills, from: 0, indent: "  ")
+  } else {
+    fills = fills_in(firmware, instance.name, members, writes)
+    add_parts(edit out, firmware, fills, from: 0, indent: "  ")
   }
 
   out.add("};\n")
 }
 
+// Returns what the writes put in one element, in the order of their offsets.
+fn fills_in(
+  firmware: Firmware,
+  element: Str,
+  members: [List<Member>],
+  writes: [Write],
+) -> List<Fill> {
+  var fills = List<Fill>()
+  for write in writes {
+    member = members[write.field.record][write.field.index]
+    for route in take routes(firmware, element, write) { fills.push(Fill { route, member, write }) }
+  }
+
+  fills.sort_by_int(fill => fill.route.offset + fill.member.field.offset_of(fill.write.first))
+  fills
+}
+
 // Returns a route to each record that a write reaches in one element.
-fn routes(firmware: Firmware, take element: Route, write: Write) -> List<Route> {
-  var reached: List<Route> = [element]
+fn routes(firmware: Firmware, element: Str, write: Write) -> List<Route> {
+  var reached: List<Route> = [Route { element }]
   for span in reverse write.within {
     field = firmware.field(span.field)
 
@@ -68,24 +84,27 @@ fn Fill.selector(self, at: Size) -> Selector {
 // Adds fills that are in order, and have the same first `from` selectors. Each array or record is
 // named just once, with braces around its parts, since gcc copies all of it each time that it's
 // named.
-fn add_fills(edit out: Text, firmware: Firmware, fills: [Fill], from: Size, indent: Str) {
+fn add_parts(edit out: Text, firmware: Firmware, fills: [Fill], from: Size, indent: Str) {
   for chunk in fills.chunks_by(fill => fill.selector(from)) {
-    (first, last) = (chunk[0], chunk[chunk.size - 1])
     out.add(indent)
-    var end = from
-    while end < first.selector_count() and first.selector(end) == last.selector(end) {
-      first.selector(end).add_to(edit out)
-      end += 1
+    add_part(edit out, firmware, chunk, from, indent)
+  }
+}
+
+// Adds all of the further selectors that the fills share, and then what they put there.
+fn add_part(edit out: Text, firmware: Firmware, fills: [Fill], from: Size, indent: Str) {
+  (first, last) = (fills[0], fills[fills.size - 1])
+  for at in from..first.selector_count() {
+    if first.selector(at) != last.selector(at) {
+      out.add(" = \{\n")
+      add_parts(edit out, firmware, fills, at, "{indent}  ")
+      return out.add("{indent}},\n")
     }
 
-    if end < first.selector_count() {
-      out.add(" = \{\n")
-      add_fills(edit out, firmware, chunk, end, "{indent}  ")
-      out.add("{indent}},\n")
-    } else {
-      add_field(edit out, firmware, chunk, indent)
-    }
+    first.selector(at).add_to(edit out)
   }
+
+  add_field(edit out, firmware, fills, indent)
 }
 
 // Adds what follows a plain field's designator. Only an array has more than one fill.

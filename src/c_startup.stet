@@ -40,9 +40,10 @@ fn statements(firmware: Firmware, plan: Plan, members: [List<Member>]) -> List<T
 fn statement(firmware: Firmware, instance: Instance, member: Member, write: Write) -> Text {
   proved require not instance.is_const
 
-  var loops = "", route = Route(instance, :looped("az_e"))
+  var loops = "", route = Route { element: instance.name }
   if instance.length is some(length) {
     loops.add("for (size_t az_e = 0; az_e < {length}; az_e++) ")
+    route.element.add("[az_e]")
   }
 
   // No option can be hidden by one of these counters, since an option can't start with a digit.
@@ -55,7 +56,7 @@ fn statement(firmware: Firmware, instance: Instance, member: Member, write: Writ
     route.enter(firmware.field(span.field), span.first, counter)
   }
 
-  var place = "{route.record()}.{member.name}"
+  var place = route.record() + ".{member.name}"
   if write.count() > 1 or write.contents is :table(_) {
     loops.add("for (size_t az_i = 0; az_i < {write.count()}; az_i++) ")
     place.add("[{write.first} + az_i]")

@@ -12,28 +12,17 @@ fn Selector.add_to(self, edit out: Text) {
   }
 }
 
-// The way from an instance to one of its elements, or to a record inside that.
+// The way from an instance's element to a record that's inside it, or is the element itself.
 data Route {
-  instance: read Instance,
+  element: Text,
   selectors: List<Selector> = [],
-  offset: Size = 0,         // From the start of the element.
+  offset: Size = 0,
   loop_offsets: Text = "",  // What each loop on the way adds to the offset.
 }
 
-// `element` picks one, if the instance is an array.
-fn Route.new(instance: Instance, take element: Selector) -> Route {
-  Route { instance, selectors: if instance.length is none { [] } else { [element] } }
-}
-
-fn Route.element(self) -> Text {
-  @text_of(if @instance.length is none { 0 } else { 1 })
-}
-
-fn Route.record(self) -> Text { @text_of(@selectors.size) }
-
-fn Route.text_of(self, selector_count: Size) -> Text {
-  var text = copy @instance.name
-  for selector in @selectors[..selector_count] { selector.add_to(edit text) }
+fn Route.record(self) -> Text {
+  var text = copy @element
+  for selector in @selectors { selector.add_to(edit text) }
   text
 }
 
@@ -73,7 +62,7 @@ fn literal(firmware: Firmware, member: Member, stored: Stored, route: Route) -> 
       // It starts from the whole element, since C doesn't let a pointer leave an inner record.
       :own => {
         offset = route.offset + signed(stored.bits, :eight)
-        "(char *)&{route.element()} + {offset}{route.loop_offsets}"
+        "(char *)&{route.element} + {offset}{route.loop_offsets}"
       }
     }
     :record(_) => panic("only a plain field is written")
