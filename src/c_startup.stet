@@ -10,34 +10,41 @@ fn add_startup(edit out: Text, firmware: Firmware, plan: Plan, members: [List<Me
   proved require is_sound(firmware, plan)
 
   out.add("\nvoid allzero_startup(void) \{\n")
-  for at, batch in statements(firmware, plan, members).chunks(writes_between_barriers).list() {
-    if at > 0 { out.add(barrier) }
-    for text in batch { out.add(text) }
+  writes = code_writes(firmware, plan)
+  for first in 0..writes.size by writes_between_barriers {
+    if first > 0 { out.add(barrier) }
+    for each in writes[first..].first_items(writes_between_barriers) {
+      member = members[each.write.field.record][each.write.field.index]
+      add_write(edit out, firmware, each.instance, member, each.write)
+    }
   }
 
   out.add("}\n")
 }
 
-// Returns a statement for each write that the startup's code makes.
-fn statements(firmware: Firmware, plan: Plan, members: [List<Member>]) -> List<Text> {
+data CodeWrite { instance: read Instance, write: Write }
+
+// Returns each write that the startup's code makes, in order.
+fn code_writes(firmware: Firmware, plan: Plan) -> List<CodeWrite> {
   proved require is_sound(firmware, plan)
 
-  var found = List<Text>()
+  claim every each in result { not each.instance.is_const }
+
+  var found = List<CodeWrite>()
   for at, instance in firmware.instances {
     prove if instance.is_const { plan.startups[at].writes_in_code().is_empty() } by {
       guarantees.nothing_writes_to_a_const_instance(firmware, plan, at)
     }
 
-    for write in plan.startups[at].writes_in_code() {
-      member = members[write.field.record][write.field.index]
-      found.push(statement(firmware, instance, member, write))
+    for write in take plan.startups[at].writes_in_code() {
+      found.push(CodeWrite { instance, write })
     }
   }
 
   found
 }
 
-fn statement(firmware: Firmware, instance: Instance, member: Member, write: Write) -> Text {
+fn add_write(edit out: Text, firmware: Firmware, instance: Instance, member: Member, write: Write) {
   proved require not instance.is_const
 
   var loops = "", route = Route { element: instance.name }
@@ -56,20 +63,26 @@ fn statement(firmware: Firmware, instance: Instance, member: Member, write: Writ
     route.enter(firmware.field(span.field), span.first, counter)
   }
 
-  var place = route.record() + ".{member.name}"
+  var item = ""
   if write.count() > 1 or write.contents is :table(_) {
     loops.add("for (size_t az_i = 0; az_i < {write.count()}; az_i++) ")
-    place.add("[{write.first} + az_i]")
+    item = "[{write.first} + az_i]"
   } else if member.field.length is not none {
-    place.add("[{write.first}]")
+    item = "[{write.first}]"
   }
 
   match write.contents {
-    :repeat(_, stored) => "  {loops}{place} = {literal(firmware, member, stored, route)};\n"
+    :repeat(_, stored) => {
+      out.add("  {loops}")
+      route.add_to(edit out)
+      out.add(".{member.name}{item} = {literal(firmware, member, stored, route)};\n")
+    }
     :table(items) => {
       values = items.map(bits => literal(firmware, member, Stored { bits }, route)).join(", ")
-      definition = "static {member_type(firmware, member)} const az_table[] = \{ {values} };"
-      "  \{\n    {definition}\n    {loops}{place} = az_table[az_i];\n  }\n"
+      out.add("  \{\n    static {member_type(firmware, member)} const az_table[]")
+      out.add(" = \{ {values} };\n    {loops}")
+      route.add_to(edit out)
+      out.add(".{member.name}{item} = az_table[az_i];\n  }\n")
     }
   }
 }

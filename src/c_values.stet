@@ -20,9 +20,14 @@ data Route {
   loop_offsets: Text = "",  // What each loop on the way adds to the offset.
 }
 
-fn Route.record(self) -> Text {
-  var text = copy @element
-  for selector in @selectors { selector.add_to(edit text) }
+fn Route.add_to(self, edit out: Text) {
+  out.add(@element)
+  for selector in @selectors { selector.add_to(edit out) }
+}
+
+fn Route.address(self) -> Text {
+  var text = "&"
+  @add_to(edit text)
   text
 }
 
@@ -44,7 +49,7 @@ fn Route.enter(edit self, field: Field, index: Size, counter: Str? = none) {
 fn literal(firmware: Firmware, member: Member, stored: Stored, route: Route) -> Text {
   field = member.field
   if member.rule is not :original {
-    return sum(firmware, field.width, stored, () => "&{route.record()}")
+    return sum(firmware, field.width, stored, () => route.address())
   }
 
   match field.kind {
